@@ -1,0 +1,3 @@
+# The Flea's Secret Hops
+
+A puzzle in a web page, written in Stet. SPEC.md has the brief.
