@@ -1,0 +1,100 @@
+// The page, and the moves that shrink and turn it. The page is round, so that a turned copy of it
+// can still fit inside. Positions are measured from its middle, with y pointing up.
+import json { Json }
+import ./lengths { squared_length }
+import ./turns { Turn, trig_unit }
+
+// Moves are placed and sized in whole steps, and the page's radius is this many.
+pub const page_steps = 24
+
+// The flea can be set down between steps, to about a pixel.
+pub const ticks_per_step = 10
+pub const page_ticks = page_steps * ticks_per_step
+
+// A grain is so small that every landing is a whole number of them, and nothing is ever rounded.
+pub const grains_per_tick = page_steps * trig_unit
+pub const grains_per_step = ticks_per_step * grains_per_tick
+pub const page_grains = page_steps * grains_per_step
+
+pub const smallest_radius = 3
+pub const largest_radius = 21
+
+pub type Offset = Int where -page_steps <= it <= page_steps
+pub type Radius = Int where smallest_radius <= it <= largest_radius
+pub type Ticks = Int where -page_ticks <= it <= page_ticks
+
+// A place on the page where the flea can be set down.
+pub data Spot { x: Ticks = 0, y: Ticks = 0 } where x * x + y * y <= page_ticks * page_ticks
+pub Spot is Json
+
+// Where a hop ends, in grains.
+pub data Landing { x: Int, y: Int }
+
+pub data Hop { from: Spot, to: Landing }
+
+// A move is known by its frame, which is the copy of the page that it makes: where that copy's
+// middle is, how large it is, and how far it's turned.
+pub data Move { x: Offset, y: Offset, radius: Radius, turn: Turn }
+pub Move is Json
+
+// How far one tick to the right on the page is in the frame, in grains.
+pub data Stride { x: Int, y: Int }
+
+pub fn Move.stride(self) -> Stride {
+  claim squared_length(result.x, result.y) <= @radius * @radius * trig_unit * trig_unit
+
+  toward = turns.direction(@turn)
+  proof lengths.lengths_multiply(@radius, 0, toward.cos, toward.sin)
+  Stride { x: @radius * toward.cos, y: @radius * toward.sin }
+}
+
+pub fn Move.land(self, from: Spot) -> Landing {
+  stride = @stride()
+  Landing {
+    x: @x * grains_per_step + stride.x * from.x - stride.y * from.y,
+    y: @y * grains_per_step + stride.y * from.x + stride.x * from.y,
+  }
+}
+
+pub fn Move.explains(self, hop: Hop) -> Bool { @land(hop.from) == hop.to }
+
+// Whether the whole frame lies on the page.
+pub fn Move.stays_on_page(self) -> Bool {
+  room = page_steps - @radius
+  @x * @x + @y * @y <= room * room
+}
+
+// Two fleas that make the same move end up at most seven eighths as far apart as they began.
+pub proof fn every_move_shrinks(move: Move, a: Spot, b: Spot) {
+  spec before = squared_length(a.x - b.x, a.y - b.y)
+  spec after = squared_length(move.land(a).x - move.land(b).x, move.land(a).y - move.land(b).y)
+  claim 8 * 8 * after <= 7 * 7 * before * grains_per_tick * grains_per_tick
+
+  spec stride = move.stride()
+  spec longest = largest_radius * trig_unit
+  lengths.lengths_multiply(stride.x, stride.y, a.x - b.x, a.y - b.y)
+  lengths.products_keep_order(squared_length(stride.x, stride.y), longest * longest, before, before)
+  prove after == squared_length(stride.x, stride.y) * before
+}
+
+pub proof fn lands_on_page(move: Move, from: Spot) {
+  require move.stays_on_page()
+  claim squared_length(move.land(from).x, move.land(from).y) <= page_grains * page_grains
+
+  spec stride = move.stride()
+  lengths.lengths_multiply(stride.x, stride.y, from.x, from.y)
+  lengths.products_keep_order(
+    squared_length(stride.x, stride.y),
+    move.radius * move.radius * trig_unit * trig_unit,
+    squared_length(from.x, from.y),
+    page_ticks * page_ticks,
+  )
+  lengths.triangle_inequality(
+    move.x * grains_per_step,
+    move.y * grains_per_step,
+    (page_steps - move.radius) * grains_per_step,
+    stride.x * from.x - stride.y * from.y,
+    stride.y * from.x + stride.x * from.y,
+    move.radius * grains_per_step,
+  )
+}
