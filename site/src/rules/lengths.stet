@@ -30,3 +30,15 @@ pub proof fn triangle_inequality(a: Int, b: Int, first: Int, x: Int, y: Int, sec
   prove dot * dot <= squared_length(a, b) * squared_length(x, y)
   roots_keep_order(dot, first * second)
 }
+
+// Dividing by the complex number (a, b) undoes multiplying by it.
+pub proof fn division_undoes(a: Int, b: Int, x: Int, y: Int, product_x: Int, product_y: Int) {
+  require a != 0 or b != 0
+  require product_x == a * x - b * y and product_y == b * x + a * y
+  claim a * a + b * b > 0
+  claim (a * product_x + b * product_y) / (a * a + b * b) == x
+  claim (a * product_y - b * product_x) / (a * a + b * b) == y
+
+  prove a * product_x + b * product_y == x * (a * a + b * b)
+  prove a * product_y - b * product_x == y * (a * a + b * b)
+}

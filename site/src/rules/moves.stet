@@ -27,6 +27,12 @@ pub type Ticks = Int where -page_ticks <= it <= page_ticks
 pub data Spot { x: Ticks = 0, y: Ticks = 0 } where x * x + y * y <= page_ticks * page_ticks
 pub Spot is Json
 
+pub fn Spot.at(x: Int, y: Int) -> Spot? {
+  (across, up) = (try Ticks.of(x), try Ticks.of(y))
+  if across * across + up * up > page_ticks * page_ticks { return none }
+  Spot { x: across, y: up }
+}
+
 // Where a hop ends, in grains.
 pub data Landing { x: Int, y: Int }
 
