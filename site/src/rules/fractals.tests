@@ -1,0 +1,31 @@
+const top = Move { x: 0, y: 12, radius: 12, turn: 0 }
+const left = Move { x: -10, y: -6, radius: 12, turn: 0 }
+const right = Move { x: 10, y: -6, radius: 12, turn: 0 }
+
+test "three half-size frames draw a triangle with a hole in its middle" {
+  dots = scatter([top, left, right])
+  expect dots.size == 50_000
+
+  // The corners are (0, 24), (-20, -12) and (20, -12).
+  crop = crop_of(dots)
+  expect crop.middle.distance_to(Point { y: 6.0 }) < 0.2 and crop.reach.is_near(20.0, 0.2)
+  expect dots.all(dot => dot.at.length() > 5.0)
+  expect dots.all(dot => (dot.move == 0) == (dot.at.y >= 6.0))
+}
+
+test "the same moves draw the same dots in any order" (a: Move, b: Move, c: Move) {
+  expect scatter([a, b, c], count: 50).map(dot => dot.at)
+    == scatter([c, a, b], count: 50).map(dot => dot.at)
+}
+
+test "each dot is the one before it, moved by the move that it names" (a: Move, b: Move) {
+  dots = scatter([a, b], count: 30)
+  for i in 1..dots.size {
+    expect dots[i].at == points.motion_of([a, b][dots[i].move]).apply(dots[i - 1].at)
+  }
+}
+
+test "a frame with four times the area gets four times the dots" {
+  chances = even_chances([0.5, 0.5, 0.5, 0.25, 0.25, 0.25, 0.25])
+  expect chances[0].is_near(0.25, 0.001) and chances[3].is_near(0.0625, 0.001)
+}

@@ -1,0 +1,45 @@
+// The rules' whole numbers as floats, for drawing and for the pointer. Points are in steps from
+// the middle of the page, with y pointing up.
+import ./moves { Landing, Move, Spot, grains_per_step, grains_per_tick, page_steps, ticks_per_step }
+
+pub data Point { x: F64 = 0.0, y: F64 = 0.0 }
+pub Point is vector
+
+pub const page_radius = F64(page_steps)
+
+pub fn Point.length(self) -> F64 { @x.hypot(@y) }
+pub fn Point.distance_to(self, other: Point) -> F64 { (other - self).length() }
+pub fn Point.angle(self) -> F64 { @y.atan2(@x) }
+
+// As complex numbers, multiplying by a point turns by its angle and scales by its length.
+pub fn Point.times(self, factor: Point) -> Point {
+  Point { x: @x * factor.x - @y * factor.y, y: @x * factor.y + @y * factor.x }
+}
+
+pub fn Point.over(self, divisor: Point) -> Point {
+  @times(Point { x: divisor.x, y: -divisor.y }) / (divisor.x * divisor.x + divisor.y * divisor.y)
+}
+
+pub fn of_spot(spot: Spot) -> Point {
+  Point { x: F64(spot.x), y: F64(spot.y) } / F64(ticks_per_step)
+}
+
+pub fn of_landing(landing: Landing) -> Point {
+  Point { x: F64(landing.x), y: F64(landing.y) } / F64(grains_per_step)
+}
+
+// A move that works on any point, and not just on the spots where the flea can be set down.
+pub data Motion { middle: Point, factor: Point }
+
+pub fn motion_of(move: Move) -> Motion {
+  stride = move.stride()
+  Motion {
+    middle: Point { x: F64(move.x), y: F64(move.y) },
+    factor: Point { x: F64(stride.x), y: F64(stride.y) } / F64(grains_per_tick),
+  }
+}
+
+pub fn Motion.apply(self, point: Point) -> Point { @middle + point.times(@factor) }
+
+// The one point that stays put, and that everything else is drawn toward.
+pub fn Motion.fixed_point(self) -> Point { @middle.over(Point { x: 1.0 } - @factor) }
