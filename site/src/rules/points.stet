@@ -11,6 +11,8 @@ pub fn Point.length(self) -> F64 { @x.hypot(@y) }
 pub fn Point.distance_to(self, other: Point) -> F64 { (other - self).length() }
 pub fn Point.angle(self) -> F64 { @y.atan2(@x) }
 
+pub fn polar(length: F64, angle: F64) -> Point { Point { x: angle.cos(), y: angle.sin() } * length }
+
 // As complex numbers, multiplying by a point turns by its angle and scales by its length.
 pub fn Point.times(self, factor: Point) -> Point {
   Point { x: @x * factor.x - @y * factor.y, y: @x * factor.y + @y * factor.x }
@@ -43,3 +45,12 @@ pub fn Motion.apply(self, point: Point) -> Point { @middle + point.times(@factor
 
 // The one point that stays put, and that everything else is drawn toward.
 pub fn Motion.fixed_point(self) -> Point { @middle.over(Point { x: 1.0 } - @factor) }
+
+// The spot for a point, which is on the page's edge if the point is beyond it.
+pub fn nearest_spot(point: Point) -> Spot {
+  ticks = point * (F64(ticks_per_step) * page_radius / max(point.length(), page_radius))
+
+  // Rounding to the nearest tick could cross the edge, and rounding inward can't.
+  rounded = Spot.at(ticks.x.round().to_int_clamped(), ticks.y.round().to_int_clamped())
+  rounded else Spot.at(ticks.x.to_int_clamped(), ticks.y.to_int_clamped()) else panic("it's inside")
+}

@@ -1,0 +1,37 @@
+// Steps for the page tests. They work out the board's geometry for themselves.
+import test_tabs { BrowserTab, css, open_blank_tab }
+
+// The game without its animations, so that a hop lands at once.
+pub fn open_game(address: Str = "/") -> BrowserTab {
+  tab = open_blank_tab()
+  tab.resize(1280, 800)
+  tab.set_reduced_motion(true)
+  tab.visit(address)
+  tab
+}
+
+// The board is 52.4 steps wide, and y points up from its middle.
+fn pixel_of(tab: BrowserTab, x: F64, y: F64) -> (F64, F64) {
+  width = tab.bounding_box(css("#board")).width
+  (width * (0.5 + x / 52.4), width * (0.5 - y / 52.4))
+}
+
+pub fn point_at(tab: BrowserTab, x: F64, y: F64) {
+  (across, down) = pixel_of(tab, x, y)
+  tab.point_at(css("#board"), across, down)
+}
+
+pub fn click_at(tab: BrowserTab, x: F64, y: F64) {
+  point_at(tab, x, y)
+  tab.pointer_down()
+  tab.pointer_up()
+}
+
+pub fn color_at(tab: BrowserTab, x: F64, y: F64) -> Text {
+  (across, down) = pixel_of(tab, x, y)
+  color = tab.color_at(css("#board"), across, down)
+  "#{color.r.hex(2)}{color.g.hex(2)}{color.b.hex(2)}"
+}
+
+// The color of a disc at this point, read just below its number.
+pub fn disc_color(tab: BrowserTab, x: F64, y: F64) -> Text { color_at(tab, x + 0.1, y - 0.58) }
