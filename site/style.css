@@ -11,6 +11,18 @@
   --gold: #f2c14e;
   --paper: #f8efdb;
   --quiet: #c0b2c9;
+  --font-size: 15px;
+}
+
+/* The look's own surfaces take the theater's colors. */
+:root, .dark {
+  --background: var(--night);
+  --card: var(--velvet);
+  --popover: var(--velvet);
+  --secondary: #3b2d4a;
+  --muted: #3b2d4a;
+  --accent: #473856;
+  --border: var(--seam);
 }
 
 body { background: var(--night); }
@@ -44,12 +56,56 @@ main {
 }
 
 #board { display: block; width: 100%; aspect-ratio: 1; cursor: crosshair; touch-action: manipulation; }
+#board:not([data-tool="probe"]) { cursor: default; touch-action: none; }
+
+/* The desk */
 
 .desk { display: grid; gap: 0.9rem; }
-.desk h2 { margin: 0; font-size: 1.9rem; }
 .desk p { margin: 0; }
-.facts { color: var(--quiet); }
+h2 { margin: 0; font: 700 1.9rem/1.2 var(--font-heading); }
+.facts, .tally { color: var(--quiet); }
 .facts strong { color: var(--paper); }
+
+.tools { border: 1px solid var(--seam); border-radius: 0.9rem; background: var(--velvet); }
+.tools [role="tablist"] { gap: 0; margin: 0; counter-reset: tool; }
+.tools [role="tab"] { flex: 1; justify-content: center; gap: 0.5rem; height: 3rem; font-size: 1.05rem; }
+.tools [role="tab"]::before { counter-increment: tool; content: counter(tool) / ""; color: var(--gold); }
+.tools [role="tabpanel"] { display: grid; align-content: start; gap: 0.8rem; padding: 1rem; }
+
+.report { color: var(--gold); font-variant-numeric: tabular-nums; }
+.tip { padding-left: 0.75rem; border-left: 2px solid var(--seam); color: var(--quiet); font-size: 0.85rem; }
+
+.groups { display: grid; grid-template-columns: repeat(auto-fit, minmax(4.9rem, 1fr)); gap: 0.35rem; }
+.groups button {
+  display: flex;
+  flex-wrap: wrap;
+  align-items: baseline;
+  justify-content: center;
+  gap: 0 0.35rem;
+  padding: 0.4rem 0.2rem;
+  border: 1px solid var(--seam);
+  border-radius: 0.5rem;
+}
+.groups b { color: var(--glow); font-size: 1.05rem; }
+.groups small { color: inherit; font-size: 0.78rem; white-space: nowrap; }
+.groups button:hover { border-color: var(--glow); }
+.groups [aria-pressed="true"] { border-color: var(--glow); background: var(--ink); color: white; }
+.groups [aria-pressed="true"] b { color: white; }
+
+.arrows { display: flex; flex-wrap: wrap; gap: 0.3rem; max-height: 9rem; margin: -0.25rem; padding: 0.25rem; overflow-y: auto; }
+.arrows button {
+  display: flex;
+  align-items: center;
+  justify-content: center;
+  gap: 0.1rem;
+  width: 2.5rem;
+  height: 2rem;
+  border-radius: 1rem;
+  background: var(--ink);
+  color: white;
+  font-weight: 700;
+}
+.arrows small { color: inherit; font-size: 0.65rem; }
 
 @media (max-width: 52rem) {
   .theater > header { padding-inline: 0.75rem; }

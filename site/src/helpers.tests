@@ -1,6 +1,10 @@
 // Steps for the page tests. They work out the board's geometry for themselves.
 import test_tabs { BrowserTab, css, open_blank_tab }
 
+pub const pencil = "#5f5348"
+pub const red = "#cf3a2b"
+pub const blue = "#1769c4"
+
 // The game without its animations, so that a hop lands at once.
 pub fn open_game(address: Str = "/") -> BrowserTab {
   tab = open_blank_tab()
@@ -35,3 +39,23 @@ pub fn color_at(tab: BrowserTab, x: F64, y: F64) -> Text {
 
 // The color of a disc at this point, read just below its number.
 pub fn disc_color(tab: BrowserTab, x: F64, y: F64) -> Text { color_at(tab, x + 0.1, y - 0.58) }
+
+// Presses at the first point and moves through the rest, without letting go.
+pub fn hold_through(tab: BrowserTab, path: [(F64, F64)]) {
+  for index, (x, y) in path {
+    point_at(tab, x, y)
+    if index == 0 { tab.pointer_down() }
+  }
+}
+
+pub fn drag_through(tab: BrowserTab, path: [(F64, F64)]) {
+  hold_through(tab, path)
+  tab.pointer_up()
+}
+
+// Seven probes from one spot are sure to show all three of the first act's moves.
+pub fn probe_fully(tab: BrowserTab, x: F64, y: F64) {
+  for _ in 0..7 { click_at(tab, x, y) }
+}
+
+pub fn summaries(tab: BrowserTab) -> List<Text> { tab.texts(css(".groups small")) }

@@ -1,5 +1,6 @@
 // Setting the flea down, and its flight.
 import ./game
+import ./pictures/scenes { Flight }
 import ./rules/moves { Spot }
 import ./rules/points { Point }
 
@@ -8,12 +9,15 @@ const flight_ms = 450.0
 // Where the flea was last set down, or where the keys have walked it since.
 pub var spot = Spot {}
 
-// How much of the latest hop is done, from 0 to 1, while the flea is in the air.
-pub var flight: F64? = none
+pub var flight: Flight? = none
 
 pub fn hop() {
+  arrow_count = game.arrows.size
   game.probe(@spot)
-  if not Window.matches_media("(prefers-reduced-motion: reduce)") { fly() }
+  latest = game.flea.hops.last() else return
+  if not Window.matches_media("(prefers-reduced-motion: reduce)") {
+    fly(Flight { hop: latest, is_new: game.arrows.size > arrow_count })
+  }
 }
 
 pub fn hop_from(point: Point) {
@@ -21,15 +25,15 @@ pub fn hop_from(point: Point) {
   hop()
 }
 
-action fly() {
+action fly(takeoff: Flight) {
   restart if running
 
-  @flight = 0.0
+  @flight = takeoff
   start = await Window.next_frame()
   loop {
     part = (await Window.next_frame() - start) / flight_ms
     if part >= 1.0 { break }
-    @flight = part
+    @flight = Flight { ..takeoff, part }
   }
 
   @flight = none

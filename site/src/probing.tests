@@ -1,9 +1,7 @@
 import test_tabs { css, wait }
-import ./helpers { click_at, disc_color, open_game }
+import ./helpers { click_at, disc_color, open_game, pencil, point_at }
 
 with test_tabs
-
-const pencil = "#5f5348"
 
 test "the page states the count of moves, and how long one can go unused" {
   expect open_game().texts(css(".facts"))
@@ -17,7 +15,7 @@ test "a probe lands in just one place, and seven from a spot show all three move
   landings = [(2.0, 16.0), (-8.0, -2.0), (12.0, -2.0)]
   click_at(tab, 4.0, 8.0)
   expect landings.count(((x, y)) => disc_color(tab, x, y) == pencil) == 1
-  for _ in 0..6 { tab.click("Hop from the same spot") }
+  for _ in 0..6 { tab.click("Hop from (4, 8)") }
   expect landings.all(((x, y)) => disc_color(tab, x, y) == pencil)
   expect tab.texts(css(".tally")) == ["7 probes"]
 }
@@ -25,7 +23,32 @@ test "a probe lands in just one place, and seven from a spot show all three move
 test "a hop that's cut short by the next is still recorded" {
   tab = open_game()
   tab.set_reduced_motion(false)
-  for _ in 0..7 { tab.click("Hop from the same spot") }
+  for _ in 0..7 { tab.click("Hop from (0, 0)") }
   wait(1s)
   expect [(0.0, 12.0), (-10.0, -6.0), (10.0, -6.0)].all(((x, y)) => disc_color(tab, x, y) == pencil)
+}
+
+test "the report says where the flea landed, and when it has done that before" {
+  tab = open_game()
+  click_at(tab, 4.0, 8.0)
+  [report] = tab.texts(css(".report")) else panic("there's one report")
+  expect ["(2, 16)", "(−8, −2)", "(12, −2)"].any(to => report == "Arrow 1: from (4, 8) to {to}")
+  for _ in 0..7 { click_at(tab, 4.0, 8.0) }
+  expect tab.has_text(css(".report"), " again: from (4, 8) to ")
+}
+
+test "a flea that's carried off the board isn't set down" {
+  tab = open_game()
+  point_at(tab, 0.0, 0.0)
+  tab.pointer_down()
+  point_at(tab, 30.0, 0.0)
+  tab.pointer_up()
+  tab.right_click(css("#board"))
+  expect tab.texts(css(".tally")) == ["0 probes"]
+}
+
+test "a click on the curb sets the flea down at the page's edge" {
+  tab = open_game()
+  click_at(tab, -25.0, 0.0)
+  expect tab.has_text(css(".report"), "from (−24, 0) to ")
 }

@@ -1,5 +1,6 @@
 // A hop, drawn as an arc from where the flea was set down to a numbered disc where it landed.
 import ../rules/moves { Hop }
+import ../rules/notebooks { Arrow }
 import ../rules/points { Point }
 import ./colors
 import ./pens { Pen }
@@ -41,10 +42,10 @@ pub fn draw_arrow(pen: Pen, hop: Hop, color: Str, pixels: F64) {
   pen.fill(color)
 }
 
-pub fn draw_disc(pen: Pen, hop: Hop, text: Str, color: Str) {
-  landing = points.of_landing(hop.to)
+pub fn draw_disc(pen: Pen, arrow: Arrow) {
+  landing = points.of_landing(arrow.hop.to)
   pen.circle(landing, disc_pixels(pen))
-  pen.fill(color)
+  pen.fill(colors.ink_of(arrow.group))
   pen.stroke(colors.paper, 1.2)
-  pen.label(text, landing, disc_pixels(pen) * 1.1, "white")
+  pen.label("{arrow.index + 1}", landing, disc_pixels(pen) * 1.1, "white")
 }

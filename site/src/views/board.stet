@@ -1,18 +1,21 @@
 // The canvas on which the game is played.
 import browser
 import ../game
+import ../hand
 import ../pictures/pens { Pen }
 import ../pictures/scenes { Scene }
 import ../probing
-import ../rules/points { Point }
+import ../rules/points
+import ../sorting
 
 pub view Board() {
-  var pointer: Point? = none
   var resize_count = 0
 
   live scene = Scene {
-    hops: game.flea.hops,
-    flea_at: points.of_spot(@pointer.map(at => points.nearest_spot(at)) else probing.spot),
+    tool: game.tool,
+    arrows: game.arrows,
+    highlighted: if game.tool == :sort { sorting.highlighted } else { none },
+    flea_at: points.of_spot(hand.pointer.map(at => points.nearest_spot(at)) else probing.spot),
     flight: probing.flight,
   }
 
@@ -29,13 +32,11 @@ pub view Board() {
     role="img"
     aria-label="The page, with {game.flea.hops.size.with_noun("hop", "hops")} on it"
     on.mount={ResizeObserver(_ => @resize_count += 1).observe(element)}
-    on.pointermove={@pointer = point_under(event)}
-    on.pointerleave={@pointer = none}
-    on.click={probing.hop_from(point_under(event))}
+    data-tool={game.tool.name}
+    on.pointerdown={hand.press(event)}
+    on.pointermove={hand.move(event)}
+    on.pointerup={hand.lift(event)}
+    on.pointercancel={hand.cancel(event)}
+    on.pointerleave={hand.leave()}
   ></canvas>
-}
-
-fn point_under(event: PointerEvent) -> Point {
-  Point { x: event.x - event.width / 2.0, y: event.height / 2.0 - event.y }
-    * (2.0 * scenes.crop.reach / event.width)
 }

@@ -1,0 +1,71 @@
+// The player's theory: which group each arrow is in, and a frame for each group.
+import json { Json }
+import math { pi, tau }
+import ./moves { Hop, Move, Offset }
+import ./points
+
+// A hop as the player sees it. A probe that repeats an earlier hop exactly adds no arrow.
+pub data Arrow { key index: Int, hop: Hop, group: Int? }
+
+pub type Notebook {
+  pub readonly frames: List<Move>,
+  groups: Map<Int, Int>,  // The group of each arrow that's been sorted, so none can be in two.
+}
+  claim every _, group in @groups { 0 <= group < @frames.size }
+
+pub Notebook is Json
+
+// The frames start small, in a circle near the page's edge.
+pub fn Notebook.new(count: Size) -> Notebook {
+  claim result.frames.size == count
+
+  frames = List.filled_by(count, group => {
+    at = points.polar(18.0, 0.7 * pi - tau * F64(group) / F64(count))
+    Move { x: nearest_offset(at.x), y: nearest_offset(at.y), radius: 5, turn: 0 }
+  })
+
+  Notebook { frames, groups: Map() }
+}
+
+pub fn nearest_offset(steps: F64) -> Offset {
+  steps.round().to_int_clamped(-moves.page_steps, moves.page_steps)
+}
+
+pub fn Notebook.group_of(self, arrow: Int) -> Int? { @groups.get(arrow) }
+
+pub fn Notebook.arrows(self, hops: [Hop]) -> List<Arrow> {
+  different = without_repeats(hops)
+  List.filled_by(different.size, index => Arrow {
+    index,
+    hop: different[index],
+    group: @group_of(index),
+  })
+}
+
+fn without_repeats(hops: [Hop]) -> List<Hop> {
+  claim every hop in hops { result.count_of(hop) == 1 }
+  claim every hop in result { hops.has(hop) }
+
+  var different = List<Hop>()
+  for hop in hops {
+    if not different.has(hop) { different.push(hop) }
+  }
+
+  different
+}
+
+// Moves an arrow into a group, or with none, out of all of them.
+pub fn Notebook.sort(edit self, arrow: Int, group: Int?) {
+  require if group is some(chosen) { 0 <= chosen < @frames.size } else { true }
+  claim @group_of(arrow) == group and @frames == old @frames
+  claim every other: Int { other == arrow or @group_of(other) == old @group_of(other) }
+
+  match group {
+    some(chosen) => @groups[arrow] = chosen
+    none => _ = @groups.swap_remove(arrow)
+  }
+}
+
+pub fn in_group(arrows: [Arrow], group: Int?) -> List<Arrow> {
+  arrows.filter(arrow => arrow.group == group)
+}

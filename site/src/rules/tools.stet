@@ -1,0 +1,5 @@
+// What a press on the board does.
+pub table Tool | label: Str {
+  probe        | "Probe"
+  sort         | "Sort"
+}

@@ -1,0 +1,54 @@
+// The controls beside the board.
+import icons { Icon }
+import widgets/tabs
+import ../game
+import ../rules/fleas
+import ../rules/tools { Tool }
+import ./probe_panel { ProbePanel }
+import ./sort_panel { SortPanel }
+
+pub view Desk() {
+  <section class="desk">
+    <hgroup>
+      <h2>{game.act.title}</h2>
+      <p class="facts">
+        "This flea knows " <strong>"{game.move_count} secret moves"</strong>
+        ". None goes unused for more than {fleas.patience(game.flea.secret)} probes in a row."
+      </p>
+    </hgroup>
+    <div class="tools">
+      <tabs.Tabs
+        id="tools"
+        aria-label="Tools"
+        items={Tool.all}
+        selected={game.tool}
+        on.select={game.choose_tool(value)}
+      >
+        view label(tool) { {tool.label} }
+      </tabs.Tabs>
+      <tabs.Panel id="tools">
+        match game.tool {
+          :probe => <ProbePanel/>
+          :sort => <SortPanel/>
+        }
+      </tabs.Panel>
+    </div>
+    <div class="row">
+      <p class="tally">{game.flea.hops.size.with_noun("probe", "probes")}</p>
+      <button
+        class="ghost small end"
+        disabled={not game.history.can_undo()}
+        on.click={game.undo_change()}
+      >
+        <Icon name={icons.undo_2}/>"Undo"
+      </button>
+      <button
+        class="ghost small"
+        disabled={not game.history.can_redo()}
+        on.click={game.redo_change()}
+      >
+        <Icon name={icons.redo_2}/>"Redo"
+      </button>
+    </div>
+  </section>
+}

@@ -1,0 +1,24 @@
+import ../game
+import ../probing
+import ../rules/points
+import ./wording
+
+pub view ProbePanel() {
+  <p>
+    <strong>"Click the page to set the flea down."</strong>
+    " It hops once, and won't say which move it used."
+  </p>
+  <button on.click={probing.hop()}>"Hop from {wording.place(points.of_spot(probing.spot))}"</button>
+  <p class="report" role="status">{latest_report()}</p>
+  <p class="tip">
+    "Try one spot several times, to see all the places it can lead. Then try a spot nearby. "
+    "The same move will land nearby too."
+  </p>
+}
+
+fn latest_report() -> Text {
+  latest = game.flea.hops.last() else return "The flea is waiting."
+  arrow = game.arrows.first_where(arrow => arrow.hop == latest) else return ""
+  again = if game.flea.hops.count(hop => hop == latest) > 1 { " again" } else { "" }
+  "Arrow {arrow.index + 1}{again}: {wording.hop(latest)}"
+}
