@@ -1,7 +1,8 @@
 // The player's theory: which group each arrow is in, and a frame for each group.
 import json { Json }
 import math { pi, tau }
-import ./moves { Hop, Move, Offset }
+import ./grips
+import ./moves { Hop, Move }
 import ./points
 
 // A hop as the player sees it. A probe that repeats an earlier hop exactly adds no arrow.
@@ -21,14 +22,10 @@ pub fn Notebook.new(count: Size) -> Notebook {
 
   frames = List.filled_by(count, group => {
     at = points.polar(18.0, 0.7 * pi - tau * F64(group) / F64(count))
-    Move { x: nearest_offset(at.x), y: nearest_offset(at.y), radius: 5, turn: 0 }
+    grips.centered(Move { x: 0, y: 0, radius: 5, turn: 0 }, at)
   })
 
   Notebook { frames, groups: Map() }
-}
-
-pub fn nearest_offset(steps: F64) -> Offset {
-  steps.round().to_int_clamped(-moves.page_steps, moves.page_steps)
 }
 
 pub fn Notebook.group_of(self, arrow: Int) -> Int? { @groups.get(arrow) }
@@ -66,6 +63,33 @@ pub fn Notebook.sort(edit self, arrow: Int, group: Int?) {
   }
 }
 
+pub fn Notebook.place(edit self, group: Int, frame: Move) {
+  require 0 <= group < @frames.size
+
+  @frames[group] = frame
+}
+
 pub fn in_group(arrows: [Arrow], group: Int?) -> List<Arrow> {
   arrows.filter(arrow => arrow.group == group)
 }
+
+// How a group's frame is doing. It's worked out from the arrows alone, and never from the secret.
+pub data Fit {
+  arrow_count: Int,
+  fitted_count: Int,
+  widest_gap: F64,
+  strays: List<Arrow>,  // Arrows in no group, which the frame fits too.
+}
+
+pub fn fit_of(arrows: [Arrow], group: Int, frame: Move) -> Fit {
+  own = in_group(arrows, group)
+  Fit {
+    arrow_count: own.size,
+    fitted_count: own.count(arrow => frame.explains(arrow.hop)),
+    widest_gap: own.map(arrow => grips.gap(frame, arrow.hop)).max() else 0.0,
+    strays: in_group(arrows, none).filter(arrow => frame.explains(arrow.hop)),
+  }
+}
+
+// One arrow isn't enough, since many frames can fit it.
+pub fn Fit.is_settled(self) -> Bool { @arrow_count >= 2 and @fitted_count == @arrow_count }

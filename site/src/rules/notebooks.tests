@@ -18,3 +18,15 @@ test "sorting an arrow into a group takes it out of its old one" {
   arrows = notebook.arrows([hop_to(5)])
   expect in_group(arrows, 0).is_empty() and in_group(arrows, 1).size == 1
 }
+
+test "a fit counts the group's own arrows, and finds loose ones that the frame explains" {
+  frame = Move { x: 0, y: 0, radius: 12, turn: 0 }
+  hops = [20, 40, 60].map(x => Hop { from: Spot { x }, to: frame.land(Spot { x }) })
+  var notebook = Notebook(2)
+  notebook.sort(0, 0)
+  notebook.sort(2, 1)
+  notebook.sort(3, 0)
+  fit = fit_of(notebook.arrows(hops + [hop_to(3 * moves.grains_per_step)]), 0, frame)
+  expect fit.arrow_count == 2 and fit.fitted_count == 1 and fit.widest_gap.is_near(3.0, 1e-9)
+  expect fit.strays.map(arrow => arrow.index) == [1] and not fit.is_settled()
+}
