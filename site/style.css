@@ -57,6 +57,9 @@ main {
 
 #board { display: block; width: 100%; aspect-ratio: 1; cursor: crosshair; touch-action: manipulation; }
 #board:not([data-tool="probe"]) { cursor: default; touch-action: none; }
+#board.grabbable[data-tool="sort"] { cursor: pointer; }
+#board.grabbable[data-tool="fit"] { cursor: grab; }
+#board.grabbable[data-tool="fit"]:active { cursor: grabbing; }
 
 /* The desk */
 
@@ -106,6 +109,11 @@ h2 { margin: 0; font: 700 1.9rem/1.2 var(--font-heading); }
   font-weight: 700;
 }
 .arrows small { color: inherit; font-size: 0.65rem; }
+
+.dials { display: grid; grid-template-columns: 1fr 1fr; gap: 0.2rem 1.2rem; }
+.dial { display: flex; align-items: center; }
+.dial span { flex: 1; color: var(--quiet); }
+.dial output { min-width: 2.9rem; text-align: center; font-variant-numeric: tabular-nums; }
 
 @media (max-width: 52rem) {
   .theater > header { padding-inline: 0.75rem; }

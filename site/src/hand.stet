@@ -1,4 +1,5 @@
 // Passes the pointer's events on the board to the tool that's in use.
+import ./fitting
 import ./game
 import ./pictures/scenes
 import ./probing
@@ -11,6 +12,7 @@ data Press { id: Int, tool: Tool }
 
 // Where the pointer is, while it's over the board.
 pub var pointer: Point? = none
+pub var can_grab = false
 
 // Only one pointer works at a time, so a second finger can't take over a drag.
 var held: Press? = none
@@ -19,16 +21,28 @@ pub fn press(event: PointerEvent) {
   if event.button != 0 or is_another(event) { return }
   @held = Press { id: event.id, tool: game.tool }
   @pointer = point_under(event)
-  if game.tool == :sort { sorting.start_sweep(point_under(event), reach(event)) }
+  match game.tool {
+    :probe => {}
+    :sort => sorting.start_sweep(point_under(event), reach(event))
+    :fit => fitting.start_drag(point_under(event), reach(event))
+  }
 }
 
 pub fn move(event: PointerEvent) {
   if is_another(event) { return }
   point = point_under(event)
   @pointer = point
-  if game.tool == :sort {
-    sorting.highlight(touches.arrow_at(game.arrows, point, reach(event))?.index)
-    sorting.sweep_to(point, reach(event))
+  match game.tool {
+    :probe => {}
+    :sort => {
+      sorting.highlight(touches.arrow_at(game.arrows, point, reach(event))?.index)
+      @can_grab = sorting.highlighted is not none
+      sorting.sweep_to(point, reach(event))
+    }
+    :fit => {
+      fitting.drag_to(point, reach(event))
+      @can_grab = fitting.can_grab(point, reach(event))
+    }
   }
 }
 

@@ -59,3 +59,8 @@ pub fn probe_fully(tab: BrowserTab, x: F64, y: F64) {
 }
 
 pub fn summaries(tab: BrowserTab) -> List<Text> { tab.texts(css(".groups small")) }
+
+// The chosen frame's across, up, size and turn.
+pub fn dials(tab: BrowserTab) -> List<Text> { tab.texts(css(".dial output")) }
+
+pub fn report(tab: BrowserTab) -> Text { tab.texts(css(".report")).join(" ") }

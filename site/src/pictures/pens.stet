@@ -1,7 +1,7 @@
 // A canvas's pen, which takes positions in the page's steps and sizes in the screen's pixels.
 import browser
 import math { tau }
-import ../rules/fractals { Crop }
+import ../rules/fractals { Crop, Dot }
 import ../rules/points { Point }
 
 pub data Pen { context: CanvasRenderingContext2D, width: F64, crop: Crop }
@@ -64,6 +64,18 @@ pub fn Pen.label(self, text: Str, at: Point, pixels: F64, color: Str) {
   @context.text_baseline = :middle
   @context.fill_style = color
   @context.fill_text(text, @pixel(at).x, @pixel(at).y + 0.5)
+}
+
+// Paints each dot in the color of its move. Changing color is slow, so it takes a move at a time.
+pub fn Pen.speckle(self, dots: [Dot], colors: [Literal], pixels: F64) {
+  for move, color in colors {
+    @context.fill_style = color
+    for dot in dots {
+      if dot.move != move { continue }
+      at = @pixel(dot.at)
+      @context.fill_rect(at.x - pixels / 2.0, at.y - pixels / 2.0, pixels, pixels)
+    }
+  }
 }
 
 pub fn Pen.faded(self, opacity: F64, draw: fn()) {

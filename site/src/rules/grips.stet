@@ -18,6 +18,8 @@ pub fn gap(frame: Move, hop: Hop) -> F64 {
   ring_of(frame, hop).distance_to(points.of_landing(hop.to))
 }
 
+pub fn is_pinned(frame: Move, hop: Hop) -> Bool { gap(frame, hop) <= pinned_gap }
+
 // The frame's star or ring that's nearest the pointer, if any is in reach.
 pub fn handle_at(frame: Move, hops: [Hop], pointer: Point, reach: F64) -> Grip? {
   to_star = star_of(frame).distance_to(pointer)
@@ -34,7 +36,7 @@ pub fn handle_at(frame: Move, hops: [Hop], pointer: Point, reach: F64) -> Grip? 
 // Once one ring is on its landing, dragging another swings the frame round it.
 fn pivot_for(frame: Move, hops: [Hop], held: Hop) -> Hop? {
   hops
-    .filter(hop => hop.from != held.from and gap(frame, hop) <= pinned_gap)
+    .filter(hop => hop.from != held.from and is_pinned(frame, hop))
     .min_by(hop => gap(frame, hop))
 }
 

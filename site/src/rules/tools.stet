@@ -2,4 +2,5 @@
 pub table Tool | label: Str {
   probe        | "Probe"
   sort         | "Sort"
+  fit          | "Fit"
 }

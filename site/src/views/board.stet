@@ -3,7 +3,7 @@ import browser
 import ../game
 import ../hand
 import ../pictures/pens { Pen }
-import ../pictures/scenes { Scene }
+import ../pictures/scenes { Overlay, Scene }
 import ../probing
 import ../rules/points
 import ../sorting
@@ -11,13 +11,14 @@ import ../sorting
 pub view Board() {
   var resize_count = 0
 
-  live scene = Scene {
-    tool: game.tool,
-    arrows: game.arrows,
-    highlighted: if game.tool == :sort { sorting.highlighted } else { none },
-    flea_at: points.of_spot(hand.pointer.map(at => points.nearest_spot(at)) else probing.spot),
-    flight: probing.flight,
+  live overlay: Overlay = match game.tool {
+    :probe =>
+      :probing(points.of_spot(hand.pointer.map(at => points.nearest_spot(at)) else probing.spot))
+    :sort => :sorting(sorting.highlighted)
+    :fit => :fitting(game.notebook.frames, game.group)
   }
+
+  live scene = Scene { arrows: game.arrows, overlay: @overlay, flight: probing.flight }
 
   task paint {
     restart on @scene, @resize_count
@@ -33,6 +34,7 @@ pub view Board() {
     aria-label="The page, with {game.flea.hops.size.with_noun("hop", "hops")} on it"
     on.mount={ResizeObserver(_ => @resize_count += 1).observe(element)}
     data-tool={game.tool.name}
+    class.grabbable={hand.can_grab}
     on.pointerdown={hand.press(event)}
     on.pointermove={hand.move(event)}
     on.pointerup={hand.lift(event)}

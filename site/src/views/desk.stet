@@ -4,6 +4,7 @@ import widgets/tabs
 import ../game
 import ../rules/fleas
 import ../rules/tools { Tool }
+import ./fit_panel { FitPanel }
 import ./probe_panel { ProbePanel }
 import ./sort_panel { SortPanel }
 
@@ -30,6 +31,7 @@ pub view Desk() {
         match game.tool {
           :probe => <ProbePanel/>
           :sort => <SortPanel/>
+          :fit => <FitPanel/>
         }
       </tabs.Panel>
     </div>

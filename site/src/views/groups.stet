@@ -23,5 +23,10 @@ pub view Groups() {
 }
 
 fn summary(group: Int) -> Text {
-  notebooks.in_group(game.arrows, group).size.with_noun("arrow", "arrows")
+  fit = notebooks.fit_of(game.arrows, group, game.notebook.frames[group])
+  if fit.is_settled() {
+    "✓ {fit.arrow_count} fit"
+  } else {
+    fit.arrow_count.with_noun("arrow", "arrows")
+  }
 }

@@ -1,0 +1,105 @@
+import test_tabs { BrowserTab, css }
+import ./helpers {
+  click_at, color_at, dials, drag_through, hold_through, open_game, probe_fully, red, report,
+  summaries,
+}
+
+with test_tabs
+
+// Frame A starts at (-11, 15), with a radius of 5.
+const start: List<Text> = ["−11", "15", "5/24", "0°"]
+
+fn open_fit() -> BrowserTab {
+  tab = open_game()
+  tab.click("Fit")
+  tab
+}
+
+// Group A gets the top move's arrows from (0, 0) and from (12, 0), and its third is left loose.
+fn with_top_arrows() -> BrowserTab {
+  tab = open_game()
+  for x in [0.0, 12.0, -12.0] { probe_fully(tab, x, 0.0) }
+  tab.click("Sort")
+  drag_through(tab, [(0.0, 12.0), (6.0, 12.0)])
+  tab.click("Fit")
+  tab
+}
+
+test "dragging two rings onto their numbers fits the frame, which then finds the loose arrow" {
+  tab = with_top_arrows()
+
+  // The second ring starts at (-8.5, 15), and its hop landed at (6, 12).
+  expect report(tab) == "Frame A fits 0 of 2 arrows. Its worst ring is 14.8 steps out."
+  drag_through(tab, [(-11.0, 15.0), (0.4, 12.3)])
+  expect dials(tab) == ["0", "12", "5/24", "0°"]
+  expect report(tab) == "Frame A fits 1 of 2 arrows. Its worst ring is 3.5 steps out."
+  drag_through(tab, [(2.5, 12.0), (6.4, 11.5)])
+  expect dials(tab) == ["0", "12", "12/24", "0°"]
+  expect report(tab) == "Frame A fits its 2 arrows exactly."
+  tab.click("Collect 1 loose arrow that it fits")
+  expect summaries(tab) == ["✓ 3 fit", "0 arrows", "0 arrows"]
+}
+
+test "a frame is moved by its body, sized and turned by its star, and drawn where it's put" {
+  tab = open_fit()
+  expect dials(tab) == start
+  drag_through(tab, [(-10.0, 14.0), (5.0, -3.0)])
+  drag_through(tab, [(4.0, 3.0), (-6.0, -2.0)])
+  expect dials(tab) == ["4", "−2", "10/24", "90°"]
+
+  // These points are on the rim, away from where the faint axes blend with it.
+  expect color_at(tab, 10.0, 6.0) == red and color_at(tab, -2.0, -10.0) == red
+  expect color_at(tab, -6.0, -2.65) == "#f2c14e"
+}
+
+test "the buttons change a frame a step at a time, and stop at its limits" {
+  tab = open_fit()
+  for name in ["Move right", "Move down", "Move down", "Turn clockwise", "Shrink", "Shrink"] {
+    tab.click(name)
+  }
+
+  expect dials(tab) == ["−10", "13", "3/24", "−5°"]
+  expect tab.is_disabled("Shrink") and not tab.is_disabled("Grow")
+}
+
+test "pressing another frame chooses its group, and moves only that frame" {
+  tab = open_fit()
+  drag_through(tab, [(18.0, 2.0), (10.0, 2.0)])
+  expect tab.texts(css(".groups [aria-pressed=true] b")) == ["B"]
+  expect dials(tab) == ["10", "2", "5/24", "0°"]
+  tab.click("Group A 0 arrows")
+  expect dials(tab) == start
+}
+
+test "one arrow doesn't settle a frame" {
+  tab = with_top_arrows()
+  tab.click("Sort")
+  click_at(tab, 6.0, 12.0)
+  tab.click("Fit")
+  drag_through(tab, [(-11.0, 15.0), (0.0, 12.0)])
+  expect report(tab) == "Frame A fits its one arrow. It takes two to settle the size and the turn."
+  expect summaries(tab) == ["1 arrow", "0 arrows", "0 arrows"]
+}
+
+test "a second finger can't take over a drag, and a canceled touch puts the frame back" {
+  tab = open_fit()
+  step = tab.bounding_box(css("#board")).width / 52.4
+  tab.finger_down(css("#board"), 15.2 * step, 11.2 * step)
+  tab.finger_move(css("#board"), 26.2 * step, 26.2 * step)
+  tab.finger_down(css("#board"), 44.2 * step, 24.2 * step, finger: 2)
+  tab.finger_move(css("#board"), 40.2 * step, 30.2 * step, finger: 2)
+  tab.finger_up(finger: 2)
+  expect dials(tab) == ["0", "0", "5/24", "0°"]
+  tab.cancel_touch()
+  expect dials(tab) == start and tab.is_disabled("Undo")
+}
+
+test "Undo in the middle of a drag ends the drag" {
+  tab = open_fit()
+  tab.click("Grow")
+  hold_through(tab, [(-11.0, 15.0), (0.0, 0.0)])
+  tab.press_in("Undo", "enter")
+  helpers.point_at(tab, 5.0, 5.0)
+  tab.pointer_up()
+  expect dials(tab) == start
+}

@@ -1,0 +1,75 @@
+import icons { Icon }
+import ../fitting
+import ../game
+import ../pictures/colors
+import ../rules/grips { Dial }
+import ../rules/moves { Move }
+import ../rules/notebooks { Fit }
+import ../rules/turns
+import ./groups { Groups }
+import ./wording
+
+pub view FitPanel() {
+  <p>
+    <strong>"Drag a white ring onto its number, and then another."</strong>
+    " A ring shows where the frame would land that hop. You can also drag the frame, or its star."
+  </p>
+  <Groups/>
+  <div class="dials">
+    for dial in Dial.all { <Stepper dial={dial}/> }
+  </div>
+  <p class="report" role="status">{report(colors.hue(game.group).letter, fitting.fit)}</p>
+  if not fitting.fit.strays.is_empty() {
+    <button on.click={fitting.collect_strays()}>
+      "Collect {fitting.fit.strays.size.with_noun("loose arrow", "loose arrows")} that it fits"
+    </button>
+  }
+}
+
+view Stepper(dial: Dial) {
+  <div class="dial" role="group" aria-label={dial.label}>
+    <span>{dial.label}</span>
+    <Nudge dial={dial} steps={-1}/>
+    <output>{reading(fitting.frame, dial)}</output>
+    <Nudge dial={dial} steps={1}/>
+  </div>
+}
+
+view Nudge(dial: Dial, steps: i8) {
+  <button
+    class="ghost icon small"
+    aria-label={if steps < 0 { dial.less } else { dial.more }}
+    aria-disabled={grips.nudged(fitting.frame, dial, steps) is none}
+    on.click={fitting.nudge(dial, steps)}
+  >
+    <Icon name={if steps < 0 { icons.minus } else { icons.plus }}/>
+  </button>
+}
+
+fn reading(frame: Move, dial: Dial) -> Text {
+  match dial {
+    :across => wording.steps(F64(frame.x))
+    :up => wording.steps(F64(frame.y))
+    :size => "{frame.radius}/{moves.page_steps}"
+    :turn => "{wording.steps(F64(turns.degrees(frame.turn)))}°"
+  }
+}
+
+fn report(letter: Str, fit: Fit) -> Text {
+  if fit.arrow_count == 0 {
+    return "Frame {letter} has no rings yet. Sort some arrows into its group."
+  }
+
+  if fit.is_settled() {
+    return "Frame {letter} fits its {fit.arrow_count} arrows exactly."
+  }
+
+  if fit.fitted_count == fit.arrow_count {
+    return "Frame {letter} fits its one arrow. It takes two to settle the size and the turn."
+  }
+
+  // A miss that's too small to see still isn't a fit, so it's never shown as 0.
+  gap = wording.steps(max(fit.widest_gap, 0.1))
+  "Frame {letter} fits {fit.fitted_count} of {fit.arrow_count.with_noun("arrow", "arrows")}. "
+    + "Its worst ring is {gap} {if gap == "1" { "step" } else { "steps" }} out."
+}
