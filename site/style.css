@@ -115,6 +115,36 @@ h2 { margin: 0; font: 700 1.9rem/1.2 var(--font-heading); }
 .dial span { flex: 1; color: var(--quiet); }
 .dial output { min-width: 2.9rem; text-align: center; font-variant-numeric: tabular-nums; }
 
+.curtain { height: 3rem; font: 700 1.2rem var(--font-heading); }
+
+/* The show */
+
+dialog { border: 1px solid var(--seam); background: var(--night); color: var(--paper); }
+dialog::backdrop { background: rgb(8 5 12 / 0.88); backdrop-filter: blur(6px); }
+
+dialog.show {
+  width: min(100vw - 1rem, max(200dvh - 33rem, 36rem), 80rem);
+  max-width: none;
+  max-height: calc(100dvh - 1rem);
+  gap: 0.5rem;
+  padding: 1rem;
+  text-align: center;
+}
+.show > *, .show figure { margin: 0; }
+.show footer { display: flex; flex-wrap: wrap; justify-content: center; gap: 0.5rem; }
+.easels { display: grid; grid-template-columns: 1fr 1fr; gap: clamp(0.4rem, 2vw, 1rem); }
+.easels figcaption { margin: 0 0 0.4rem; color: var(--gold); font: 700 1.15rem var(--font-heading); }
+.easel { position: relative; aspect-ratio: 1; border-radius: 0.8rem; background: radial-gradient(#1f1430, #0a0710 75%); }
+.easel canvas { position: absolute; inset: 0; width: 100%; height: 100%; }
+.hop-count { color: var(--quiet); font-variant-numeric: tabular-nums; }
+
+.verdict { display: grid; align-content: center; justify-items: center; gap: 0.35rem; min-height: 6.4rem; }
+.verdict h2 { font: 700 1.7rem/1.2 var(--font-heading); }
+.verdict p { margin: 0; color: var(--quiet); }
+.marks { display: flex; flex-wrap: wrap; justify-content: center; gap: 0.2rem 1.2rem; margin: 0; padding: 0; list-style: none; }
+.marks li { margin: 0; }
+.marks b { color: var(--glow); }
+
 @media (max-width: 52rem) {
   .theater > header { padding-inline: 0.75rem; }
   h1 { font-size: 1.1rem; }

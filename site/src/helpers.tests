@@ -64,3 +64,19 @@ pub fn summaries(tab: BrowserTab) -> List<Text> { tab.texts(css(".groups small")
 pub fn dials(tab: BrowserTab) -> List<Text> { tab.texts(css(".dial output")) }
 
 pub fn report(tab: BrowserTab) -> Text { tab.texts(css(".report")).join(" ") }
+
+// Gives the first act's frames A, B and C these middles and a radius of 12, by dragging each body
+// and then its star.
+pub fn place_frames(tab: BrowserTab, middles: [(F64, F64)]) {
+  tab.click("Fit")
+  starts = [(-11.0, 15.0), (18.0, 2.0), (-7.0, -16.0)]
+  for group, (x, y) in middles {
+    tab.click(css(".groups button:nth-child({group + 1})"))
+    drag_through(tab, [starts[group], (x, y)])
+    drag_through(tab, [(x, y + 5.0), (x, y + 12.0)])
+  }
+}
+
+pub fn solve_debut(tab: BrowserTab) {
+  place_frames(tab, [(10.0, -6.0), (0.0, 12.0), (-10.0, -6.0)])
+}

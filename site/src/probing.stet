@@ -1,5 +1,6 @@
 // Setting the flea down, and its flight.
 import ./game
+import ./pace
 import ./pictures/scenes { Flight }
 import ./rules/moves { Spot }
 import ./rules/points { Point }
@@ -15,7 +16,7 @@ pub fn hop() {
   arrow_count = game.arrows.size
   game.probe(@spot)
   latest = game.flea.hops.last() else return
-  if not Window.matches_media("(prefers-reduced-motion: reduce)") {
+  if not pace.prefers_stillness() {
     fly(Flight { hop: latest, is_new: game.arrows.size > arrow_count })
   }
 }

@@ -3,6 +3,7 @@ pub const pencil: Literal = "#5f5348"
 pub const ruling = "#cdbb98"
 pub const crimson = "#b3282d"
 pub const gold = "#f2c14e"
+pub const pale: Literal = "#d9d2e3"
 pub const night = "#17111f"
 
 // Each group has an ink for the paper, and a brighter glow for the dark.

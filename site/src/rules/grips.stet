@@ -35,9 +35,7 @@ pub fn handle_at(frame: Move, hops: [Hop], pointer: Point, reach: F64) -> Grip? 
 
 // Once one ring is on its landing, dragging another swings the frame round it.
 fn pivot_for(frame: Move, hops: [Hop], held: Hop) -> Hop? {
-  hops
-    .filter(hop => hop.from != held.from and is_pinned(frame, hop))
-    .min_by(hop => gap(frame, hop))
+  hops.filter(hop => hop.from != held.from and is_pinned(frame, hop)).min_by(hop => gap(frame, hop))
 }
 
 // The frame that a press picks up. A rim comes first, so that a large frame can't hide a small one.

@@ -82,6 +82,9 @@ proof fn candidate_is_enough(a: Move, b: Move, spot: Spot) {
 // How many of the secret moves are among the frames.
 pub fn Secret.count_found(self, frames: [Move]) -> Int { @moves.count(move => frames.has(move)) }
 
+// For each secret move, the first frame that matches it.
+pub fn Secret.finders(self, frames: [Move]) -> List<Int?> { @moves.map(move => frames.find(move)) }
+
 pub fn Secret.is_answered_by(self, frames: [Move]) -> Bool {
   claim result == is_permutation(frames, @moves)
 

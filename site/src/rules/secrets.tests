@@ -13,6 +13,7 @@ test "an answer may list the moves in any order" {
 
 test "a move that's listed twice is only found once" {
   expect triangle().count_found([top, top, left]) == 2
+  expect triangle().finders([top, top, left]) == [0, 2, none]
   expect not triangle().is_answered_by([top, top, left])
   expect not triangle().is_answered_by([top, left, right, top])
 }

@@ -2,13 +2,26 @@
 import icons { Icon }
 import widgets/tabs
 import ../game
+import ../hand
 import ../rules/fleas
 import ../rules/tools { Tool }
 import ./fit_panel { FitPanel }
 import ./probe_panel { ProbePanel }
+import ./show { Billing, Show }
 import ./sort_panel { SortPanel }
 
 pub view Desk() {
+  var billing: Billing? = none
+
+  fn start_show() {
+    hand.let_go()
+    @billing = Billing {
+      secret: game.flea.secret,
+      frames: game.notebook.frames,
+      picture: game.act.picture,
+    }
+  }
+
   <section class="desk">
     <hgroup>
       <h2>{game.act.title}</h2>
@@ -52,5 +65,9 @@ pub view Desk() {
         <Icon name={icons.redo_2}/>"Redo"
       </button>
     </div>
+    <button class="primary curtain" on.click={start_show()}>
+      <Icon name={icons.sparkles}/>"Start the show"
+    </button>
+    if @billing is some(billing) { <Show billing={billing} on.close={@billing = none}/> }
   </section>
 }

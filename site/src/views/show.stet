@@ -1,0 +1,62 @@
+// The show, in which both fleas hop fifty thousand times and the answer is judged.
+import widgets/dialog
+import ../pace
+import ../pictures/colors
+import ../pictures/portraits
+import ../rules/moves { Move }
+import ../rules/secrets { Secret }
+import ./easel { Easel }
+
+// A show keeps the frames that it began with.
+pub data Billing { secret: Secret, frames: List<Move>, picture: Text }
+
+pub view Show(billing: Billing, on.close) {
+  live pair = portraits.pair(billing.secret, billing.frames)
+  live hidden = Frozen.of(@pair.0)
+  live guessed = Frozen.of(@pair.1)
+  live counter = pace.counter()
+
+  <dialog.Dialog class="show" aria-label="The show" on.close={on.close()}>
+    <div class="easels">
+      <figure>
+        <figcaption>"The secret flea"</figcaption>
+        <Easel portrait={@hidden} hops={@counter.hops} label="The hidden fractal"/>
+      </figure>
+      <figure>
+        <figcaption>"Your flea"</figcaption>
+        <Easel portrait={@guessed} hops={@counter.hops} label="Your fractal"/>
+      </figure>
+    </div>
+    <p class="hop-count">"{@counter.hops.to_int_clamped().with_commas()} hops each"</p>
+    <div class="verdict" role="status">
+      if @counter.is_done { <Verdict billing={billing}/> }
+    </div>
+    <footer>
+      if not @counter.is_done {
+        <button on.click={@counter.skip()}>"Skip to the end"</button>
+      }
+      <button on.click={on.close()}>"Back to the page"</button>
+    </footer>
+  </dialog.Dialog>
+}
+
+view Verdict(billing: Billing) {
+  Billing { secret, frames, .. } = billing
+
+  if secret.is_answered_by(frames) {
+    <h2>"Bravo! It's {billing.picture}."</h2>
+    return
+  }
+
+  <h2>"You've found {secret.count_found(frames)} of the {secret.moves.size} moves."</h2>
+  <ul class="marks">
+    for group in 0..frames.size {
+      hue = colors.hue(group)
+      <li style.--glow={hue.glow}>
+        <b>{hue.letter}</b>
+        if secret.finders(frames).has(group) { " ✓ found" } else { " not yet" }
+      </li>
+    }
+  </ul>
+  <p>"The pale parts come from moves that you haven't found. A frame's turn has to match too."</p>
+}
