@@ -15,7 +15,7 @@
 }
 
 /* The look's own surfaces take the theater's colors. */
-:root, .dark {
+.theater {
   --background: var(--night);
   --card: var(--velvet);
   --popover: var(--velvet);
@@ -66,7 +66,8 @@ main {
 .desk { display: grid; gap: 0.9rem; }
 .desk p { margin: 0; }
 h2 { margin: 0; font: 700 1.9rem/1.2 var(--font-heading); }
-.facts, .tally { color: var(--quiet); }
+.desk > header { display: grid; grid-template-columns: 1fr auto; align-items: center; gap: 0.2rem 0.5rem; }
+.facts { grid-column: 1 / -1; color: var(--quiet); }
 .facts strong { color: var(--paper); }
 
 .tools { border: 1px solid var(--seam); border-radius: 0.9rem; background: var(--velvet); }
@@ -115,6 +116,14 @@ h2 { margin: 0; font: 700 1.9rem/1.2 var(--font-heading); }
 .dial span { flex: 1; color: var(--quiet); }
 .dial output { min-width: 2.9rem; text-align: center; font-variant-numeric: tabular-nums; }
 
+.toolbar { display: flex; align-items: center; gap: 0.2rem; }
+.toolbar p { flex: 1; }
+.par { color: var(--quiet); }
+
+.stars { display: inline-flex; gap: 0.15rem; }
+.star { width: 1.2rem; height: 1.2rem; color: #7a6990; }
+.star.lit { color: var(--gold); fill: var(--gold); }
+
 .curtain { height: 3rem; font: 700 1.2rem var(--font-heading); }
 
 /* The show */
@@ -143,6 +152,8 @@ dialog.show {
 .verdict p { margin: 0; color: var(--quiet); }
 .marks { display: flex; flex-wrap: wrap; justify-content: center; gap: 0.2rem 1.2rem; margin: 0; padding: 0; list-style: none; }
 .marks li { margin: 0; }
+.honor { display: flex; align-items: center; gap: 0.35rem; color: var(--quiet); }
+.honor.earned { color: var(--paper); }
 .marks b { color: var(--glow); }
 
 @media (max-width: 52rem) {

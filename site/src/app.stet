@@ -1,3 +1,4 @@
+import widgets/dialog
 import widgets/tooltips
 import ./views/board { Board }
 import ./views/desk { Desk }
@@ -9,6 +10,7 @@ view Page() {
       <Board/>
       <Desk/>
     </main>
+    <dialog.ConfirmDialog/>
     <tooltips.Tooltips/>
   </div>
 }

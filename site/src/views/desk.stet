@@ -1,35 +1,35 @@
 // The controls beside the board.
 import icons { Icon }
+import widgets/dialog
 import widgets/tabs
 import ../game
 import ../hand
+import ../rules/attempts
 import ../rules/fleas
 import ../rules/tools { Tool }
 import ./fit_panel { FitPanel }
 import ./probe_panel { ProbePanel }
 import ./show { Billing, Show }
 import ./sort_panel { SortPanel }
+import ./stars { StarRow }
 
 pub view Desk() {
   var billing: Billing? = none
 
   fn start_show() {
     hand.let_go()
-    @billing = Billing {
-      secret: game.flea.secret,
-      frames: game.notebook.frames,
-      picture: game.act.picture,
-    }
+    @billing = Billing { puzzle: game.puzzle, frames: game.notebook.frames, award: game.judge() }
   }
 
   <section class="desk">
-    <hgroup>
-      <h2>{game.act.title}</h2>
+    <header>
+      <h2>{game.puzzle.title}</h2>
+      <StarRow count={game.progress.stars_for(game.puzzle.id)}/>
       <p class="facts">
         "This flea knows " <strong>"{game.move_count} secret moves"</strong>
-        ". None goes unused for more than {fleas.patience(game.flea.secret)} probes in a row."
+        ". None goes unused for more than {fleas.patience(game.puzzle.secret)} probes in a row."
       </p>
-    </hgroup>
+    </header>
     <div class="tools">
       <tabs.Tabs
         id="tools"
@@ -48,26 +48,49 @@ pub view Desk() {
         }
       </tabs.Panel>
     </div>
-    <div class="row">
-      <p class="tally">{game.flea.hops.size.with_noun("probe", "probes")}</p>
-      <button
-        class="ghost small end"
-        disabled={not game.history.can_undo()}
-        on.click={game.undo_change()}
-      >
-        <Icon name={icons.undo_2}/>"Undo"
-      </button>
-      <button
-        class="ghost small"
-        disabled={not game.history.can_redo()}
-        on.click={game.redo_change()}
-      >
-        <Icon name={icons.redo_2}/>"Redo"
-      </button>
-    </div>
+    <Toolbar/>
     <button class="primary curtain" on.click={start_show()}>
       <Icon name={icons.sparkles}/>"Start the show"
     </button>
     if @billing is some(billing) { <Show billing={billing} on.close={@billing = none}/> }
   </section>
+}
+
+view Toolbar() {
+  <div class="toolbar">
+    <p>
+      <span class="tally">{game.flea.hops.size.with_noun("probe", "probes")}</span>
+      <span class="par">" · par {attempts.par(game.puzzle.secret)}"</span>
+    </p>
+    <IconButton
+      label="Undo"
+      icon={icons.undo_2}
+      disabled={not game.history.can_undo()}
+      on.click={game.undo_change()}
+    />
+    <IconButton
+      label="Redo"
+      icon={icons.redo_2}
+      disabled={not game.history.can_redo()}
+      on.click={game.redo_change()}
+    />
+    <IconButton label="Start over" icon={icons.eraser} on.click={await start_over()}/>
+  </div>
+}
+
+view IconButton(label: Str, icon: icons.Drawing, ...button) {
+  <button class="ghost icon" aria-label={label} data-tip={label} ...><Icon name={icon}/></button>
+}
+
+fn start_over() {
+  id = game.puzzle.id
+  is_sure = await dialog.confirm(
+    "Start this puzzle over?",
+    detail: "Its arrows are wiped, and its frames go back. You keep your stars.",
+    accept: "Wipe the page",
+    is_destructive: true,
+  )
+
+  // Back can open another puzzle while the question is up.
+  if is_sure and game.puzzle.id == id { game.start_over() }
 }

@@ -3,15 +3,18 @@ import widgets/dialog
 import ../pace
 import ../pictures/colors
 import ../pictures/portraits
+import ../rules/attempts { Award }
 import ../rules/moves { Move }
+import ../rules/puzzles { Puzzle }
 import ../rules/secrets { Secret }
 import ./easel { Easel }
+import ./stars { Star }
 
 // A show keeps the frames that it began with.
-pub data Billing { secret: Secret, frames: List<Move>, picture: Text }
+pub data Billing { puzzle: Puzzle, frames: List<Move>, award: Award }
 
 pub view Show(billing: Billing, on.close) {
-  live pair = portraits.pair(billing.secret, billing.frames)
+  live pair = portraits.pair(billing.puzzle.secret, billing.frames)
   live hidden = Frozen.of(@pair.0)
   live guessed = Frozen.of(@pair.1)
   live counter = pace.counter()
@@ -29,7 +32,11 @@ pub view Show(billing: Billing, on.close) {
     </div>
     <p class="hop-count">"{@counter.hops.to_int_clamped().with_commas()} hops each"</p>
     <div class="verdict" role="status">
-      if @counter.is_done { <Verdict billing={billing}/> }
+      if @counter.is_done and billing.award.is_solved {
+        <Applause puzzle={billing.puzzle} award={billing.award}/>
+      } else if @counter.is_done {
+        <Marks secret={billing.puzzle.secret} frames={billing.frames}/>
+      }
     </div>
     <footer>
       if not @counter.is_done {
@@ -40,14 +47,24 @@ pub view Show(billing: Billing, on.close) {
   </dialog.Dialog>
 }
 
-view Verdict(billing: Billing) {
-  Billing { secret, frames, .. } = billing
+view Applause(puzzle: Puzzle, award: Award) {
+  <h2>"Bravo! It's {puzzle.picture}."</h2>
+  <ul class="marks">
+    <Honor is_earned={award.is_solved}>"Every move found"</Honor>
+    <Honor is_earned={award.is_first_show}>"Right at the first show"</Honor>
+    <Honor is_earned={award.is_within_par}>"{attempts.par(puzzle.secret)} probes or fewer"</Honor>
+  </ul>
+}
 
-  if secret.is_answered_by(frames) {
-    <h2>"Bravo! It's {billing.picture}."</h2>
-    return
-  }
+view Honor(is_earned: Bool, children: view()) {
+  <li class="honor" class.earned={is_earned}>
+    <Star is_lit={is_earned}/>
+    if not is_earned { <span class="sr-only">"Missed: "</span> }
+    children()
+  </li>
+}
 
+view Marks(secret: Secret, frames: List<Move>) {
   <h2>"You've found {secret.count_found(frames)} of the {secret.moves.size} moves."</h2>
   <ul class="marks">
     for group in 0..frames.size {
