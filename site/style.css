@@ -156,8 +156,44 @@ dialog.show {
 .honor.earned { color: var(--paper); }
 .marks b { color: var(--glow); }
 
+/* The playbill */
+
+dialog.playbill { width: min(100vw - 1rem, 52rem); max-width: none; }
+dialog.playbill h2 { font: 700 1.7rem var(--font-heading); color: var(--gold); }
+.playbill ol { display: grid; grid-template-columns: repeat(4, 1fr); gap: 0.75rem; padding: 0; list-style: none; }
+.playbill li { margin: 0; }
+.playbill li a {
+  display: grid;
+  grid-template-columns: 1fr auto;
+  align-content: space-between;
+  gap: 0.3rem;
+  height: 100%;
+  padding: 0.5rem;
+  border: 1px solid var(--seam);
+  border-radius: 1rem;
+  background: var(--velvet);
+  color: inherit;
+  text-decoration: none;
+}
+.playbill li a:hover, .playbill li a[aria-current] { border-color: var(--gold); }
+.playbill .easel, .playbill li b { grid-column: 1 / -1; }
+.playbill li b { font: 700 1rem/1.2 var(--font-heading); }
+.playbill small { color: var(--quiet); }
+
+/* An unsolved act is behind a curtain. */
+.easel.veiled {
+  display: grid;
+  place-items: center;
+  background:
+    linear-gradient(transparent 40%, rgb(0 0 0 / 0.45)),
+    repeating-linear-gradient(90deg, #5c1219, #a0242b 9%, #5c1219 16.7%);
+  color: var(--gold);
+  font: 700 3.5rem var(--font-heading);
+}
+
 @media (max-width: 52rem) {
   .theater > header { padding-inline: 0.75rem; }
   h1 { font-size: 1.1rem; }
+  .playbill ol { grid-template-columns: 1fr 1fr; }
   main { grid-template-columns: minmax(0, min(36rem, 75dvh)); gap: 0.5rem; padding-inline: 0.5rem; }
 }

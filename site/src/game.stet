@@ -29,6 +29,11 @@ pub live move_count = @puzzle.secret.moves.size
 pub live notebook = @draft else @kept
 pub live arrows = @notebook.arrows(@flea.hops)
 
+pub fn open(take chosen: Puzzle) {
+  @puzzle = chosen
+  start_afresh()
+}
+
 pub fn probe(from: Spot) {
   (Puzzle { id, secret, .. }, roll) = (@puzzle, Random.below(fleas.die_faces))
   @saved.change(progress => progress.add_probe(id, secret, Probe { from, roll }))

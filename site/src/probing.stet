@@ -26,6 +26,12 @@ pub fn hop_from(point: Point) {
   hop()
 }
 
+pub fn reset() {
+  fly.stop()
+  @flight = none
+  @spot = Spot {}
+}
+
 action fly(takeoff: Flight) {
   restart if running
 

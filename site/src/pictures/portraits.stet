@@ -28,6 +28,11 @@ pub fn pair(secret: Secret, frames: [Move]) -> (Portrait, Portrait) {
   )
 }
 
+pub fn single(list: [Move], count: Size) -> Portrait {
+  dots = fractals.scatter(list, count: count)
+  Portrait { crop: with_margin(fractals.crop_of(dots)), colors: glows(list.size), dots }
+}
+
 fn glows(count: Size) -> List<Literal> { List.filled_by(count, group => colors.hue(group).glow) }
 
 fn with_margin(crop: Crop) -> Crop { Crop { ..crop, reach: crop.reach * 1.1 } }

@@ -1,9 +1,17 @@
 // A puzzle, and the id that names it in an address and in what's saved.
 import ./acts { Act }
+import ./attempts { Progress }
 import ./secrets { Secret }
 
 pub data Puzzle { id: Text, title: Text, picture: Text, secret: Secret }
 
 pub fn of_act(act: Act) -> Puzzle {
   Puzzle { id: act.name, title: act.title, picture: act.picture, secret: act.secret() }
+}
+
+pub fn find(id: Str) -> Puzzle? { Act.from_name(id).map(act => of_act(act)) }
+
+// The first act that has no stars yet, if there's one.
+pub fn next_act(progress: Progress) -> Act? {
+  Act.all.first_where(act => progress.stars_for(act.name) == 0)
 }

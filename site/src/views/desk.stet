@@ -4,6 +4,7 @@ import widgets/dialog
 import widgets/tabs
 import ../game
 import ../hand
+import ../probing
 import ../rules/attempts
 import ../rules/fleas
 import ../rules/tools { Tool }
@@ -92,5 +93,8 @@ fn start_over() {
   )
 
   // Back can open another puzzle while the question is up.
-  if is_sure and game.puzzle.id == id { game.start_over() }
+  if is_sure and game.puzzle.id == id {
+    probing.reset()
+    game.start_over()
+  }
 }

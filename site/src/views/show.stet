@@ -1,5 +1,7 @@
 // The show, in which both fleas hop fifty thousand times and the answer is judged.
 import widgets/dialog
+import ../address
+import ../game
 import ../pace
 import ../pictures/colors
 import ../pictures/portraits
@@ -43,6 +45,11 @@ pub view Show(billing: Billing, on.close) {
         <button on.click={@counter.skip()}>"Skip to the end"</button>
       }
       <button on.click={on.close()}>"Back to the page"</button>
+      if @counter.is_done
+          and billing.award.is_solved
+          and puzzles.next_act(game.progress) is some(act) {
+        <a class="button primary" href={address.link_to(act.name)}>"Next: {act.title}"</a>
+      }
     </footer>
   </dialog.Dialog>
 }
