@@ -179,6 +179,12 @@ dialog.playbill h2 { font: 700 1.7rem var(--font-heading); color: var(--gold); }
 .playbill .easel, .playbill li b { grid-column: 1 / -1; }
 .playbill li b { font: 700 1rem/1.2 var(--font-heading); }
 .playbill small { color: var(--quiet); }
+.playbill > header { display: flex; align-items: center; justify-content: space-between; }
+
+.sideshows { display: grid; grid-template-columns: repeat(auto-fit, minmax(17rem, 1fr)); gap: 0.75rem 2rem; }
+.sideshows section { display: flex; align-items: center; justify-content: space-between; gap: 0.75rem; }
+.sideshows p { margin: 0; color: var(--quiet); font-size: 0.85rem; }
+.sideshows button { flex: none; }
 
 /* An unsolved act is behind a curtain. */
 .easel.veiled {

@@ -1,6 +1,7 @@
 // A puzzle, and the id that names it in an address and in what's saved.
 import ./acts { Act }
 import ./attempts { Progress }
+import ./codes
 import ./secrets { Secret }
 
 pub data Puzzle { id: Text, title: Text, picture: Text, secret: Secret }
@@ -9,7 +10,11 @@ pub fn of_act(act: Act) -> Puzzle {
   Puzzle { id: act.name, title: act.title, picture: act.picture, secret: act.secret() }
 }
 
-pub fn find(id: Str) -> Puzzle? { Act.from_name(id).map(act => of_act(act)) }
+// An id is an act's name, or else the code of a secret.
+pub fn find(id: Str) -> Puzzle? {
+  if Act.from_name(id) is some(act) { return of_act(act) }
+  Puzzle { id, title: "A Wild Flea", picture: "a perfect match", secret: try codes.read_secret(id) }
+}
 
 // The first act that has no stars yet, if there's one.
 pub fn next_act(progress: Progress) -> Act? {

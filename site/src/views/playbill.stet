@@ -1,21 +1,26 @@
 // The list of acts. One that's been solved shows its picture.
+import icons { Icon }
 import widgets/dialog
 import ../address
 import ../game
 import ../pictures/portraits
 import ../rules/acts { Act }
 import ./easel { Easel }
+import ./sideshows { Sideshows }
 import ./stars { StarRow }
 
 const thumbnail_dots = 12_000
 
 pub view Playbill(on.close) {
   <dialog.Dialog class="playbill" aria-label="The playbill" on.close={on.close()}>
-    <h2>"The playbill"</h2>
+    <header>
+      <h2>"The playbill"</h2>
+      <button class="ghost icon" aria-label="Close" on.click={on.close()}><Icon name={icons.x}/></button>
+    </header>
     <ol>
       for act in Act.all { <li><ActCard act={act} on.choose={on.close()}/></li> }
     </ol>
-    <footer><button on.click={on.close()}>"Close"</button></footer>
+    <Sideshows on.choose={on.close()}/>
   </dialog.Dialog>
 }
 

@@ -1,0 +1,37 @@
+import test_tabs { css }
+import ../helpers { click_at, open_game, place_frames, report }
+
+with test_tabs
+
+test "a wild flea is a new puzzle, whose work outlasts a reload" {
+  tab = open_game()
+  tab.click("Acts")
+  tab.click("Catch a wild flea")
+  click_at(tab, 3.0, 3.0)
+  first = report(tab)
+  tab.reload()
+  expect tab.texts(css(".desk h2")) == ["A Wild Flea"] and report(tab) == first
+  tab.click("Acts")
+  tab.click("Catch a wild flea")
+  expect tab.texts(css(".tally")) == ["0 probes"]
+}
+
+test "a dare's link opens a puzzle whose answer is the frames that made it" {
+  middles = [(0.0, 0.0), (8.0, 8.0), (-12.0, 0.0)]
+  tab = open_game()
+  place_frames(tab, middles)
+  tab.click("Acts")
+  tab.click("Copy a dare")
+  (_, query) = (tab.copied() else panic("the link was copied")).cut('?')
+  tab.visit("/?{query else panic("the link has a query")}")
+  place_frames(tab, middles.reversed())
+  tab.click("Start the show")
+  expect tab.texts(css(".verdict h2")) == ["Bravo! It's a perfect match."]
+}
+
+test "frames that don't make a fair puzzle can't be a dare" {
+  tab = open_game()
+  place_frames(tab, [(0.0, 0.0), (0.0, 0.0)])
+  tab.click("Acts")
+  expect not tab.is_visible("Copy a dare") and tab.has_text(css(".sideshows"), "no two can make")
+}
