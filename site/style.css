@@ -55,7 +55,7 @@ main {
   padding: 0 1.5rem 1rem;
 }
 
-#board { display: block; width: 100%; aspect-ratio: 1; cursor: crosshair; touch-action: manipulation; }
+#board { display: block; border-radius: 1rem; width: 100%; aspect-ratio: 1; cursor: crosshair; touch-action: manipulation; }
 #board:not([data-tool="probe"]) { cursor: default; touch-action: none; }
 #board.grabbable[data-tool="sort"] { cursor: pointer; }
 #board.grabbable[data-tool="fit"] { cursor: grab; }

@@ -3,6 +3,7 @@ import widgets/dialog
 import widgets/toasts
 import widgets/tooltips
 import ./game
+import ./keys
 import ./views/board { Board }
 import ./views/desk { Desk }
 import ./views/playbill { Playbill }
@@ -10,7 +11,7 @@ import ./views/playbill { Playbill }
 view Page() {
   var shows_playbill = false
 
-  <div class="theater dark">
+  <div class="theater dark" on.keydown={keys.press_anywhere(event)}>
     <title>"{game.puzzle.title} · The Flea's Secret Hops"</title>
     <header>
       <h1>"The Flea's Secret Hops"</h1>

@@ -11,8 +11,11 @@ import ./sorting
 data Press { id: Int, tool: Tool }
 
 // Where the pointer is, while it's over the board.
-pub var pointer: Point? = none
+var pointer: Point? = none
 pub var can_grab = false
+
+// The flea follows the pointer, and goes back to its spot when that leaves the board.
+pub live flea_at = points.of_spot(@pointer.map(at => points.nearest_spot(at)) else probing.spot)
 
 // Only one pointer works at a time, so a second finger can't take over a drag.
 var held: Press? = none

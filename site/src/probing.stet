@@ -22,9 +22,11 @@ pub fn hop() {
 }
 
 pub fn hop_from(point: Point) {
-  @spot = points.nearest_spot(point)
+  stand_at(point)
   hop()
 }
+
+pub fn stand_at(point: Point) { @spot = points.nearest_spot(point) }
 
 pub fn reset() {
   fly.stop()

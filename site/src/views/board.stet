@@ -2,18 +2,17 @@
 import browser
 import ../game
 import ../hand
+import ../keys
 import ../pictures/pens { Pen }
 import ../pictures/scenes { Overlay, Scene }
 import ../probing
-import ../rules/points
 import ../sorting
 
 pub view Board() {
   var resize_count = 0
 
   live overlay: Overlay = match game.tool {
-    :probe =>
-      :probing(points.of_spot(hand.pointer.map(at => points.nearest_spot(at)) else probing.spot))
+    :probe => :probing(hand.flea_at)
     :sort => :sorting(sorting.highlighted)
     :fit => :fitting(game.notebook.frames, game.group)
   }
@@ -30,11 +29,13 @@ pub view Board() {
 
   <canvas
     id="board"
-    role="img"
+    role="application"
+    tabindex="0"
     aria-label="The page, with {game.flea.hops.size.with_noun("hop", "hops")} on it"
     on.mount={ResizeObserver(_ => @resize_count += 1).observe(element)}
     data-tool={game.tool.name}
     class.grabbable={hand.can_grab}
+    on.keydown={keys.press_on_board(event)}
     on.pointerdown={hand.press(event)}
     on.pointermove={hand.move(event)}
     on.pointerup={hand.lift(event)}

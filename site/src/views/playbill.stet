@@ -15,7 +15,9 @@ pub view Playbill(on.close) {
   <dialog.Dialog class="playbill" aria-label="The playbill" on.close={on.close()}>
     <header>
       <h2>"The playbill"</h2>
-      <button class="ghost icon" aria-label="Close" on.click={on.close()}><Icon name={icons.x}/></button>
+      <button class="ghost icon" aria-label="Close" on.click={on.close()}>
+        <Icon name={icons.x}/>
+      </button>
     </header>
     <ol>
       for act in Act.all { <li><ActCard act={act} on.choose={on.close()}/></li> }

@@ -1,0 +1,53 @@
+import test_tabs { BrowserTab, css }
+import ./helpers { dials, hold_through, open_game, point_at, report }
+
+with test_tabs
+
+// `press` reads "+" as the sign that joins a chord, and so never sends it.
+fn strike(tab: BrowserTab, key: Str) {
+  tab.key_down(key)
+  tab.key_up(key)
+}
+
+test "the keys walk the flea and make it hop, once for each press" {
+  tab = open_game()
+  for key in ["1", "right", "right", "down"] { tab.press(key) }
+  tab.key_down("space")
+  tab.key_repeat("space")
+  tab.key_up("space")
+  expect report(tab).starts_with("Arrow 1: from (2, −1) to ")
+  expect tab.texts(css(".tally")) == ["1 probe"]
+}
+
+test "Space makes the flea hop from where it's drawn, which is under the pointer" {
+  tab = open_game()
+  tab.press("1")
+  point_at(tab, -8.0, 4.0)
+  tab.press("space")
+  expect report(tab).starts_with("Arrow 1: from (−8, 4) to ")
+}
+
+test "the keys choose a frame and move it, and ignore a group that the act doesn't have" {
+  tab = open_game()
+  for key in ["3", "b", "g", "left", "up", "up", "+", "]", "]", "["] { strike(tab, key) }
+  expect dials(tab) == ["17", "4", "6/24", "−5°"]
+  tab.press("ctrl+z")
+  expect dials(tab) == ["17", "4", "6/24", "−10°"]
+}
+
+test "the frames' keys do nothing while the frames are hidden" {
+  tab = open_game()
+  for key in ["2", "left", "+", "]", "space"] { strike(tab, key) }
+  expect tab.is_disabled("Undo") and tab.texts(css(".tally")) == ["0 probes"]
+}
+
+test "Escape puts a dragged frame back" {
+  tab = open_game()
+  tab.press("3")
+  hold_through(tab, [(-11.0, 15.0), (0.0, 0.0)])
+  expect dials(tab) == ["0", "0", "5/24", "0°"]
+  tab.press("escape")
+  point_at(tab, 3.0, 3.0)
+  tab.pointer_up()
+  expect dials(tab) == ["−11", "15", "5/24", "0°"]
+}
