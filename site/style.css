@@ -197,9 +197,29 @@ dialog.playbill h2 { font: 700 1.7rem var(--font-heading); color: var(--gold); }
   font: 700 3.5rem var(--font-heading);
 }
 
+/* The welcome */
+
+dialog.welcome { width: min(100vw - 1rem, 60rem); max-width: none; }
+dialog.welcome[open] { display: grid; grid-template-columns: 1fr 1fr; align-items: center; gap: 1rem 2rem; }
+.welcome figure { margin: 0; text-align: center; }
+.welcome figcaption { color: var(--quiet); }
+.example { position: relative; }
+.example svg { position: absolute; inset: 0; width: 100%; height: 100%; }
+.example circle { fill: none; stroke-width: 0.12; opacity: 0.8; }
+.example .page { stroke: var(--quiet); stroke-dasharray: 0.3 0.6; }
+.example text { font-size: 2.4px; text-anchor: middle; dominant-baseline: central; }
+
+.pitch { display: grid; gap: 0.9rem; margin: 0; }
+.pitch > * { margin: 0; }
+.pitch h2 { color: var(--gold); font: 700 1.9rem/1.15 var(--font-heading); }
+.pitch ol { display: grid; gap: 0.3rem; padding-left: 1.3rem; }
+.pitch li::marker { color: var(--gold); font-weight: 700; }
+
 @media (max-width: 52rem) {
   .theater > header { padding-inline: 0.75rem; }
   h1 { font-size: 1.1rem; }
+  dialog.welcome[open] { grid-template-columns: 1fr; }
+  .example { max-width: 30dvh; margin-inline: auto; }
   .playbill ol { grid-template-columns: 1fr 1fr; }
   main { grid-template-columns: minmax(0, min(36rem, 75dvh)); gap: 0.5rem; padding-inline: 0.5rem; }
 }

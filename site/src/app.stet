@@ -1,4 +1,5 @@
 import icons { Icon }
+import storage
 import widgets/dialog
 import widgets/toasts
 import widgets/tooltips
@@ -7,9 +8,18 @@ import ./keys
 import ./views/board { Board }
 import ./views/desk { Desk }
 import ./views/playbill { Playbill }
+import ./views/welcome { Welcome }
+
+live is_welcomed = storage.slot("welcomed", false, shows_notice: false)
 
 view Page() {
   var shows_playbill = false
+  var shows_welcome = not @is_welcomed.value
+
+  fn close_welcome() {
+    @shows_welcome = false
+    @is_welcomed.set(true)
+  }
 
   <div class="theater dark" on.keydown={keys.press_anywhere(event)}>
     <title>"{game.puzzle.title} · The Flea's Secret Hops"</title>
@@ -18,12 +28,16 @@ view Page() {
       <button class="ghost" on.click={@shows_playbill = true}>
         <Icon name={icons.tickets}/>"Acts"
       </button>
+      <button class="ghost" on.click={@shows_welcome = true}>
+        <Icon name={icons.circle_question_mark}/>"Help"
+      </button>
     </header>
     <main>
       <Board/>
       <Desk key={game.puzzle.id}/>
     </main>
     if @shows_playbill { <Playbill on.close={@shows_playbill = false}/> }
+    if @shows_welcome { <Welcome on.close={close_welcome()}/> }
     <dialog.ConfirmDialog/>
     <toasts.ToastList/>
     <tooltips.Tooltips/>

@@ -11,6 +11,7 @@ pub fn open_game(address: Str = "/") -> BrowserTab {
   tab.resize(1280, 800)
   tab.set_reduced_motion(true)
   tab.visit(address)
+  if tab.is_visible("Step inside") { tab.click("Step inside") }
   tab
 }
 

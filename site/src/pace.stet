@@ -1,11 +1,9 @@
 // The count of hops in a performance, which starts slowly enough to follow and then races.
 import ./rules/fractals { hop_count }
 
-const performance_ms = 6000.0
-
 pub fn prefers_stillness() -> Bool { Window.matches_media("(prefers-reduced-motion: reduce)") }
 
-pub helper counter() {
+pub helper counter(seconds: F64) {
   pub var hops = if prefers_stillness() { F64(hop_count) } else { 0.0 }
   pub live is_done = @hops >= F64(hop_count)
 
@@ -16,7 +14,7 @@ pub helper counter() {
 
     start = await Window.next_frame()
     loop {
-      @hops = hops_after((await Window.next_frame() - start) / performance_ms)
+      @hops = hops_after((await Window.next_frame() - start) / (1000.0 * seconds))
     }
   }
 }

@@ -19,7 +19,7 @@ pub view Show(billing: Billing, on.close) {
   live pair = portraits.pair(billing.puzzle.secret, billing.frames)
   live hidden = Frozen.of(@pair.0)
   live guessed = Frozen.of(@pair.1)
-  live counter = pace.counter()
+  live counter = pace.counter(6.0)
 
   <dialog.Dialog class="show" aria-label="The show" on.close={on.close()}>
     <div class="easels">
