@@ -56,6 +56,7 @@ main {
 }
 
 #board { display: block; border-radius: 1rem; width: 100%; aspect-ratio: 1; cursor: crosshair; touch-action: manipulation; }
+#board:focus-visible { outline: 2px dotted var(--quiet); outline-offset: -2px; }
 #board:not([data-tool="probe"]) { cursor: default; touch-action: none; }
 #board.grabbable[data-tool="sort"] { cursor: pointer; }
 #board.grabbable[data-tool="fit"] { cursor: grab; }
@@ -74,7 +75,7 @@ h2 { margin: 0; font: 700 1.9rem/1.2 var(--font-heading); }
 .tools [role="tablist"] { gap: 0; margin: 0; counter-reset: tool; }
 .tools [role="tab"] { flex: 1; justify-content: center; gap: 0.5rem; height: 3rem; font-size: 1.05rem; }
 .tools [role="tab"]::before { counter-increment: tool; content: counter(tool) / ""; color: var(--gold); }
-.tools [role="tabpanel"] { display: grid; align-content: start; gap: 0.8rem; padding: 1rem; }
+.tools [role="tabpanel"] { display: grid; align-content: start; gap: 0.8rem; min-height: 21.5rem; padding: 1rem; }
 
 .report { color: var(--gold); font-variant-numeric: tabular-nums; }
 .tip { padding-left: 0.75rem; border-left: 2px solid var(--seam); color: var(--quiet); font-size: 0.85rem; }
@@ -124,6 +125,7 @@ h2 { margin: 0; font: 700 1.9rem/1.2 var(--font-heading); }
 .star { width: 1.2rem; height: 1.2rem; color: #7a6990; }
 .star.lit { color: var(--gold); fill: var(--gold); }
 
+.desk .readiness { margin-top: -0.4rem; color: var(--quiet); font-size: 0.85rem; text-align: center; }
 .curtain { height: 3rem; font: 700 1.2rem var(--font-heading); }
 
 /* The show */
@@ -220,6 +222,7 @@ dialog.welcome[open] { display: grid; grid-template-columns: 1fr 1fr; align-item
   h1 { font-size: 1.1rem; }
   dialog.welcome[open] { grid-template-columns: 1fr; }
   .example { max-width: 30dvh; margin-inline: auto; }
+  .tools [role="tabpanel"] { min-height: 0; }
   .playbill ol { grid-template-columns: 1fr 1fr; }
   main { grid-template-columns: minmax(0, min(36rem, 75dvh)); gap: 0.5rem; padding-inline: 0.5rem; }
 }

@@ -1,5 +1,5 @@
 import test_tabs { css, open_tab }
-import ./helpers { open_game, probe_fully }
+import ./helpers { click_at, dials, drag_through, open_game, probe_fully }
 
 with test_tabs
 
@@ -10,6 +10,33 @@ test "the poster greets a first visit only, and Help brings it back" {
   expect not tab.is_visible("Step inside")
   tab.click("Help")
   expect tab.is_visible("Step inside")
+}
+
+test "an act with turned moves is won from its hops alone" {
+  tab = open_game("/?puzzle=tumble")
+  for _ in 0..5 { click_at(tab, 0.0, 0.0) }
+  for _ in 0..5 { click_at(tab, 0.0, 12.0) }
+
+  // Each row has where a frame starts, and where its move lands the flea from those two spots.
+  groups = [
+    ("a", (-11.0, 15.0), (6.0, 1.0), (0.0, -5.0)),
+    ("b", (11.0, -15.0), (-6.0, 1.0), (-12.0, 7.0)),
+  ]
+  for index, (key, start, first, second) in groups {
+    expect tab.texts(css(".readiness")) == ["Frames that fit their arrows: {index} of 2"]
+    expect tab.count(css(".desk .primary")) == 0
+    tab.press(key)
+    tab.click("Sort")
+    for (x, y) in [first, second] { click_at(tab, x, y) }
+    tab.click("Fit")
+    drag_through(tab, [start, first])
+    drag_through(tab, [(first.0, first.1 + 2.5), second])
+  }
+
+  expect dials(tab) == ["−6", "1", "17/24", "45°"]
+  tab.click(css(".desk .primary"))
+  expect tab.texts(css(".verdict h2")) == ["Bravo! It's a dragon."]
+  expect tab.count(css(".honor.earned")) == 3
 }
 
 test "every screen fits a small phone" {

@@ -17,6 +17,8 @@ import ./stars { StarRow }
 pub view Desk() {
   var billing: Billing? = none
 
+  live settled_count = game.notebook.count_settled(game.arrows)
+
   fn start_show() {
     hand.let_go()
     @billing = Billing { puzzle: game.puzzle, frames: game.notebook.frames, award: game.judge() }
@@ -50,9 +52,10 @@ pub view Desk() {
       </tabs.Panel>
     </div>
     <Toolbar/>
-    <button class="primary curtain" on.click={start_show()}>
+    <button class="curtain" class.primary={@settled_count == game.move_count} on.click={start_show()}>
       <Icon name={icons.sparkles}/>"Start the show"
     </button>
+    <p class="readiness">"Frames that fit their arrows: {@settled_count} of {game.move_count}"</p>
     if @billing is some(billing) { <Show billing={billing} on.close={@billing = none}/> }
   </section>
 }
