@@ -133,6 +133,8 @@ h2 { margin: 0; font: 700 1.9rem/1.2 var(--font-heading); }
 dialog { border: 1px solid var(--seam); background: var(--night); color: var(--paper); }
 dialog::backdrop { background: rgb(8 5 12 / 0.88); backdrop-filter: blur(6px); }
 
+/* The stars are awarded as the show begins, so this hides them until it ends. */
+dialog.show::backdrop { background: #08050c; }
 dialog.show {
   width: min(100vw - 1rem, max(200dvh - 33rem, 36rem), 80rem);
   max-width: none;
@@ -221,7 +223,8 @@ dialog.welcome[open] { display: grid; grid-template-columns: 1fr 1fr; align-item
   .theater > header { padding-inline: 0.75rem; }
   h1 { font-size: 1.1rem; }
   dialog.welcome[open] { grid-template-columns: 1fr; }
-  .example { max-width: 30dvh; margin-inline: auto; }
+  .pitch .curtain { position: sticky; bottom: 0; }
+  .example { max-width: 26dvh; margin-inline: auto; }
   .tools [role="tabpanel"] { min-height: 0; }
   .playbill ol { grid-template-columns: 1fr 1fr; }
   main { grid-template-columns: minmax(0, min(36rem, 75dvh)); gap: 0.5rem; padding-inline: 0.5rem; }

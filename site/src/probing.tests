@@ -52,3 +52,12 @@ test "a click on the curb sets the flea down at the page's edge" {
   click_at(tab, -25.0, 0.0)
   expect tab.has_text(css(".report"), "from (−24, 0) to ")
 }
+
+test "a tap sets the flea down, but a touch that turns into a scroll doesn't" {
+  tab = open_game()
+  tab.finger_down(css("#board"), 200.0, 200.0)
+  tab.cancel_touch()
+  expect tab.texts(css(".tally")) == ["0 probes"]
+  tab.tap(css("#board"))
+  expect tab.has_text(css(".report"), "Arrow 1: from (0, 0) to ")
+}

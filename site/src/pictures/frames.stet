@@ -7,13 +7,13 @@ import ./arrows
 import ./colors
 import ./pens { Pen }
 
-const sketch_dots = 5000
+const sketch_dots = 9000
 
 // A faint sketch of the fractal that the frames would draw.
 pub fn draw_sketch(pen: Pen, list: [Move]) {
   dots = fractals.scatter(list, count: sketch_dots)
   pen.faded(
-    0.3,
+    0.45,
     () => pen.speckle(dots, List.filled_by(list.size, group => colors.hue(group).ink), 1.3),
   )
 }

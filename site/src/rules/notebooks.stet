@@ -92,7 +92,9 @@ pub fn fit_of(arrows: [Arrow], group: Int, frame: Move) -> Fit {
 }
 
 pub fn Notebook.count_settled(self, arrows: [Arrow]) -> Int {
-  List.filled_by(@frames.size, group => fit_of(arrows, group, @frames[group])).count(fit => fit.is_settled())
+  List
+    .filled_by(@frames.size, group => fit_of(arrows, group, @frames[group]))
+    .count(fit => fit.is_settled())
 }
 
 // One arrow isn't enough, since many frames can fit it.

@@ -52,7 +52,11 @@ pub view Desk() {
       </tabs.Panel>
     </div>
     <Toolbar/>
-    <button class="curtain" class.primary={@settled_count == game.move_count} on.click={start_show()}>
+    <button
+      class="curtain"
+      class.primary={@settled_count == game.move_count}
+      on.click={start_show()}
+    >
       <Icon name={icons.sparkles}/>"Start the show"
     </button>
     <p class="readiness">"Frames that fit their arrows: {@settled_count} of {game.move_count}"</p>

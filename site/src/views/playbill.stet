@@ -9,7 +9,7 @@ import ./easel { Easel }
 import ./sideshows { Sideshows }
 import ./stars { StarRow }
 
-const thumbnail_dots = 12_000
+const thumbnail_dots = 25_000
 
 pub view Playbill(on.close) {
   <dialog.Dialog class="playbill" aria-label="The playbill" on.close={on.close()}>

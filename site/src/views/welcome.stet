@@ -29,10 +29,18 @@ pub view Welcome(on.close) {
       <ol>
         <li><strong>"Probe."</strong> " Set the flea down anywhere, and see where it lands."</li>
         <li><strong>"Sort"</strong> " the arrows into groups, one for each move."</li>
-        <li><strong>"Fit"</strong> " a frame to each group. Frames snap to whole steps, and turn by 5°."</li>
-        <li><strong>"Start the show."</strong> " Your flea hops beside the secret one. Do they draw alike?"</li>
+        <li>
+          <strong>"Fit"</strong>
+          " a frame to each group. Frames snap to whole steps, and turn by 5°."
+        </li>
+        <li>
+          <strong>"Start the show."</strong>
+          " Your flea hops beside the secret one. Do they draw alike?"
+        </li>
       </ol>
-      <p>"Solving an act earns a star. So does getting it at the first show, and keeping your probes to par."</p>
+      <p>
+        "Solving an act earns a star. So does getting it at the first show, and keeping your probes to par."
+      </p>
       <button class="primary curtain" autofocus on.click={on.close()}>"Step inside"</button>
       <Keys/>
     </div>
@@ -41,11 +49,18 @@ pub view Welcome(on.close) {
 
 view Example() {
   live counter = pace.counter(3.5)
-  live portrait = Frozen.of(Portrait { ..portraits.single(example, fractals.hop_count), crop: Crop { reach: 25.0 } })
+  live portrait = Frozen.of(Portrait {
+    ..portraits.single(example, fractals.hop_count),
+    crop: Crop { reach: 25.0 },
+  })
 
   <figure>
     <div class="example">
-      <Easel portrait={@portrait} hops={@counter.hops} label="A fir tree, made of three smaller fir trees"/>
+      <Easel
+        portrait={@portrait}
+        hops={@counter.hops}
+        label="A fir tree, made of three smaller fir trees"
+      />
       <svg viewBox="-25 -25 50 50" aria-hidden="true">
         <circle class="page" r={moves.page_steps}/>
         for group, frame in example key group {
