@@ -21,13 +21,20 @@ pub spec fn never_agree(a: Move, b: Move) -> Bool {
 
 // This is none unless the moves make a fair puzzle.
 pub fn Secret.of(list: [Move]) -> Secret? {
+  spec is_fair = fewest_moves <= list.size <= most_moves
+    and list.all(move => move.stays_on_page())
+    and every later in 0..list.size {
+      every earlier in 0..later { never_agree(list[earlier], list[later]) }
+    }
+
+  claim (result is not none) == is_fair
   claim if result is some(secret) { secret.moves == list }
 
   if not (fewest_moves <= list.size <= most_moves) { return none }
   if not list.all(move => move.stays_on_page()) { return none }
   for later in 0..list.size {
     for earlier in 0..later {
-      if list[earlier] == list[later] or can_agree(list[earlier], list[later]) { return none }
+      if can_agree(list[earlier], list[later]) { return none }
     }
   }
 
@@ -37,6 +44,7 @@ pub fn Secret.of(list: [Move]) -> Secret? {
 // Whether there's a spot from which both moves land in the same place.
 fn can_agree(a: Move, b: Move) -> Bool {
   claim result == not never_agree(a, b)
+  claim if a == b { result }
 
   spot = only_candidate(a, b)
   prove every other: Spot {
