@@ -66,7 +66,7 @@ main {
 
 .desk { display: grid; gap: 0.9rem; }
 .desk p { margin: 0; }
-h2 { margin: 0; font: 700 1.9rem/1.2 var(--font-heading); }
+.desk > header h2 { margin: 0; font: 700 1.9rem/1.2 var(--font-heading); }
 .desk > header { display: grid; grid-template-columns: 1fr auto; align-items: center; gap: 0.2rem 0.5rem; }
 .facts { grid-column: 1 / -1; color: var(--quiet); }
 .facts strong { color: var(--paper); }
@@ -75,7 +75,7 @@ h2 { margin: 0; font: 700 1.9rem/1.2 var(--font-heading); }
 .tools [role="tablist"] { gap: 0; margin: 0; counter-reset: tool; }
 .tools [role="tab"] { flex: 1; justify-content: center; gap: 0.5rem; height: 3rem; font-size: 1.05rem; }
 .tools [role="tab"]::before { counter-increment: tool; content: counter(tool) / ""; color: var(--gold); }
-.tools [role="tabpanel"] { display: grid; align-content: start; gap: 0.8rem; min-height: 21.5rem; padding: 1rem; }
+.tools [role="tabpanel"] { display: grid; align-content: start; gap: 0.8rem; min-height: min(21.5rem, 100dvh - 25rem); padding: 1rem; }
 
 .report { color: var(--gold); font-variant-numeric: tabular-nums; }
 .tip { padding-left: 0.75rem; border-left: 2px solid var(--seam); color: var(--quiet); font-size: 0.85rem; }
@@ -152,7 +152,7 @@ dialog.show {
 .hop-count { color: var(--quiet); font-variant-numeric: tabular-nums; }
 
 .verdict { display: grid; align-content: center; justify-items: center; gap: 0.35rem; min-height: 6.4rem; }
-.verdict h2 { font: 700 1.7rem/1.2 var(--font-heading); }
+.verdict h2 { margin: 0; font: 700 1.7rem/1.2 var(--font-heading); }
 .verdict p { margin: 0; color: var(--quiet); }
 .marks { display: flex; flex-wrap: wrap; justify-content: center; gap: 0.2rem 1.2rem; margin: 0; padding: 0; list-style: none; }
 .marks li { margin: 0; }
@@ -163,7 +163,7 @@ dialog.show {
 /* The playbill */
 
 dialog.playbill { width: min(100vw - 1rem, 52rem); max-width: none; }
-dialog.playbill h2 { font: 700 1.7rem var(--font-heading); color: var(--gold); }
+dialog.playbill h2 { margin: 0; font: 700 1.7rem var(--font-heading); color: var(--gold); }
 .playbill ol { display: grid; grid-template-columns: repeat(4, 1fr); gap: 0.75rem; padding: 0; list-style: none; }
 .playbill li { margin: 0; }
 .playbill li a {
@@ -204,7 +204,7 @@ dialog.playbill h2 { font: 700 1.7rem var(--font-heading); color: var(--gold); }
 /* The welcome */
 
 dialog.welcome { width: min(100vw - 1rem, 60rem); max-width: none; }
-dialog.welcome[open] { display: grid; grid-template-columns: 1fr 1fr; align-items: center; gap: 1rem 2rem; }
+dialog.welcome[open] { display: grid; grid-template-columns: 1fr 1fr; align-items: start; gap: 1rem 2rem; }
 .welcome figure { margin: 0; text-align: center; }
 .welcome figcaption { color: var(--quiet); }
 .example { position: relative; }
@@ -223,7 +223,7 @@ dialog.welcome[open] { display: grid; grid-template-columns: 1fr 1fr; align-item
   .theater > header { padding-inline: 0.75rem; }
   h1 { font-size: 1.1rem; }
   dialog.welcome[open] { grid-template-columns: 1fr; }
-  .pitch .curtain { position: sticky; bottom: 0; }
+  .pitch .curtain { position: sticky; bottom: 0; box-shadow: 0 1rem 0.75rem 1.5rem var(--night); }
   .example { max-width: 26dvh; margin-inline: auto; }
   .tools [role="tabpanel"] { min-height: 0; }
   .playbill ol { grid-template-columns: 1fr 1fr; }
