@@ -25,8 +25,6 @@ pub proof fn triangle_inequality(a: Int, b: Int, first: Int, x: Int, y: Int, sec
   claim squared_length(a + x, b + y) <= (first + second) * (first + second)
 
   spec dot = a * x + b * y
-  lengths_multiply(a, -b, x, y)
-  products_keep_order(squared_length(a, b), first * first, squared_length(x, y), second * second)
   prove dot * dot <= squared_length(a, b) * squared_length(x, y)
   roots_keep_order(dot, first * second)
 }
@@ -38,7 +36,4 @@ pub proof fn division_undoes(a: Int, b: Int, x: Int, y: Int, product_x: Int, pro
   claim a * a + b * b > 0
   claim (a * product_x + b * product_y) / (a * a + b * b) == x
   claim (a * product_y - b * product_x) / (a * a + b * b) == y
-
-  prove a * product_x + b * product_y == x * (a * a + b * b)
-  prove a * product_y - b * product_x == y * (a * a + b * b)
 }

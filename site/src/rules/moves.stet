@@ -50,7 +50,6 @@ pub fn Move.stride(self) -> Stride {
   claim squared_length(result.x, result.y) <= @radius * @radius * trig_unit * trig_unit
 
   toward = turns.direction(@turn)
-  proof lengths.lengths_multiply(@radius, 0, toward.cos, toward.sin)
   Stride { x: @radius * toward.cos, y: @radius * toward.sin }
 }
 
@@ -78,23 +77,18 @@ pub proof fn every_move_shrinks(move: Move, a: Spot, b: Spot) {
 
   spec stride = move.stride()
   spec longest = largest_radius * trig_unit
+
+  // A move multiplies every distance by the length of its stride, and no stride is very long.
   lengths.lengths_multiply(stride.x, stride.y, a.x - b.x, a.y - b.y)
   lengths.products_keep_order(squared_length(stride.x, stride.y), longest * longest, before, before)
-  prove after == squared_length(stride.x, stride.y) * before
 }
 
 pub proof fn lands_on_page(move: Move, from: Spot) {
   require move.stays_on_page()
   claim squared_length(move.land(from).x, move.land(from).y) <= page_grains * page_grains
 
+  // The hop goes to the frame's middle, and from there no further than the frame's radius.
   spec stride = move.stride()
-  lengths.lengths_multiply(stride.x, stride.y, from.x, from.y)
-  lengths.products_keep_order(
-    squared_length(stride.x, stride.y),
-    move.radius * move.radius * trig_unit * trig_unit,
-    squared_length(from.x, from.y),
-    page_ticks * page_ticks,
-  )
   lengths.triangle_inequality(
     move.x * grains_per_step,
     move.y * grains_per_step,

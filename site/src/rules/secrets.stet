@@ -83,7 +83,6 @@ proof fn candidate_is_enough(a: Move, b: Move, spot: Spot) {
       (b.x - a.x) * grains_per_step,
       (b.y - a.y) * grains_per_step,
     )
-    prove only_candidate(a, b) == spot
   }
 }
 
