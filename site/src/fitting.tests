@@ -1,6 +1,6 @@
 import test_tabs { BrowserTab, css }
 import ./helpers {
-  click_at, color_at, dials, drag_through, hold_through, open_game, probe_fully, red, report,
+  blue, click_at, color_at, dials, drag_through, hold_through, open_game, probe_fully, red, report,
   summaries,
 }
 
@@ -102,4 +102,24 @@ test "Undo in the middle of a drag ends the drag" {
   helpers.point_at(tab, 5.0, 5.0)
   tab.pointer_up()
   expect dials(tab) == start
+}
+
+test "a ring is drawn where the chosen frame would land its hop" {
+  tab = open_game()
+  probe_fully(tab, 0.0, -12.0)
+  tab.click("Sort")
+  tab.press("b")
+  click_at(tab, 10.0, -12.0)
+  tab.click("Fit")
+
+  // Frame B is at (18, 2) with a radius of 5, so it lands (0, -12) at (18, -0.5).
+  expect color_at(tab, 18.0, -0.5) == blue
+}
+
+test "the sketch shows the fractal of all the frames" {
+  tab = open_fit()
+
+  // Hundreds of dots gather at the point that frame B pulls toward, which is (18, 2) * 24 / 19.
+  crowded = color_at(tab, 22.72, 2.51)
+  expect crowded[1..3].parse_digits(16) is some(redness) and redness < 100
 }

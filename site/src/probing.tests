@@ -1,5 +1,7 @@
 import test_tabs { css, wait }
-import ./helpers { click_at, disc_color, open_game, pencil, point_at }
+import ./helpers {
+  click_at, color_at, disc_color, open_game, pencil, point_at, probe_fully, report,
+}
 
 with test_tabs
 
@@ -31,8 +33,9 @@ test "a hop that's cut short by the next is still recorded" {
 test "the report says where the flea landed, and when it has done that before" {
   tab = open_game()
   click_at(tab, 4.0, 8.0)
-  [report] = tab.texts(css(".report")) else panic("there's one report")
-  expect ["(2, 16)", "(−8, −2)", "(12, −2)"].any(to => report == "Arrow 1: from (4, 8) to {to}")
+  expect ["(2, 16)", "(−8, −2)", "(12, −2)"].any(
+    to => report(tab) == "Arrow 1: from (4, 8) to {to}"
+  )
   for _ in 0..7 { click_at(tab, 4.0, 8.0) }
   expect tab.has_text(css(".report"), " again: from (4, 8) to ")
 }
@@ -60,4 +63,26 @@ test "a tap sets the flea down, but a touch that turns into a scroll doesn't" {
   expect tab.texts(css(".tally")) == ["0 probes"]
   tab.tap(css("#board"))
   expect tab.has_text(css(".report"), "Arrow 1: from (0, 0) to ")
+}
+
+test "an arrow arcs from where the flea was set down" {
+  tab = open_game()
+  paper = color_at(tab, 9.25, 4.0)
+  probe_fully(tab, 4.0, 8.0)
+
+  // This is the top of the arc from (4, 8) to (12, -2), and the second point is just beside it.
+  expect color_at(tab, 9.25, 4.0) != paper and color_at(tab, 9.75, 4.5) == paper
+}
+
+test "the flea favors no move" {
+  tab = open_game()
+  tab.press("1")
+  var counts = Map<Text, Int>()
+  for _ in 0..70 {
+    tab.press("space")
+    counts.get_or_insert(report(tab).replace(" again", ""), 0) += 1
+  }
+
+  // A move that was only used when it fell due would get 10 or 11 of these.
+  expect counts.size == 3 and counts.all((_, count) => count > 11)
 }
