@@ -36,7 +36,8 @@ It's written in Stet, whose pages are experimental. It has only been tried in Ch
 
 - A probe that repeats an earlier hop counts, but adds no arrow.
 - Solving a puzzle earns a star. So does having no wrong show first, and so does keeping to par,
-  which is four probes for each move and two more. Start over resets both, and keeps your stars.
+  which is four probes for each move and two more. Start over forgets your probes and wrong shows,
+  and keeps your stars.
 - Undo takes back sorting and fitting, but never a probe. It forgets its steps on a reload, when you
   open another puzzle, or when another tab saves.
 - Saved work that can't be read is set aside, and the game starts afresh.

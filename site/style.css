@@ -144,7 +144,7 @@ dialog.show {
   text-align: center;
 }
 .show > *, .show figure { margin: 0; }
-.show footer { display: flex; flex-wrap: wrap; justify-content: center; gap: 0.5rem; }
+.show footer { display: flex; flex-wrap: wrap; justify-content: center; gap: 0.5rem; margin-top: 0.6rem; }
 .easels { display: grid; grid-template-columns: 1fr 1fr; gap: clamp(0.4rem, 2vw, 1rem); }
 .easels figcaption { margin: 0 0 0.4rem; color: var(--gold); font: 700 1.15rem var(--font-heading); }
 .easel { position: relative; aspect-ratio: 1; border-radius: 0.8rem; background: radial-gradient(#1f1430, #0a0710 75%); }
