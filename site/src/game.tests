@@ -1,5 +1,7 @@
 import test_tabs { BrowserTab, css }
-import ./helpers { blue, click_at, dials, disc_color, open_game, probe_fully, solve_debut }
+import ./helpers {
+  blue, click_at, dials, disc_color, open_game, probe_fully, solve_debut, summaries,
+}
 
 with test_tabs
 
@@ -67,6 +69,33 @@ test "two tabs share one flea, and Undo in one can't erase the other's work" {
   }
 
   expect dials(first) == ["−11", "15", "7/24", "0°"] and first.is_disabled("Undo")
+}
+
+// Never edit this file, since players have its like in their browsers.
+const first_release_save: Str = embed "golden/first_release.json"
+
+test "work that the first release saved comes back with the same arrows, groups and stars" {
+  tab = open_game("/?puzzle=stroll")
+  tab.store(:local, "progress", first_release_save)
+  tab.reload()
+  tab.click("Sort")
+
+  // The last roll asks for the first move again, but the stem's has fallen due.
+  tips = List.filled_by(
+    6,
+    i => tab.attribute(css(".arrows button:nth-child({i + 1})"), "data-tip") else "",
+  )
+  expect tips == [
+    "from (12, 6) to (1, −15)",
+    "from (12, 6) to (10.4, 7.1)",
+    "from (12, 6) to (7.4, −15.9)",
+    "from (12, 6) to (−5.1, −8.2)",
+    "from (−3.5, 0) to (−2.9, 3.3)",
+    "from (−3.5, 0) to (−1.6, −16)",
+  ]
+  expect tab.texts(css(".arrows button")) == ["1", "2 A", "3 D", "4", "5 A", "6"]
+  expect summaries(tab) == ["✓ 2 fit", "0 arrows", "0 arrows", "1 arrow"]
+  expect tab.texts(css(".tally")) == ["10 probes"] and stars(tab) == "1 of 3 stars"
 }
 
 test "saved work that breaks a rule is set aside" {

@@ -17,6 +17,8 @@ pub table Act | title: Str             | picture: Str {
 
 pub fn Act.secret(self) -> Secret { Secret.of(moves_of(self)) else panic("every act is fair") }
 
+// Saved probes are hopped again from these, so an act's moves and their order must never change.
+// To alter an act, give it a new name.
 fn moves_of(act: Act) -> List<Move> {
   match act {
     :debut => [frame(0, 12, 12, 0), frame(-10, -6, 12, 0), frame(10, -6, 12, 0)]
