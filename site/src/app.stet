@@ -5,10 +5,14 @@ import widgets/toasts
 import widgets/tooltips
 import ./game
 import ./keys
+import ./rules/attempts
 import ./views/board { Board }
 import ./views/desk { Desk }
 import ./views/playbill { Playbill }
 import ./views/welcome { Welcome }
+
+// Work is only wiped once the player has agreed to it.
+claim before attempts.Progress.start_over(_, _) { dialog.confirm returned true }
 
 live is_welcomed = storage.slot("welcomed", false, shows_notice: false)
 

@@ -11,7 +11,7 @@ import ./rules/tools { Tool }
 pub var puzzle = puzzles.of_act(:debut)
 
 // Another tab's work would be lost if Undo went back past it.
-live saved = storage.slot("progress", Progress {}, on.outside_change: forget_changes())
+live saved = storage.slot("progress", Progress(), on.outside_change: forget_changes())
 
 pub live progress = @saved.value
 pub live attempt = @progress.attempt(@puzzle.id, @puzzle.secret)
@@ -47,7 +47,7 @@ pub fn judge() -> Award {
 
 pub fn start_over() {
   id = @puzzle.id
-  @saved.change(progress => _ = progress.attempts.swap_remove(id))
+  @saved.change(progress => progress.start_over(id))
   start_afresh()
 }
 

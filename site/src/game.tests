@@ -74,10 +74,14 @@ test "two tabs share one flea, and Undo in one can't erase the other's work" {
 // Never edit this file, since players have its like in their browsers.
 const first_release_save: Str = embed "golden/first_release.json"
 
-test "work that the first release saved comes back with the same arrows, groups and stars" {
-  tab = open_game("/?puzzle=stroll")
+fn open_first_release_save(address: Str) -> BrowserTab {
+  tab = open_game(address)
   tab.store(:local, "progress", first_release_save)
   tab.reload()
+  tab
+}
+
+fn expect_saved_stroll(tab: BrowserTab) {
   tab.click("Sort")
 
   // The last roll asks for the first move again, but the stem's has fallen due.
@@ -96,6 +100,50 @@ test "work that the first release saved comes back with the same arrows, groups 
   expect tab.texts(css(".arrows button")) == ["1", "2 A", "3 D", "4", "5 A", "6"]
   expect summaries(tab) == ["✓ 2 fit", "0 arrows", "0 arrows", "1 arrow"]
   expect tab.texts(css(".tally")) == ["10 probes"] and stars(tab) == "1 of 3 stars"
+}
+
+test "work that the first release saved comes back with the same arrows, groups and stars" {
+  expect_saved_stroll(open_first_release_save("/?puzzle=stroll"))
+}
+
+test "probing, missing, winning and starting over leave another puzzle's work and stars alone" {
+  tab = open_first_release_save("/?puzzle=debut")
+  click_at(tab, 0.0, 0.0)
+  expect honors(tab).is_empty()
+  solve_debut(tab)
+  tab.click("Undo")
+  tab.click("Redo")
+  expect honors(tab).size == 2
+  tab.click("Start over")
+  tab.click("Wipe the page")
+  expect tab.texts(css(".tally")) == ["0 probes"] and stars(tab) == "3 of 3 stars"
+  tab.visit("/?puzzle=stroll")
+  expect_saved_stroll(tab)
+}
+
+test "starting over forgets wrong shows and probes, so all three stars can still be won" {
+  tab = open_game()
+  for _ in 0..15 { tab.click("Hop from (0, 0)") }
+  expect honors(tab).is_empty()
+  tab.click("Start over")
+  tab.click("Wipe the page")
+  solve_debut(tab)
+  expect honors(tab).size == 3 and stars(tab) == "3 of 3 stars"
+}
+
+test "Undo takes back a sort, but not the probe or the wrong show that came after it" {
+  tab = open_game()
+  click_at(tab, 0.0, 0.0)
+  tab.click("Sort")
+  tab.click("Arrow 1")
+  tab.click("Probe")
+  click_at(tab, 5.0, 5.0)
+  expect honors(tab).is_empty()
+  tab.click("Undo")
+  tab.click("Sort")
+  expect tab.texts(css(".arrows button")) == ["1", "2"] and tab.is_disabled("Undo")
+  solve_debut(tab)
+  expect honors(tab) == ["Every move found", "14 probes or fewer"]
 }
 
 test "saved work that breaks a rule is set aside" {

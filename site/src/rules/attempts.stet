@@ -15,8 +15,25 @@ pub Attempt is Json
 
 pub type Stars = Int where 0 <= it <= 3
 
-pub data Progress { attempts: Map<Text, Attempt> = Map(), stars: Map<Text, Stars> = Map() }
+// The fields are private, so that every change is one of the methods below.
+pub type Progress { attempts: Map<Text, Attempt> = Map(), stars: Map<Text, Stars> = Map() }
+  // Nothing takes a star away, from any puzzle.
+  claim every method {
+    every puzzle: Text { @stars_for(puzzle) >= old @stars_for(puzzle) }
+  }
+
 pub Progress is Json
+
+pub fn Progress.new() -> Progress { Progress {} }
+
+// Every puzzle but this one has the work and the stars that it had.
+spec fn spares_others(before: Progress, after: Progress, id: Str) -> Bool {
+  every other: Text {
+    other == id
+      or (after.attempts.get(other) == before.attempts.get(other)
+        and after.stars.get(other) == before.stars.get(other))
+  }
+}
 
 pub fn replay(secret: Secret, probes: [Probe]) -> Flea {
   claim result.secret == secret and result.hops.size == probes.size
@@ -32,11 +49,22 @@ pub fn par(secret: Secret) -> Int { 2 * (fleas.patience(secret) + 1) }
 // What a show earns. A wrong answer earns nothing.
 pub data Award { is_solved: Bool = false, is_first_show: Bool = false, is_within_par: Bool = false }
 
-pub fn Award.stars(self) -> Stars { [@is_solved, @is_first_show, @is_within_par].count(it => it) }
+pub fn Award.stars(self) -> Stars {
+  claim result == Int(@is_solved) + Int(@is_first_show) + Int(@is_within_par)
+
+  [@is_solved, @is_first_show, @is_within_par].count(it => it)
+}
 
 // The saved work on a puzzle, unless there's none or it has the wrong count of frames.
 pub fn Progress.attempt(self, id: Str, secret: Secret) -> Attempt {
   claim result.notebook.frames.size == secret.moves.size
+  claim if @attempts.get(id) is some(work) and work.notebook.frames.size == secret.moves.size {
+    result == work
+  } else {
+    result.probes.is_empty()
+      and not result.has_missed
+      and every arrow: Int { result.notebook.group_of(arrow) is none }
+  }
 
   if @attempts.get(id) is some(saved) and saved.notebook.frames.size == secret.moves.size {
     return saved
@@ -46,20 +74,45 @@ pub fn Progress.attempt(self, id: Str, secret: Secret) -> Attempt {
 }
 
 pub fn Progress.add_probe(edit self, id: Str, secret: Secret, probe: Probe) {
+  spec before = (old self).attempt(id, secret)
+  claim @attempt(id, secret).probes == before.probes + [probe]
+  claim @attempt(id, secret).notebook == before.notebook
+  claim @attempt(id, secret).has_missed == before.has_missed
+  claim spares_others(old self, self, id) and @stars == old @stars
+
   var attempt = @attempt(id, secret)
   attempt.probes.push(probe)
   @attempts[id] = attempt
 }
 
 pub fn Progress.set_notebook(edit self, id: Str, secret: Secret, notebook: Notebook) {
+  // With any other count of frames, the whole attempt would be set aside.
+  require notebook.frames.size == secret.moves.size
+  claim @attempt(id, secret) == Attempt { ..(old self).attempt(id, secret), notebook }
+  claim spares_others(old self, self, id) and @stars == old @stars
+
   @attempts[id] = Attempt { ..@attempt(id, secret), notebook }
+}
+
+pub fn Progress.start_over(edit self, id: Str) {
+  claim not @attempts.has(id)
+  claim spares_others(old self, self, id) and @stars == old @stars
+
+  _ = @attempts.swap_remove(id)
 }
 
 pub fn Progress.stars_for(self, id: Str) -> Stars { @stars.get(id) else 0 }
 
 pub fn Progress.judge(edit self, id: Str, secret: Secret) -> Award {
-  claim (result.stars() > 0)
-    == is_permutation((old self).attempt(id, secret).notebook.frames, secret.moves)
+  spec before = (old self).attempt(id, secret)
+  spec is_right = is_permutation(before.notebook.frames, secret.moves)
+  claim (result.stars() > 0) == is_right and result.is_solved == is_right
+  claim result.is_first_show == (is_right and not before.has_missed)
+  claim result.is_within_par == (is_right and before.probes.size <= 4 * secret.moves.size + 2)
+
+  // A wrong show is remembered, and no show changes the probes, the sorting or the frames.
+  claim @attempt(id, secret) == Attempt { ..before, has_missed: before.has_missed or not is_right }
+  claim spares_others(old self, self, id)
 
   // A worse show never takes stars away.
   claim @stars_for(id) == max(old @stars_for(id), result.stars())

@@ -19,6 +19,7 @@ pub Notebook is Json
 // The frames start small, in a circle near the page's edge.
 pub fn Notebook.new(count: Size) -> Notebook {
   claim result.frames.size == count
+  claim every arrow: Int { result.group_of(arrow) is none }
 
   frames = List.filled_by(count, group => {
     at = points.polar(18.0, 0.7 * pi - tau * F64(group) / F64(count))
@@ -65,6 +66,8 @@ pub fn Notebook.sort(edit self, arrow: Int, group: Int?) {
 
 pub fn Notebook.place(edit self, group: Int, frame: Move) {
   require 0 <= group < @frames.size
+  claim @frames == (old @frames).with_item_at(group, frame)
+  claim every arrow: Int { @group_of(arrow) == old @group_of(arrow) }
 
   @frames[group] = frame
 }
