@@ -1,7 +1,11 @@
+import json
 import test_tabs { BrowserTab, css }
 import ./helpers {
   blue, click_at, dials, disc_color, open_game, probe_fully, solve_debut, summaries,
 }
+import ./rules/acts { Act }
+import ./rules/attempts { Probe, Progress }
+import ./rules/moves { Spot }
 
 with test_tabs
 
@@ -160,4 +164,24 @@ test "the game goes on when the browser can't save" {
   tab.set_storage_full(true)
   for _ in 0..2 { tab.click("Hop from (0, 0)") }
   expect tab.texts(css(".tally")) == ["2 probes"]
+}
+
+test "after four hundred probes, one more adds an arrow and changes no other" {
+  var long_session = Progress()
+  for roll in 0..400 {
+    long_session.add_probe("debut", Act.debut.secret(), Probe {
+      from: Spot { x: roll - 200 },
+      roll,
+    })
+  }
+
+  tab = open_game()
+  tab.store(:local, "progress", json.encode(long_session))
+  click_at(tab, 0.0, 5.0)
+  tab.reload()
+  tab.click("Sort")
+  expect tab.texts(css(".tally")) == ["401 probes"] and tab.count(css(".arrows button")) == 401
+  expect tab.attribute("Arrow 1", "data-tip") == "from (−20, 0) to (−10, 12)"
+  expect tab.attribute("Arrow 399", "data-tip") == "from (19.8, 0) to (19.9, −6)"
+  expect (tab.attribute("Arrow 401", "data-tip") else "").starts_with("from (0, 5) to ")
 }

@@ -1,7 +1,7 @@
 // What's saved in the browser: the work on each puzzle, and the stars that it has earned.
 import json { Json }
 import ./fleas { Flea, Roll }
-import ./moves { Spot }
+import ./moves { Hop, Spot }
 import ./notebooks { Notebook }
 import ./secrets { Secret }
 
@@ -37,14 +37,47 @@ spec fn spares_others(before: Progress, after: Progress, id: Str) -> Bool {
 
 pub fn replay(secret: Secret, probes: [Probe]) -> Flea {
   claim result.secret == secret and result.hops.size == probes.size
+  claim every at, probe in probes { result.hops[at].from == probe.from }
+  claim replayed(secret, probes) == result
 
   var flea = Flea(secret)
-  for probe in probes { flea.probe(probe.from, probe.roll) }
+  for at, probe in probes {
+    invariant replayed(secret, probes[..at]) == flea
+
+    flea.probe(probe.from, probe.roll)
+  }
+
   flea
 }
 
-// These are enough probes to see every move from two spots, however the dice fall.
+// `replay` for proofs, which shows that a hop depends on no later probe. Its two helpers are
+// optional only because a proof has to allow for running out of memory.
+spec fn replayed(secret: Secret, probes: [Probe]) -> Flea? {
+  latest = probes.last() else return unprobed(secret)
+  probed(try replayed(secret, probes[..probes.size - 1]), latest)
+}
+
+fn unprobed(secret: Secret) -> Flea? { Flea(secret) }
+
+fn probed(take flea: Flea, probe: Probe) -> Flea? {
+  flea.probe(probe.from, probe.roll)
+  flea
+}
+
 pub fn par(secret: Secret) -> Int { 2 * (fleas.patience(secret) + 1) }
+
+// Half of par from one spot and half from another show every move from both, however the dice fall.
+pub proof fn par_is_enough(flea: Flea, first: Spot, second: Spot) {
+  require flea.hops.size == par(flea.secret)
+  require every at, hop in flea.hops {
+    hop.from == if at < flea.hops.size / 2 { first } else { second }
+  }
+
+  claim every move in flea.secret.moves {
+    flea.hops.has(Hop { from: first, to: move.land(first) })
+      and flea.hops.has(Hop { from: second, to: move.land(second) })
+  }
+}
 
 // What a show earns. A wrong answer earns nothing.
 pub data Award { is_solved: Bool = false, is_first_show: Bool = false, is_within_par: Bool = false }
@@ -131,4 +164,16 @@ pub fn Progress.judge(edit self, id: Str, secret: Secret) -> Award {
 
   @stars[id] = max(@stars_for(id), award.stars())
   award
+}
+
+// This is the way that the page probes: it saves the probe, and then hops them all again.
+pub fn probe_adds_one_hop(edit progress: Progress, id: Str, secret: Secret, probe: Probe) -> Bool {
+  claim result
+
+  before = replay(secret, progress.attempt(id, secret).probes).hops
+  progress.add_probe(id, secret, probe)
+  after = replay(secret, progress.attempt(id, secret).probes).hops
+  after.size == before.size + 1
+    and after[..before.size] == before
+    and after[before.size].from == probe.from
 }

@@ -1,6 +1,7 @@
 // The flea that the player probes. It picks its moves by the roll of a die, except that it never
 // lets one rest for too long.
-import ./moves { Hop, Spot }
+import ./lengths { squared_length }
+import ./moves { Hop, Move, Spot, page_grains }
 import ./secrets { Secret }
 
 // Every count of moves divides this, so a roll favors none of them.
@@ -58,5 +59,25 @@ pub proof fn belongs_to_one_move(flea: Flea, hop: Hop, first: Int, second: Int) 
   require 0 <= first < flea.secret.moves.size and 0 <= second < flea.secret.moves.size
   claim if flea.secret.moves[first].explains(hop) and flea.secret.moves[second].explains(hop) {
     first == second
+  }
+}
+
+pub proof fn hops_stay_on_page(flea: Flea, hop: Hop) {
+  require flea.hops.has(hop)
+  claim squared_length(hop.to.x, hop.to.y) <= page_grains * page_grains
+
+  if flea.secret.moves.first_where(move => move.explains(hop)) is some(move) {
+    moves.lands_on_page(move, hop.from)
+  }
+}
+
+// This is in the player's terms, and doesn't rest on `patience`.
+pub proof fn no_move_rests_too_long(flea: Flea, move: Move, from: Int, to: Int) {
+  require flea.secret.moves.has(move) and 0 <= from <= to <= flea.hops.size
+  require every at in from..to { flea.hops[at].to != move.land(flea.hops[at].from) }
+  claim to - from <= 2 * flea.secret.moves.size
+
+  prove if from < flea.hops.size - patience(flea.secret) {
+    any at in from..=from + patience(flea.secret) { move.explains(flea.hops[at]) }
   }
 }

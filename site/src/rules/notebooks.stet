@@ -32,6 +32,12 @@ pub fn Notebook.new(count: Size) -> Notebook {
 pub fn Notebook.group_of(self, arrow: Int) -> Int? { @groups.get(arrow) }
 
 pub fn Notebook.arrows(self, hops: [Hop]) -> List<Arrow> {
+  // Each hop has exactly one arrow, and there are no others.
+  claim every hop in hops { result.count(arrow => arrow.hop == hop) == 1 }
+  claim every at, arrow in result {
+    hops.has(arrow.hop) and arrow.index == at and arrow.group == @group_of(at)
+  }
+
   different = without_repeats(hops)
   List.filled_by(different.size, index => Arrow {
     index,
@@ -43,6 +49,7 @@ pub fn Notebook.arrows(self, hops: [Hop]) -> List<Arrow> {
 fn without_repeats(hops: [Hop]) -> List<Hop> {
   claim every hop in hops { result.count_of(hop) == 1 }
   claim every hop in result { hops.has(hop) }
+  claim result == firsts(hops)
 
   var different = List<Hop>()
   for hop in hops {
@@ -50,6 +57,21 @@ fn without_repeats(hops: [Hop]) -> List<Hop> {
   }
 
   different
+}
+
+// Each hop, in the order that they were first made.
+spec fn firsts(hops: [Hop]) -> [Hop] {
+  latest = hops.last() else return []
+  earlier = firsts(hops[..hops.size - 1])
+  if earlier.has(latest) { earlier } else { earlier + [latest] }
+}
+
+// Groups are kept by the arrows' numbers, so a new hop mustn't renumber any.
+pub proof fn arrows_keep_their_numbers(notebook: Notebook, hops: [Hop], count: Int) {
+  require 0 <= count <= hops.size
+  claim notebook.arrows(hops[..count]).is_prefix_of(notebook.arrows(hops))
+
+  prove every n in count..=hops.size { firsts(hops[..count]).is_prefix_of(firsts(hops[..n])) }
 }
 
 // Moves an arrow into a group, or with none, out of all of them.
