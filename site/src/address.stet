@@ -3,7 +3,6 @@ import router
 import widgets/toasts
 import ./game
 import ./probing
-import ./rules/puzzles
 
 live wanted = router.query("puzzle")
 
@@ -12,9 +11,8 @@ pub fn link_to(id: Str) -> Href { "?puzzle={id}" }
 task follow {
   restart on @wanted
 
-  if puzzles.find(@wanted else "") is some(puzzle) {
+  if game.open(@wanted else "") {
     probing.reset()
-    game.open(puzzle)
     return
   }
 
@@ -22,5 +20,5 @@ task follow {
     toasts.show("That link doesn't hold a puzzle.", kind: :warning)
   }
 
-  router.replace(link_to((puzzles.next_act(game.progress) else :debut).name))
+  router.replace(link_to((game.next_act else :debut).name))
 }

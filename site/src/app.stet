@@ -26,7 +26,7 @@ view Page() {
   }
 
   <div class="theater dark" on.keydown={keys.press_anywhere(event)}>
-    <title>"{game.puzzle.title} · The Flea's Secret Hops"</title>
+    <title>"{game.title} · The Flea's Secret Hops"</title>
     <header>
       <h1>"The Flea's Secret Hops"</h1>
       <button class="ghost" on.click={@shows_playbill = true}>
@@ -38,7 +38,7 @@ view Page() {
     </header>
     <main>
       <Board/>
-      <Desk key={game.puzzle.id}/>
+      <Desk key={game.puzzle_id}/>
     </main>
     if @shows_playbill { <Playbill on.close={@shows_playbill = false}/> }
     if @shows_welcome { <Welcome on.close={close_welcome()}/> }

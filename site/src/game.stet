@@ -1,21 +1,24 @@
-// The puzzle that's open, and the player's work on it.
+// The puzzle that's open, and the player's work on it. The secret and the rolls stay in this file,
+// and package.stet stops the views from finding them elsewhere. Only `judge` and `unveiled` give
+// out a move, so keep `puzzle`, `saved`, `progress`, `attempt` and `flea` private.
 import storage
 import extra/undo
-import ./rules/attempts { Award, Probe, Progress }
+import ./rules/acts { Act }
+import ./rules/attempts { Award, Probe, Progress, Stars }
 import ./rules/fleas
-import ./rules/moves { Spot }
+import ./rules/moves { Move, Spot }
 import ./rules/notebooks { Notebook }
 import ./rules/puzzles { Puzzle }
 import ./rules/tools { Tool }
 
-pub var puzzle = puzzles.of_act(:debut)
+var puzzle = puzzles.of_act(:debut)
 
 // Another tab's work would be lost if Undo went back past it.
 live saved = storage.slot("progress", Progress(), on.outside_change: forget_changes())
 
-pub live progress = @saved.value
-pub live attempt = @progress.attempt(@puzzle.id, @puzzle.secret)
-pub live flea = attempts.replay(@puzzle.secret, @attempt.probes)
+live progress = @saved.value
+live attempt = @progress.attempt(@puzzle.id, @puzzle.secret)
+live flea = attempts.replay(@puzzle.secret, @attempt.probes)
 live kept = @attempt.notebook
 
 // The notebook as a drag has left it so far. Any other change drops this, and that ends the drag.
@@ -25,13 +28,24 @@ pub var history = undo.History<Notebook>.new()
 pub var tool = Tool.probe
 pub var group = 0
 
+pub live puzzle_id = @puzzle.id
+pub live title = @puzzle.title
 pub live move_count = @puzzle.secret.moves.size
+pub live patience = fleas.patience(@puzzle.secret)
+pub live par = attempts.par(@puzzle.secret)
+pub live hops = @flea.hops
 pub live notebook = @draft else @kept
-pub live arrows = @notebook.arrows(@flea.hops)
+pub live arrows = @notebook.arrows(@hops)
+pub live next_act = puzzles.next_act(@progress)
 
-pub fn open(take chosen: Puzzle) {
-  @puzzle = chosen
+pub fn stars_for(id: Str) -> Stars { @progress.stars_for(id) }
+pub fn unveiled(act: Act) -> List<Move>? { puzzles.unveiled(@progress, act) }
+
+// Returns false if the id names no puzzle.
+pub fn open(id: Str) -> Bool {
+  @puzzle = puzzles.find(id) else return false
   start_afresh()
+  true
 }
 
 pub fn probe(from: Spot) {
@@ -39,10 +53,17 @@ pub fn probe(from: Spot) {
   @saved.change(progress => progress.add_probe(id, secret, Probe { from, roll }))
 }
 
-pub fn judge() -> Award {
+// A show keeps the frames that it began with.
+pub data Billing { puzzle: Puzzle, frames: List<Move>, award: Award }
+
+pub fn judge() -> Billing {
   Puzzle { id, secret, .. } = @puzzle
   @draft = none
-  @saved.change(progress => progress.judge(id, secret))
+  Billing {
+    puzzle: @puzzle,
+    frames: @kept.frames,
+    award: @saved.change(progress => progress.judge(id, secret)),
+  }
 }
 
 pub fn start_over() {

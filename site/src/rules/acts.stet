@@ -16,6 +16,7 @@ pub table Act | title: Str             | picture: Str {
 }
 
 pub fn Act.secret(self) -> Secret { Secret.of(moves_of(self)) else panic("every act is fair") }
+pub fn Act.move_count(self) -> Int { moves_of(self).size }
 
 // Saved probes are hopped again from these, so an act's moves and their order must never change.
 // To alter an act, give it a new name.

@@ -2,6 +2,7 @@
 import ./acts { Act }
 import ./attempts { Progress }
 import ./codes
+import ./moves { Move }
 import ./secrets { Secret }
 
 pub data Puzzle { id: Text, title: Text, picture: Text, secret: Secret }
@@ -14,6 +15,13 @@ pub fn of_act(act: Act) -> Puzzle {
 pub fn find(id: Str) -> Puzzle? {
   if Act.from_name(id) is some(act) { return of_act(act) }
   Puzzle { id, title: "A Wild Flea", picture: "a perfect match", secret: try codes.read_secret(id) }
+}
+
+// An act's moves, for its picture on the playbill, once it's been solved.
+pub fn unveiled(progress: Progress, act: Act) -> List<Move>? {
+  claim (result is none) == (progress.stars_for(act.name) == 0)
+
+  if progress.stars_for(act.name) > 0 { act.secret().moves } else { none }
 }
 
 // The first act that has no stars yet, if there's one.

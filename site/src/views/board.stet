@@ -31,7 +31,7 @@ pub view Board() {
     id="board"
     role="application"
     tabindex="0"
-    aria-label="The page, with {game.flea.hops.size.with_noun("hop", "hops")} on it"
+    aria-label="The page, with {game.hops.size.with_noun("hop", "hops")} on it"
     on.mount={ResizeObserver(_ => @resize_count += 1).observe(element)}
     data-tool={game.tool.name}
     class.grabbable={hand.can_grab}

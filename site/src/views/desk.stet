@@ -2,15 +2,13 @@
 import icons { Icon }
 import widgets/dialog
 import widgets/tabs
-import ../game
+import ../game { Billing }
 import ../hand
 import ../probing
-import ../rules/attempts
-import ../rules/fleas
 import ../rules/tools { Tool }
 import ./fit_panel { FitPanel }
 import ./probe_panel { ProbePanel }
-import ./show { Billing, Show }
+import ./show { Show }
 import ./sort_panel { SortPanel }
 import ./stars { StarRow }
 
@@ -21,16 +19,16 @@ pub view Desk() {
 
   fn start_show() {
     hand.let_go()
-    @billing = Billing { puzzle: game.puzzle, frames: game.notebook.frames, award: game.judge() }
+    @billing = game.judge()
   }
 
   <section class="desk">
     <header>
-      <h2>{game.puzzle.title}</h2>
-      <StarRow count={game.progress.stars_for(game.puzzle.id)}/>
+      <h2>{game.title}</h2>
+      <StarRow count={game.stars_for(game.puzzle_id)}/>
       <p class="facts">
         "This flea knows " <strong>"{game.move_count} secret moves"</strong>
-        ". None goes unused for more than {fleas.patience(game.puzzle.secret)} probes in a row."
+        ". None goes unused for more than {game.patience} probes in a row."
       </p>
     </header>
     <div class="tools">
@@ -67,8 +65,8 @@ pub view Desk() {
 view Toolbar() {
   <div class="toolbar">
     <p>
-      <span class="tally">{game.flea.hops.size.with_noun("probe", "probes")}</span>
-      <span class="par">" · par {attempts.par(game.puzzle.secret)}"</span>
+      <span class="tally">{game.hops.size.with_noun("probe", "probes")}</span>
+      <span class="par">" · par {game.par}"</span>
     </p>
     <IconButton
       label="Undo"
@@ -91,7 +89,7 @@ view IconButton(label: Str, icon: icons.Drawing, ...button) {
 }
 
 fn start_over() {
-  id = game.puzzle.id
+  id = game.puzzle_id
   is_sure = await dialog.confirm(
     "Start this puzzle over?",
     detail: "Its arrows are wiped, and its frames go back. You keep your stars.",
@@ -100,7 +98,7 @@ fn start_over() {
   )
 
   // Back can open another puzzle while the question is up.
-  if is_sure and game.puzzle.id == id {
+  if is_sure and game.puzzle_id == id {
     probing.reset()
     game.start_over()
   }

@@ -5,6 +5,7 @@ import ../address
 import ../game
 import ../pictures/portraits
 import ../rules/acts { Act }
+import ../rules/moves { Move }
 import ./easel { Easel }
 import ./sideshows { Sideshows }
 import ./stars { StarRow }
@@ -27,26 +28,24 @@ pub view Playbill(on.close) {
 }
 
 view ActCard(act: Act, on.choose) {
-  live stars = game.progress.stars_for(act.name)
-
   <a
     href={address.link_to(act.name)}
-    aria-current={if act.name == game.puzzle.id { "page" }}
+    aria-current={if act.name == game.puzzle_id { "page" }}
     on.click={on.choose()}
   >
-    if @stars > 0 {
-      <Thumbnail act={act}/>
+    if game.unveiled(act) is some(list) {
+      <Thumbnail list={list} label={act.picture}/>
     } else {
       <div class="easel veiled" aria-hidden="true">"?"</div>
     }
     <b>{act.title}</b>
-    <small>"{act.secret().moves.size} moves"</small>
-    <StarRow count={@stars}/>
+    <small>"{act.move_count()} moves"</small>
+    <StarRow count={game.stars_for(act.name)}/>
   </a>
 }
 
-view Thumbnail(act: Act) {
-  live portrait = Frozen.of(portraits.single(act.secret().moves, thumbnail_dots))
+view Thumbnail(list: List<Move>, label: Str) {
+  live portrait = Frozen.of(portraits.single(list, thumbnail_dots))
 
-  <Easel portrait={@portrait} hops={F64(thumbnail_dots)} label={act.picture}/>
+  <Easel portrait={@portrait} hops={F64(thumbnail_dots)} label={label}/>
 }

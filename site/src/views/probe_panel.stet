@@ -17,8 +17,8 @@ pub view ProbePanel() {
 }
 
 fn latest_report() -> Text {
-  latest = game.flea.hops.last() else return "The flea is waiting."
+  latest = game.hops.last() else return "The flea is waiting."
   arrow = game.arrows.first_where(arrow => arrow.hop == latest) else return ""
-  again = if game.flea.hops.count(hop => hop == latest) > 1 { " again" } else { "" }
+  again = if game.hops.count(hop => hop == latest) > 1 { " again" } else { "" }
   "Arrow {arrow.index + 1}{again}: {wording.hop(latest)}"
 }

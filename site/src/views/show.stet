@@ -1,7 +1,7 @@
 // The show, in which both fleas hop fifty thousand times and the answer is judged.
 import widgets/dialog
 import ../address
-import ../game
+import ../game { Billing }
 import ../pace
 import ../pictures/colors
 import ../pictures/portraits
@@ -11,9 +11,6 @@ import ../rules/puzzles { Puzzle }
 import ../rules/secrets { Secret }
 import ./easel { Easel }
 import ./stars { Star }
-
-// A show keeps the frames that it began with.
-pub data Billing { puzzle: Puzzle, frames: List<Move>, award: Award }
 
 pub view Show(billing: Billing, on.close) {
   live pair = portraits.pair(billing.puzzle.secret, billing.frames)
@@ -45,9 +42,7 @@ pub view Show(billing: Billing, on.close) {
         <button on.click={@counter.skip()}>"Skip to the end"</button>
       }
       <button on.click={on.close()}>"Back to the page"</button>
-      if @counter.is_done
-          and billing.award.is_solved
-          and puzzles.next_act(game.progress) is some(act) {
+      if @counter.is_done and billing.award.is_solved and game.next_act is some(act) {
         <a class="button primary" href={address.link_to(act.name)}>"Next: {act.title}"</a>
       }
     </footer>
@@ -59,7 +54,7 @@ view Applause(puzzle: Puzzle, award: Award) {
   <ul class="marks">
     <Honor is_earned={award.is_solved}>"Every move found"</Honor>
     <Honor is_earned={award.is_first_show}>"Right at the first show"</Honor>
-    <Honor is_earned={award.is_within_par}>"{attempts.par(puzzle.secret)} probes or fewer"</Honor>
+    <Honor is_earned={award.is_within_par}>"{game.par} probes or fewer"</Honor>
   </ul>
 }
 
