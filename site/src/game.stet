@@ -59,11 +59,13 @@ pub data Billing { puzzle: Puzzle, frames: List<Move>, award: Award }
 pub fn judge() -> Billing {
   Puzzle { id, secret, .. } = @puzzle
   @draft = none
-  Billing {
-    puzzle: @puzzle,
-    frames: @kept.frames,
-    award: @saved.change(progress => progress.judge(id, secret)),
-  }
+
+  // The frames come from what's saved, as the award does, since another tab may have moved them.
+  (frames, award) = @saved.change(progress => {
+    (copy progress.attempt(id, secret).notebook.frames, progress.judge(id, secret))
+  })
+
+  Billing { puzzle: @puzzle, frames, award }
 }
 
 pub fn start_over() {
@@ -120,8 +122,11 @@ pub fn redo_change() {
   keep(next)
 }
 
+// A change is dropped if another tab has just worked on the puzzle, since it would erase that work.
 fn keep(next: Notebook) {
   @draft = none
-  Puzzle { id, secret, .. } = @puzzle
-  @saved.change(progress => progress.set_notebook(id, secret, next))
+  (Puzzle { id, secret, .. }, seen) = (@puzzle, @attempt)
+  @saved.change(progress => {
+    if progress.attempt(id, secret) == seen { progress.set_notebook(id, secret, next) }
+  })
 }

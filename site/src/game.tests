@@ -75,6 +75,29 @@ test "two tabs share one flea, and Undo in one can't erase the other's work" {
   expect dials(first) == ["−11", "15", "7/24", "0°"] and first.is_disabled("Undo")
 }
 
+test "a show draws the frames that it judges, even if it hasn't heard that another tab moved one" {
+  tab = open_game()
+  solve_debut(tab)
+  text = tab.stored(:local, "progress") else panic("the frames were saved")
+  tab.store(:local, "progress", text.replace(`"x":10`, `"x":9`), is_heard: false)
+  tab.click("Start the show")
+  expect tab.texts(css(".marks li")) == ["A not yet", "B ✓ found", "C ✓ found"]
+}
+
+test "a change can't erase another tab's work, even if it hasn't heard of it" {
+  tab = open_game()
+  tab.click("Fit")
+  tab.click("Grow")
+  tab.click("Grow")
+  tab.click("Undo")
+  text = tab.stored(:local, "progress") else panic("the frame was saved")
+  tab.store(:local, "progress", text.replace(`"x":18`, `"x":12`), is_heard: false)
+  tab.click(each("Undo", "Redo", "Move up"))
+  tab.click("Group B 0 arrows")
+  expect dials(tab) == ["12", "2", "5/24", "0°"]
+  expect tab.is_disabled("Undo") and tab.is_disabled("Redo")
+}
+
 // Never edit this file, since players have its like in their browsers.
 const first_release_save: Str = embed "golden/first_release.json"
 
@@ -164,6 +187,8 @@ test "the game goes on when the browser can't save" {
   tab.set_storage_full(true)
   for _ in 0..2 { tab.click("Hop from (0, 0)") }
   expect tab.texts(css(".tally")) == ["2 probes"]
+  solve_debut(tab)
+  expect honors(tab).size == 3
 }
 
 test "after four hundred probes, one more adds an arrow and changes no other" {
