@@ -8,13 +8,14 @@ const offset_count = 2 * page_steps + 1
 const radius_count = largest_radius + 1
 
 pub fn write(secret: Secret) -> Text {
+  claim never panics
+  claim spells(result.bytes, secret.moves)
+
   var code = ""
-  for move in secret.moves {
-    var number = number_of(move)
-    for _ in 0..letters_per_move {
-      code.push('a' + u8(number % 26))
-      number /= 26
-    }
+  for at, move in secret.moves {
+    invariant spells(code.bytes, secret.moves[..at])
+
+    code.add(letters_of(move))
   }
 
   code
@@ -22,19 +23,57 @@ pub fn write(secret: Secret) -> Text {
 
 // This is none unless the code holds a fair puzzle.
 pub fn read_secret(code: Str) -> Secret? {
+  // Anyone can write a link.
+  claim never panics
+  claim if result is some(secret) { spells(code.bytes, secret.moves) }
+  claim every secret: Secret {
+    if spells(code.bytes, secret.moves) { result == secret }
+  }
+
   if code.size % letters_per_move != 0 { return none }
   var list = List<Move>()
-  for letters in code.bytes.chunks(letters_per_move) {
-    var number = 0
-    for letter in reverse letters {
-      if letter is not 'a'..='z' { return none }
-      number = number * 26 + Int(letter - 'a')
-    }
+  for at in 0..code.size / letters_per_move {
+    invariant list.size == at and every index, move in list { move_at(code.bytes, index) == move }
 
-    list.push(try move_of(number))
+    list.push(try move_at(code.bytes, at))
   }
 
   Secret.of(list)
+}
+
+spec fn spells(code: [u8], list: [Move]) -> Bool {
+  code.size == letters_per_move * list.size and every at, move in list { move_at(code, at) == move }
+}
+
+fn move_at(code: [u8], at: Int) -> Move? {
+  require 0 <= at < code.size / letters_per_move
+  claim never panics
+
+  move_in(code[letters_per_move * at..letters_per_move * (at + 1)])
+}
+
+fn letters_of(move: Move) -> Text {
+  claim result.size == letters_per_move and move_in(result.bytes) == move
+
+  var letters = "", number = number_of(move)
+  for _ in 0..letters_per_move {
+    letters.push('a' + u8(number % 26))
+    number /= 26
+  }
+
+  letters
+}
+
+fn move_in(letters: [u8]) -> Move? {
+  require letters.size == letters_per_move
+
+  var number = 0
+  for letter in reverse letters {
+    if letter is not 'a'..='z' { return none }
+    number = number * 26 + Int(letter - 'a')
+  }
+
+  move_of(number)
 }
 
 fn number_of(move: Move) -> Size {
@@ -53,3 +92,5 @@ fn move_of(number: Int) -> Move? {
     turn: turns.wrapped(number),
   }
 }
+
+pub proof fn links_read_back(secret: Secret) { claim read_secret(write(secret)) == secret }

@@ -98,3 +98,22 @@ pub proof fn lands_on_page(move: Move, from: Spot) {
     move.radius * grains_per_step,
   )
 }
+
+// So a puzzle can be solved from its hops: a frame that fits two of a move's hops, from different
+// spots, is that move.
+pub proof fn two_hops_fix_a_move(move: Move, frame: Move, a: Spot, b: Spot) {
+  require a != b and frame.land(a) == move.land(a) and frame.land(b) == move.land(b)
+  claim frame == move
+
+  spec across = frame.stride().x - move.stride().x
+  spec up = frame.stride().y - move.stride().y
+
+  // The strides' difference, times the spots' difference, is zero. So the strides are the same.
+  lengths.division_undoes(a.x - b.x, a.y - b.y, across, up, 0, 0)
+  strides_differ(move, frame)
+}
+
+proof fn strides_differ(a: Move, b: Move) {
+  require a.stride() == b.stride()
+  claim a.radius == b.radius and a.turn == b.turn
+}

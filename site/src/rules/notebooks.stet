@@ -107,6 +107,14 @@ pub data Fit {
 }
 
 pub fn fit_of(arrows: [Arrow], group: Int, frame: Move) -> Fit {
+  claim result.arrow_count == arrows.count(arrow => arrow.group == group)
+  claim result.fitted_count
+    == arrows.count(arrow => arrow.group == group and frame.land(arrow.hop.from) == arrow.hop.to)
+  claim every arrow: Arrow {
+    result.strays.has(arrow)
+      == (arrows.has(arrow) and arrow.group is none and frame.land(arrow.hop.from) == arrow.hop.to)
+  }
+
   own = in_group(arrows, group)
   Fit {
     arrow_count: own.size,

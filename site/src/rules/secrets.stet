@@ -90,7 +90,16 @@ proof fn candidate_is_enough(a: Move, b: Move, spot: Spot) {
 pub fn Secret.count_found(self, frames: [Move]) -> Int { @moves.count(move => frames.has(move)) }
 
 // For each secret move, the first frame that matches it.
-pub fn Secret.finders(self, frames: [Move]) -> List<Int?> { @moves.map(move => frames.find(move)) }
+pub fn Secret.finders(self, frames: [Move]) -> List<Int?> {
+  // A frame is marked as found when it's a secret move, unless an earlier frame is the same.
+  claim every group, frame in frames {
+    result.has(group) == (@moves.has(frame) and not frames[..group].has(frame))
+  }
+
+  claim result.count(finder => finder is not none) == @count_found(frames)
+
+  @moves.map(move => frames.find(move))
+}
 
 pub fn Secret.is_answered_by(self, frames: [Move]) -> Bool {
   claim result == is_permutation(frames, @moves)
