@@ -75,6 +75,19 @@ test "two tabs share one flea, and Undo in one can't erase the other's work" {
   expect dials(first) == ["−11", "15", "7/24", "0°"] and first.is_disabled("Undo")
 }
 
+test "two tabs can play different puzzles at once" {
+  (first, second) = (open_game("/?puzzle=debut"), open_game("/?puzzle=tumble"))
+  click_at(first, 0.0, 0.0)
+  click_at(second, 0.0, 0.0)
+  solve_debut(first)
+  click_at(second, 5.0, 5.0)
+  expect honors(first).size == 3
+  expect second.texts(css(".tally")) == ["2 probes"] and stars(second) == "0 of 3 stars"
+  second.click("Start over")
+  second.click("Wipe the page")
+  expect first.texts(css(".tally")) == ["1 probe"] and honors(first).size == 3
+}
+
 test "a show draws the frames that it judges, even if it hasn't heard that another tab moved one" {
   tab = open_game()
   solve_debut(tab)
@@ -177,9 +190,19 @@ test "saved work that breaks a rule is set aside" {
   tab = open_game()
   click_at(tab, 0.0, 0.0)
   text = tab.stored(:local, "progress") else panic("the probe was saved")
-  tab.store(:local, "progress", text.replace(`"radius":5`, `"radius":30`))
+  (sound, broken) = each(
+    (`"radius":5`, `"radius":30`),
+    (`"groups":[]`, `"groups":[[0,3]]`),
+    (`"from":{"x":0,"y":0}`, `"from":{"x":200,"y":200}`),
+    (`"roll":`, `"roll":-1`),
+    (`"stars":{}`, `"stars":{"debut":4}`),
+  )
+  damaged = text.replace(sound, broken)
+  tab.store(:local, "progress", damaged)
   tab.reload()
   expect tab.texts(css(".tally")) == ["0 probes"]
+  solve_debut(tab)
+  expect honors(tab).size == 3 and tab.stored(:local, "progress.unread") == damaged
 }
 
 test "the game goes on when the browser can't save" {

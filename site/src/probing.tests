@@ -1,7 +1,10 @@
+import json
 import test_tabs { css, wait }
 import ./helpers {
   click_at, color_at, disc_color, open_game, pencil, point_at, probe_fully, report,
 }
+import ./rules/acts { Act }
+import ./rules/attempts { Progress }
 
 with test_tabs
 
@@ -85,4 +88,22 @@ test "the flea favors no move" {
 
   // A move that was only used when it fell due would get 10 or 11 of these.
   expect counts.size == 3 and counts.all((_, count) => count > 11)
+}
+
+test "the die that's rolled for a probe can pick any of seven moves" {
+  tab = open_game("/?puzzle=finale")
+  tab.press("1")
+  for _ in 0..70 { tab.press("space") }
+  saved = json.decode<Progress>(tab.stored(:local, "progress") else "")
+  rolls = saved.attempt("finale", Act.finale.secret()).probes.map(probe => probe.roll)
+
+  // A smaller die would miss some moves, or favor the first few.
+  expect Set.of(rolls.map(roll => roll % 7)).size == 7
+  expect Set.of(rolls.map(roll => roll / 60)).size == 7
+}
+
+test "the flea can be set down between steps" {
+  tab = open_game()
+  click_at(tab, 4.3, -7.6)
+  expect report(tab).starts_with("Arrow 1: from (4.3, −7.6) to ")
 }

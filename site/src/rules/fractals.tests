@@ -29,3 +29,12 @@ test "a frame with four times the area gets four times the dots" {
   chances = even_chances([0.5, 0.5, 0.5, 0.25, 0.25, 0.25, 0.25])
   expect chances[0].is_near(0.25, 0.001) and chances[3].is_near(0.0625, 0.001)
 }
+
+test "the dots are shared out by those chances" {
+  small = List.filled_by(4, i => Move { x: 4 * i, y: 0, radius: 6, turn: 0 })
+  dots = scatter(small + [top, left, right])
+  for move in 0..7 {
+    share = F64(dots.count(dot => dot.move == move)) / 50_000.0
+    expect share.is_near(if move < 4 { 0.0625 } else { 0.25 }, 0.01)
+  }
+}
