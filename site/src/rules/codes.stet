@@ -12,11 +12,7 @@ pub fn write(secret: Secret) -> Text {
   claim spells(result.bytes, secret.moves)
 
   var code = ""
-  for at, move in secret.moves {
-    invariant spells(code.bytes, secret.moves[..at])
-
-    code.add(letters_of(move))
-  }
+  for move in secret.moves { code.add(letters_of(move)) }
 
   code
 }
