@@ -40,41 +40,81 @@ It's written in Stet, whose pages are experimental. It has only been tried in Ch
   and keeps your stars.
 - Undo takes back sorting and fitting, but never a probe. It forgets its steps on a reload, when you
   open another puzzle, or when another tab saves.
+- If another tab has just worked on the puzzle, and this one hasn't heard yet, a sort, a fit or an
+  Undo here is dropped, and the tab catches up.
+- Saved probes are hopped again from the act's moves. So an act keeps its name and its moves for
+  good, and a link keeps its meaning.
 - Saved work that can't be read is set aside, and the game starts afresh.
+- Until a show, what's shown of a puzzle depends only on its hops, its count of moves and your own
+  work. An act's picture is named, and appears on the playbill, once you've solved it.
 - The secrets are in the page, and a dare's is in its link, so a determined player can read them.
 
 ## What's proved
 
-These hold for every input. The claims are in site/src/rules/.
+These hold for every input. The claims are in site/src/rules/, but for the last.
 
-- Every move shrinks: two fleas that make it end at most 7/8 as far apart. Its position, size and
-  turn are whole steps, since its type can hold nothing else. (moves.stet)
-- A secret move never lands the flea off the page. (moves.stet, secrets.stet)
+- Every move shrinks: two fleas that are set down and make it end at most 7/8 as far apart. Its
+  position, size and turn are whole steps, since its type can hold nothing else. (moves.stet)
+- No probe lands the flea off the page. (moves.stet, fleas.stet)
 - Each recorded hop is made by one of the secret moves, and no other could have made it. A list of
   moves is accepted as a secret exactly when it has two to seven, all on the page, and no two can
   make the same hop. That goes for wild fleas and dares too. (fleas.stet, secrets.stet)
-- Whatever the dice say, no move goes unused for more than the stated number of probes. A probe adds
-  one hop, from the spot that it was given, and changes no earlier one. (fleas.stet)
-- A show earns stars exactly when the frames are the secret moves, in any order, and it never lowers
-  that puzzle's stars. (secrets.stet, attempts.stet)
-- Sorting an arrow puts it in just the chosen group, and moves no other arrow. (notebooks.stet)
+- Whatever the dice say, no move goes unused for more than twice as many probes as there are moves.
+  (fleas.stet)
+- Saving a probe and hopping them all again adds one hop, from the spot that was given, and changes
+  no earlier one. Each hop has exactly one arrow, and later hops change no arrow's number or group.
+  (attempts.stet, notebooks.stet)
+- Half of par from one spot and half from another show every move from both. A frame that fits two
+  of a move's hops, from different spots, is that move. (attempts.stet, moves.stet)
+- A show earns a star exactly when the frames are the secret moves, in any order. A winning show
+  earns one more exactly when no wrong show is on record, and one more exactly when it's within par.
+  A wrong show is always recorded. A frame is marked as found exactly when it's a secret move, and
+  no earlier frame is the same. (attempts.stet, secrets.stet)
+- Probing, saving the sorting and frames, a show and Start over each leave every other puzzle's work
+  and stars alone, and none lowers any stars. Saving the sorting and frames, as Undo does, takes
+  back no probe or wrong show. No two puzzles' addresses share saved work. (attempts.stet,
+  puzzles.stet)
+- Sorting an arrow puts it in just the chosen group, and moves no other arrow. Placing a frame
+  changes no other frame, and no arrow's group. The counts of arrows that a frame fits are exact.
+  (notebooks.stet)
+- The code in a link reads back as the secret that it was written from, and no code makes its reader
+  panic. (codes.stet)
+- The playbill is given an act's moves exactly when that act has a star. (puzzles.stet)
+- Start over wipes nothing unless the player has just said yes to a question. This rests on Stet's
+  experimental model of a page. (site/src/app.stet)
+
+The proofs stop at the rules. That game.stet passes them the open puzzle, saves what they give back
+and makes no other change is only tested, and so is all that the views do with the answers.
+
+## What the compiler checks
+
+Only game.stet can get the open puzzle's secret or the saved rolls, and only the desk can ask it for
+a show. A view that tries doesn't compile (package.stet). This doesn't stop game.stet itself from
+giving more away, or a view from decoding a dare's address by hand. So secrecy is also tested.
 
 ## What's only tested
 
-- That a move turns and scales by the amounts that it shows, and that the dice favor no move.
-- That the eight acts are fair, that a wild flea is always found, and that a link reads back.
-- The fractals, which use floats: that they have 50,000 dots in the right places, and that the same
+- That nothing gives the secret away. Two fleas that share no move, but have made the same hops, show
+  the same text, labels, tips, classes and styles under each tool and on the playbill, and the same
+  colors at 484 points of the board. (secrecy.tests)
+- That a move turns and scales by the amounts that it shows, that a frame may touch the page's edge,
+  and that the dice favor no move.
+- That the eight acts are fair and keep their published moves, that the fern and the snowflake look
+  like their sketches, and that a wild flea is always found. Fairness is also checked whenever a
+  puzzle opens.
+- That the first release's saved work comes back with the same arrows, and that damaged work is set
+  aside. Saved work is checked against its types whenever it's read.
+- The fractals, which use floats: that a show has 50,000 dots in the right places, and that the same
   moves draw the same dots in any order.
-- Dragging, which frames are marked as found, the second and third stars, and that par is enough to
-  see every move from two spots.
+- Dragging, sweeping, Undo's steps, and which act comes next.
 - All that the page shows and saves. The page tests read back its figures and pixels, win an act
-  from its hops alone, and try interrupted drags, two fingers, two tabs and a small phone.
+  from its hops alone, and try 400 probes, interrupted drags, two fingers, two tabs and a small phone.
 
 ## The code
 
 In site/src/, rules/ has no state or views, pictures/ paints on a canvas, and views/ has the markup.
-The files beside them hold the state: game.stet has the open puzzle, hand.stet and keys.stet pass
-input to the three tools, and address.stet follows the link.
+The files beside them hold the state: game.stet has the open puzzle and keeps its secret, hand.stet
+and keys.stet pass input to the three tools, and address.stet follows the link.
 
 It uses Stet's look, icons, dialog, tabs, toasts, tooltips, shortcuts and undo. It leaves out
 extra/gestures and extra/zoomable, since the board doesn't pan or zoom, and extra/sortable, since
