@@ -94,9 +94,9 @@ giving more away, or a view from decoding a dare's address by hand. So secrecy i
 
 ## What's only tested
 
-- That nothing gives the secret away. Two fleas that share no move, but have made the same hops, show
-  the same text, labels, tips, classes and styles under each tool and on the playbill, and the same
-  colors at 484 points of the board. (secrecy.tests)
+- That nothing gives the secret away. Two fleas that share no move, but have made the same hops,
+  show the same text, labels, tips, classes and styles under each tool and on the playbill, and the
+  same colors at 484 points of the board. (secrecy.tests)
 - That a move turns and scales by the amounts that it shows, that a frame may touch the page's edge,
   and that the dice favor no move.
 - That the eight acts are fair and keep their published moves, that the fern and the snowflake look
@@ -108,7 +108,8 @@ giving more away, or a view from decoding a dare's address by hand. So secrecy i
   moves draw the same dots in any order.
 - Dragging, sweeping, Undo's steps, and which act comes next.
 - All that the page shows and saves. The page tests read back its figures and pixels, win an act
-  from its hops alone, and try 400 probes, interrupted drags, two fingers, two tabs and a small phone.
+  from its hops alone, and try 400 probes, interrupted drags, two fingers, two tabs and a small
+  phone.
 
 ## The code
 
