@@ -38,3 +38,11 @@ test "the dots are shared out by those chances" {
     expect share.is_near(if move < 4 { 0.0625 } else { 0.25 }, 0.01)
   }
 }
+
+test "a small move is drawn beside three large ones that overlap" {
+  large = [(-3, 0), (3, 0), (0, 3)].map(((x, y)) => Move { x, y, radius: 21, turn: 0 })
+  dots = scatter(large + [Move { x: 0, y: -20, radius: 4, turn: 0 }])
+
+  // The large moves alone never go below the middle.
+  expect dots.count(dot => dot.at.y < -19.0) >= 100
+}
