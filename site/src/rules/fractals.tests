@@ -46,3 +46,9 @@ test "a small move is drawn beside three large ones that overlap" {
   // The large moves alone never go below the middle.
   expect dots.count(dot => dot.at.y < -19.0) >= 100
 }
+
+test "every move gets a share of the hops that can be seen" (moves: [Move; 7]) {
+  list = moves[..each(2, 4, 7)]
+  dots = scatter(list)
+  expect every move in 0..list.size { dots.count(dot => dot.move == move) >= 100 }
+}
