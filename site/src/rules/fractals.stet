@@ -32,9 +32,11 @@ pub fn scatter(list: [Move], count: Size = hop_count) -> List<Dot> {
 }
 
 // The dots spread evenly when each move's chance is its scale raised to the fractal's dimension.
-// That's the power at which the chances add up to 1, and it's found by halving a range.
+// That's the power at which the chances add up to 1, and it's found by halving a range. Nothing on
+// a page has a dimension above 2, however its frames overlap, and a higher power would starve the
+// small ones.
 fn even_chances(scales: [F64]) -> List<F64> {
-  var low = 0.0, high = 16.0
+  var low = 0.0, high = 2.0
   for _ in 0..20 {
     middle = (low + high) / 2.0
     if scales.sum(scale => scale.pow(middle)) > 1.0 { low = middle } else { high = middle }
