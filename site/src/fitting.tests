@@ -40,6 +40,17 @@ test "dragging two rings onto their numbers fits the frame, which then finds the
   expect summaries(tab) == ["✓ 3 fit", "0 arrows", "0 arrows"]
 }
 
+test "a ring can be dragged onto a number at the far edge of the page" {
+  // One of the galaxy's moves takes the page's right edge to its left.
+  tab = open_game("/?puzzle=whirl")
+  probe_fully(tab, 24.0, 0.0)
+  tab.click("Sort")
+  click_at(tab, -24.0, 0.0)
+  tab.click("Fit")
+  drag_through(tab, [(-6.0, 15.0), (-24.0, 0.0)])
+  expect report(tab) == "Frame A fits its one arrow. It takes two to settle the size and the turn."
+}
+
 test "a frame is moved by its body, sized and turned by its star, and drawn where it's put" {
   tab = open_fit()
   expect dials(tab) == start
