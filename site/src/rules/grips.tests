@@ -1,4 +1,4 @@
-import ./moves { Spot }
+import ./moves { Landing, Spot, grains_per_tick }
 
 const small = Move { x: 2, y: 3, radius: 5, turn: 0 }
 
@@ -17,6 +17,16 @@ test "the star sets the size and the turn, and a frame never grows as large as t
   expect dragged(small, :star, Point { x: 80.0, y: 3.0 }, 1.0)
     == Move { ..small, radius: 21, turn: 54 }
   expect dragged(small, :star, Point { x: 2.0, y: 3.0 }, 1.0).radius == 3
+}
+
+test "from any frame, a ring can be dragged onto any landing on the page" (
+  start: Move,
+  from: Spot,
+  to: Spot,
+) {
+  hop = Hop { from, to: Landing { x: to.x * grains_per_tick, y: to.y * grains_per_tick } }
+  frame = dragged(start, :ring(hop, none), points.of_spot(to), 1.0)
+  expect is_pinned(frame, hop) and frame.radius == start.radius
 }
 
 test "two hops from different spots are enough to recover any move" (
