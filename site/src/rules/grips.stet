@@ -59,11 +59,13 @@ pub fn dragged(frame: Move, grip: Grip, pointer: Point, reach: F64) -> Move {
     }
     :ring(hop, pivot) => {
       landing = points.of_landing(hop.to)
-      target = if landing.distance_to(pointer) <= reach { landing } else { pointer }
+      is_in_reach = landing.distance_to(pointer) <= reach
       if pivot is some(pinned) {
-        swung(frame, pinned, hop, target)
+        swung(frame, pinned, hop, if is_in_reach { landing } else { pointer })
+      } else if is_in_reach {
+        landed(frame, hop)
       } else {
-        slid(frame, hop, target)
+        slid(frame, hop, pointer)
       }
     }
   }
@@ -72,6 +74,16 @@ pub fn dragged(frame: Move, grip: Grip, pointer: Point, reach: F64) -> Move {
 // Moves the frame so that a hop's ring is at the target.
 fn slid(frame: Move, hop: Hop, target: Point) -> Move {
   centered(frame, points.motion_of(frame).middle + target - ring_of(frame, hop))
+}
+
+// Puts a hop's ring on its landing. If the frame's middle can't go far enough out for that, the
+// frame turns until the ring faces outward.
+fn landed(frame: Move, hop: Hop) -> Move {
+  landing = points.of_landing(hop.to)
+  unturned = slid(frame, hop, landing)
+  if is_pinned(unturned, hop) { return unturned }
+  outward = landing.angle() - points.of_spot(hop.from).angle()
+  slid(shaped(frame, F64(frame.radius), outward), hop, landing)
 }
 
 // Sizes and turns the frame so that a hop's ring is at the target, and the pivot's on its landing.
