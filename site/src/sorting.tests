@@ -72,3 +72,16 @@ test "a sweep is dropped if the tool changes under it" {
   expect colors(tab) == [pencil, pencil, pencil]
   expect tab.texts(css(".tally")) == ["7 probes"]
 }
+
+test "where two arrows land on one point, a click sorts the one whose number shows" {
+  // The left move takes (20, 0) to (0, -6), and the right move takes (-20, 0) there too.
+  tab = open_game()
+  for x in [20.0, -20.0] { probe_fully(tab, x, 0.0) }
+  tab.click("Sort")
+  click_at(tab, 0.0, -6.0)
+
+  // An arrow that's under the pointer is drawn on top, so the pointer has to leave.
+  tab.hover("Sort")
+  expect disc_color(tab, 0.0, -6.0) == red
+  expect summaries(tab) == ["1 arrow", "0 arrows", "0 arrows"]
+}
