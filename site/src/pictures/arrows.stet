@@ -2,13 +2,14 @@
 import ../rules/moves { Hop }
 import ../rules/notebooks { Arrow }
 import ../rules/points { Point }
+import ../rules/touches { disc_steps }
 import ./colors
 import ./pens { Pen }
 
 const arc_pieces = 20
 
 // Discs stay large enough to read on a phone.
-pub fn disc_pixels(pen: Pen) -> F64 { max(0.8 * pen.pixels_per_step(), 8.5) }
+pub fn disc_pixels(pen: Pen) -> F64 { max(disc_steps * pen.pixels_per_step(), 8.5) }
 
 // Where the flea is, from 0 at the start of a hop to 1 at its end. The arc bows upward.
 pub fn along(hop: Hop, part: F64) -> Point {

@@ -2,8 +2,14 @@
 import ./notebooks { Arrow }
 import ./points { Point }
 
+// The radius of the disc that has an arrow's number.
+pub const disc_steps = 0.8
+
+// Later discs are drawn over earlier ones, and the pointer gets the one that shows.
 pub fn arrow_at(arrows: [Arrow], pointer: Point, reach: F64) -> Arrow? {
-  nearest = try arrows.min_by(arrow => distance_to_landing(arrow, pointer))
+  on_top = arrows.last_where(arrow => distance_to_landing(arrow, pointer) <= disc_steps)
+  if on_top is not none { return on_top }
+  nearest = try arrows.min_by(arrow => (distance_to_landing(arrow, pointer), -arrow.index))
   if distance_to_landing(nearest, pointer) <= reach { nearest } else { none }
 }
 
