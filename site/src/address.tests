@@ -1,5 +1,5 @@
 import test_tabs { BrowserTab, css }
-import ./helpers { click_at, dials, open_game, solve_debut }
+import ./helpers { click_at, dials, hold_through, open_game, solve_debut }
 
 with test_tabs
 
@@ -53,4 +53,14 @@ test "leaving an act while it asks to start over wipes neither" {
   tab.back()
   if tab.is_visible("Wipe the page") { tab.click("Wipe the page") }
   expect tab.texts(css(".tally")) == ["1 probe"]
+}
+
+test "a press that began on one act spends no probe of the act that Back opens" {
+  tab = open_game()
+  tab.click("Acts")
+  tab.click(css(".playbill li:last-child a"))
+  hold_through(tab, [(3.0, 3.0)])
+  tab.back()
+  tab.pointer_up()
+  expect heading(tab) == ["The Debut", "0 probes", "· par 14"]
 }
