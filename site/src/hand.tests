@@ -1,0 +1,36 @@
+import test_tabs { css }
+import ./helpers { click_at, hold_through, open_game, point_at }
+
+with test_tabs
+
+type Interruption = back | escape | show | start_over
+
+test "a press that's interrupted changes nothing when it ends, and the next one works" {
+  (tool, interruption) = (each("1", "2", "3"), each(Interruption.all))
+  tab = open_game()
+  tab.click("Acts")
+  tab.click(css(".playbill li:last-child a"))
+  tab.click("Hop from (0, 0)")
+  tab.press(tool)
+  hold_through(tab, [(-11.0, 15.0), (0.0, 0.0)])
+  match interruption {
+    :back => tab.back()
+    :escape => tab.press("escape")
+    :show => {
+      tab.press_in("Start the show", "enter")
+      tab.press_in("Back to the page", "enter")
+    }
+    :start_over => {
+      tab.press_in("Start over", "enter")
+      tab.press_in("Wipe the page", "enter")
+    }
+  }
+
+  saved = tab.stored(:local, "progress")
+  point_at(tab, 3.0, 3.0)
+  tab.pointer_up()
+  expect tab.stored(:local, "progress") == saved
+  tab.press("1")
+  click_at(tab, 5.0, 5.0)
+  expect tab.has_text(css(".report"), "from (5, 5) to ")
+}
