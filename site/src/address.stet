@@ -2,6 +2,7 @@
 import router
 import widgets/toasts
 import ./game
+import ./hand
 import ./probing
 
 live wanted = router.query("puzzle")
@@ -12,6 +13,7 @@ task follow {
   restart on @wanted
 
   if game.open(@wanted else "") {
+    hand.let_go()
     probing.reset()
     return
   }

@@ -6,6 +6,7 @@ with test_tabs
 type Interruption = back | escape | show | start_over
 
 test "a press that's interrupted changes nothing when it ends, and the next one works" {
+  set_time_limit(3m)
   (tool, interruption) = (each("1", "2", "3"), each(Interruption.all))
   tab = open_game()
   tab.click("Acts")

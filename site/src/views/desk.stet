@@ -89,6 +89,7 @@ view IconButton(label: Str, icon: icons.Drawing, ...button) {
 }
 
 fn start_over() {
+  hand.let_go()
   id = game.puzzle_id
   is_sure = await dialog.confirm(
     "Start this puzzle over?",
