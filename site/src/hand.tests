@@ -35,3 +35,10 @@ test "a press that's interrupted changes nothing when it ends, and the next one 
   click_at(tab, 5.0, 5.0)
   expect tab.has_text(css(".report"), "from (5, 5) to ")
 }
+
+test "a double click on an act's card opens it, and spends no probe" {
+  tab = open_game()
+  tab.click("Acts")
+  tab.double_click(css(".playbill li:nth-child(2) a"))
+  expect tab.texts(css(".desk h2, .tally")) == ["The Double Tumble", "0 probes"]
+}
