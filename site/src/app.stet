@@ -3,6 +3,7 @@ import storage
 import widgets/dialog
 import widgets/toasts
 import widgets/tooltips
+import ./echoes
 import ./game
 import ./keys
 import ./rules/attempts
@@ -25,7 +26,11 @@ view Page() {
     @is_welcomed.set(true)
   }
 
-  <div class="theater dark" on.keydown={keys.press_anywhere(event)}>
+  <div
+    class="theater dark"
+    on.mount={echoes.watch_dialogs()}
+    on.keydown={keys.press_anywhere(event)}
+  >
     <title>"{game.title} · The Flea's Secret Hops"</title>
     <header>
       <h1>"The Flea's Secret Hops"</h1>

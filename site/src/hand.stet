@@ -1,4 +1,5 @@
 // Passes the pointer's events on the board to the tool that's in use.
+import ./echoes
 import ./fitting
 import ./game
 import ./pictures/scenes
@@ -22,6 +23,7 @@ var held: Press? = none
 
 pub fn press(event: PointerEvent) {
   if event.button != 0 or is_another(event) { return }
+  if echoes.is_echo(Point { x: event.client_x, y: event.client_y }) { return }
   @held = Press { id: event.id, tool: game.tool }
   @pointer = point_under(event)
   match game.tool {
