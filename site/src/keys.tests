@@ -51,3 +51,16 @@ test "Escape puts a dragged frame back" {
   tab.pointer_up()
   expect dials(tab) == ["−11", "15", "5/24", "0°"]
 }
+
+test "the keys can set the flea down between steps, as the pointer can" {
+  tab = open_game()
+  for key in ["1", "right", "shift+right", "shift+down", "space"] { tab.press(key) }
+  expect report(tab).starts_with("Arrow 1: from (1.1, −0.1) to ")
+}
+
+test "Help lists the keys in a window that's zoomed in" {
+  tab = open_game()
+  tab.resize(640, 400)
+  tab.click("Help")
+  expect tab.is_visible("Keys")
+}
