@@ -58,9 +58,35 @@ test "the keys can set the flea down between steps, as the pointer can" {
   expect report(tab).starts_with("Arrow 1: from (1.1, −0.1) to ")
 }
 
-test "Help lists the keys in a window that's zoomed in" {
+// Presses one of two keys until the flea has gone this many tenths of a step.
+fn walk(tab: BrowserTab, tenths: Int, back: Str, forward: Str) {
+  key = if tenths < 0 { back } else { forward }
+  for _ in 0..tenths.abs() / 10 { tab.press(key) }
+  for _ in 0..tenths.abs() % 10 { tab.press("shift+{key}") }
+}
+
+test "the keys reach spots in each quarter of the page, out to its edge" {
+  set_time_limit(2m)
+  (x, y, place) = each(
+    (144, 192, "(14.4, 19.2)"),
+    (-239, 21, "(−23.9, 2.1)"),
+    (-1, -9, "(−0.1, −0.9)"),
+    (35, -57, "(3.5, −5.7)"),
+  )
   tab = open_game()
-  tab.resize(640, 400)
+  tab.press("1")
+  walk(tab, x, "left", "right")
+  walk(tab, y, "down", "up")
+  tab.press("space")
+  expect report(tab).starts_with("Arrow 1: from {place} to ")
+}
+
+test "Help lists the keys, however narrow or zoomed in the window is" {
+  (width, height) = each((1280, 800), (640, 400), (320, 640))
+  tab = open_game()
+  tab.resize(width, height)
   tab.click("Help")
-  expect tab.is_visible("Keys")
+  tab.press_in("Keys", "enter")
+  expect tab.has_text(css("dialog"), "Space hops") and tab.has_text(css("dialog"), "Grow the frame")
+  expect not tab.overflows_horizontally(css("dialog"))
 }
