@@ -6,6 +6,7 @@ import ./hand
 import ./pictures/colors
 import ./probing
 import ./rules/grips { Dial }
+import ./rules/moves { Spot }
 import ./rules/points { Point }
 import ./rules/tools { Tool }
 
@@ -14,6 +15,7 @@ pub type Action =
   | group(Int)
   | hop
   | step(across: i8, up: i8)
+  | creep(across: i8, up: i8)
   | nudge(dial: Dial, steps: i8)
   | let_go
   | undo
@@ -38,6 +40,10 @@ const on_board: List<Command<Action>> = [
   Command { id: :step(1, 0), label: "Right", keys: "right" },
   Command { id: :step(0, 1), label: "Up", keys: "up" },
   Command { id: :step(0, -1), label: "Down", keys: "down" },
+  Command { id: :creep(-1, 0), label: "A little left", keys: "shift+left" },
+  Command { id: :creep(1, 0), label: "A little right", keys: "shift+right" },
+  Command { id: :creep(0, 1), label: "A little up", keys: "shift+up" },
+  Command { id: :creep(0, -1), label: "A little down", keys: "shift+down" },
 ]
 
 live for_groups = List.filled_by(game.move_count, group => {
@@ -67,6 +73,9 @@ fn run(action: Action) {
     :group(group) => game.choose_group(group)
     :hop => if game.tool == :probe { probing.hop_from(hand.flea_at) }
     :step(across, up) => step(across, up)
+    :creep(across, up) => if game.tool == :probe {
+      walk_flea(points.of_spot(Spot { x: across, y: up }))
+    }
     :nudge(dial, steps) => if game.tool == :fit { fitting.nudge(dial, steps) }
     :let_go => hand.let_go()
     :undo => game.undo_change()
@@ -76,11 +85,13 @@ fn run(action: Action) {
 
 fn step(across: i8, up: i8) {
   match game.tool {
-    :probe => {
-      probing.stand_at(hand.flea_at + Point { x: F64(across), y: F64(up) })
-      hand.leave()
-    }
+    :probe => walk_flea(Point { x: F64(across), y: F64(up) })
     :sort => {}
     :fit => if across != 0 { fitting.nudge(:across, across) } else { fitting.nudge(:up, up) }
   }
+}
+
+fn walk_flea(offset: Point) {
+  probing.stand_at(hand.flea_at + offset)
+  hand.leave()
 }

@@ -75,10 +75,11 @@ view Example() {
 }
 
 view Keys() {
-  <details class="wide-only">
+  <details>
     <summary>"Keys"</summary>
     <p>
-      "A to G choose a group. On the board, the arrow keys move the flea or the frame, and Space hops."
+      "A to G choose a group. On the board, the arrow keys move the flea or the frame, and Space hops. "
+      "With Shift, the arrow keys move the flea a tenth of a step."
     </p>
     <shortcuts.Sheet commands={keys.anywhere}/>
   </details>
