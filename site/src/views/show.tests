@@ -67,3 +67,15 @@ test "a show that's closed early starts afresh, and can be skipped" {
   tab.click("Skip to the end")
   expect tab.texts(css(".hop-count")) == ["50,000 hops each"]
 }
+
+fn is_in_sight(tab: BrowserTab, target: Str) -> Bool {
+  (box, dialog) = (tab.bounding_box(target), tab.bounding_box(css("dialog")))
+  box.y >= dialog.y and box.y + box.height <= dialog.y + dialog.height
+}
+
+test "on a phone that's held sideways, the show opens with its fractals in sight" {
+  tab = open_game()
+  tab.resize(844, 390)
+  tab.click("Start the show")
+  expect is_in_sight(tab, css(".easels"))
+}
