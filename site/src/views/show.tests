@@ -79,3 +79,20 @@ test "on a phone that's held sideways, the show opens with its fractals in sight
   tab.click("Start the show")
   expect is_in_sight(tab, css(".easels"))
 }
+
+test "both fractals, the verdict and the way back are in sight together, in any shape of window" {
+  set_time_limit(3m)
+  (width, height) =
+    each((340, 640), (568, 320), (667, 375), (844, 390), (1024, 500), (1366, 650), (1920, 1080))
+
+  // Seven moves make the longest verdict.
+  tab = open_game("/?puzzle=finale")
+  tab.resize(width, height)
+  tab.click("Start the show")
+  for part in [css(".easels"), css(".verdict"), "Back to the page"] {
+    expect is_in_sight(tab, part)
+  }
+
+  expect not tab.overflows_horizontally(css("dialog"))
+  expect tab.bounding_boxes(css(".show .easel")).all(box => box.width >= 130.0)
+}
