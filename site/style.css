@@ -229,3 +229,18 @@ dialog.welcome[open] { display: grid; grid-template-columns: 1fr 1fr; align-item
   .playbill ol { grid-template-columns: 1fr 1fr; }
   main { grid-template-columns: minmax(0, min(36rem, 75dvh)); gap: 0.5rem; padding-inline: 0.5rem; }
 }
+
+/* A short window has no room under the easels, so the verdict goes beside them. */
+@media (max-height: 38rem) and (orientation: landscape) {
+  dialog.show[open] {
+    display: grid;
+    grid-template-columns: minmax(0, 1fr) 13.5rem;
+    align-items: center;
+    width: min(100vw - 1rem, 200dvh + 4rem);
+    padding: 0.6rem;
+    font-size: 0.8rem;
+  }
+  .easels { grid-row: span 3; }
+  .verdict h2 { font-size: 1.15rem; }
+  .show footer { margin-top: 0; }
+}
