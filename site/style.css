@@ -224,6 +224,7 @@ dialog.welcome[open] { display: grid; grid-template-columns: 1fr 1fr; align-item
   h1 { font-size: 1.1rem; }
   dialog.welcome[open] { grid-template-columns: 1fr; }
   .pitch .curtain { position: sticky; bottom: 0; box-shadow: 0 1rem 0.75rem 1.5rem var(--night); }
+  .pitch details { position: relative; }
   .example { max-width: 26dvh; margin-inline: auto; }
   .tools [role="tabpanel"] { min-height: 0; }
   .playbill ol { grid-template-columns: 1fr 1fr; }
