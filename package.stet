@@ -11,7 +11,7 @@ limits site
   only site/src/game may use site/src/rules/puzzles.stet
   only site/src/game, site/src/rules/puzzles may use site/src/rules/attempts.stet
   only site/src/game, site/src/rules/attempts may use site/src/rules/fleas.stet
-  only site/src/game, site/src/app may use Storage
+  only site/src/game may use Storage
   only site/src/views/desk may use site/src/game.judge
 
 ui site/

@@ -1,5 +1,4 @@
 import icons { Icon }
-import storage
 import widgets/dialog
 import widgets/toasts
 import widgets/tooltips
@@ -15,15 +14,13 @@ import ./views/welcome { Welcome }
 // Work is only wiped once the player has agreed to it.
 claim before attempts.Progress.start_over(_, _) { dialog.confirm returned true }
 
-live is_welcomed = storage.slot("welcomed", false, shows_notice: false)
-
 view Page() {
   var shows_playbill = false
-  var shows_welcome = not @is_welcomed.value
+  var shows_welcome = not game.is_welcomed
 
   fn close_welcome() {
     @shows_welcome = false
-    @is_welcomed.set(true)
+    game.note_welcome()
   }
 
   <div

@@ -16,6 +16,10 @@ var puzzle = puzzles.of_act(:debut)
 // Another tab's work would be lost if Undo went back past it.
 live saved = storage.slot("progress", Progress(), on.outside_change: forget_changes())
 
+// This is here because any file that may use the storage could read the rolls.
+live welcomed = storage.slot("welcomed", false, shows_notice: false)
+pub live is_welcomed = @welcomed.value
+
 live progress = @saved.value
 live attempt = @progress.attempt(@puzzle.id, @puzzle.secret)
 live flea = attempts.replay(@puzzle.secret, @attempt.probes)
@@ -37,6 +41,8 @@ pub live hops = @flea.hops
 pub live notebook = @draft else @kept
 pub live arrows = @notebook.arrows(@hops)
 pub live next_act = puzzles.next_act(@progress)
+
+pub fn note_welcome() { @welcomed.set(true) }
 
 pub fn stars_for(id: Str) -> Stars { @progress.stars_for(id) }
 pub fn unveiled(act: Act) -> List<Move>? { puzzles.unveiled(@progress, act) }
