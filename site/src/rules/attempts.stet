@@ -24,7 +24,12 @@ pub type Progress { attempts: Map<Text, Attempt> = Map(), stars: Map<Text, Stars
 
 pub Progress is Json
 
-pub fn Progress.new() -> Progress { Progress {} }
+pub fn Progress.new() -> Progress {
+  // A star unveils an act's moves, so a new player must have none.
+  claim every puzzle: Text { result.stars_for(puzzle) == 0 }
+
+  Progress {}
+}
 
 // Every puzzle but this one has the work and the stars that it had.
 spec fn spares_others(before: Progress, after: Progress, id: Str) -> Bool {
