@@ -15,7 +15,7 @@ pub var flight: Flight? = none
 pub fn hop() {
   arrow_count = game.arrows.size
   game.probe(@spot)
-  latest = game.hops.last() else return
+  latest = game.hops.last() else panic("a probe adds a hop")
   if not pace.prefers_stillness() {
     fly(Flight { hop: latest, is_new: game.arrows.size > arrow_count })
   }

@@ -18,7 +18,7 @@ pub view ProbePanel() {
 
 fn latest_report() -> Text {
   latest = game.hops.last() else return "The flea is waiting."
-  arrow = game.arrows.first_where(arrow => arrow.hop == latest) else return ""
+  arrow = game.arrows.first_where(arrow => arrow.hop == latest) else panic("every hop has an arrow")
   again = if game.hops.count(hop => hop == latest) > 1 { " again" } else { "" }
   "Arrow {arrow.index + 1}{again}: {wording.hop(latest)}"
 }
