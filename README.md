@@ -20,6 +20,23 @@ works with a mouse, a finger or the keys that Help lists, and your work is kept 
 
 It's written in Stet, whose pages are experimental. It has only been tried in Chromium.
 
+## Questions for the owner
+
+The brief doesn't settle these. Each says what the game does today, and then the alternative.
+
+- **Should a wild flea or a dare be easy to get back to?** Its work is saved, but only its link or
+  the browser's history leads there. The playbill could list them.
+- **Should work outlast a browser that's killed?** It's in local storage, which can then lose its
+  last minute. Stet's `:unsent` area wouldn't, but players' saves would have to be moved there.
+- **Should one damaged puzzle cost the rest?** All the work and stars are set aside together, and
+  the player isn't told. The game could keep what it can read, and say so.
+- **Should Start over clear the record?** It lets a player who has seen the answer win three stars
+  with no probes. Wrong shows and the count of probes could outlast it.
+- **Should a wrong show count after a win?** It takes no star away, but the next win says that
+  "Right at the first show" was missed. Shows could stop counting once a puzzle is solved.
+- **Should a dare of untouched frames be refused?** The friend's frames start in the same places, so
+  it's solved as it opens. The button could wait until a frame has moved.
+
 ## Where the brief was open
 
 - **"Whole steps"** are a 24th of the page's radius, for a frame's position and size, and 5° for its
@@ -28,13 +45,19 @@ It's written in Stet, whose pages are experimental. It has only been tried in Ch
 - **"Belongs to exactly one move"** means that just one secret move could have made the hop. Two
   moves can still land very near each other, so a frame only fits an arrow if it's exact.
 - **The stated number of probes** is twice the count of moves. It applies to probes, and not to the
-  show, where larger moves are picked more often so that the dots spread evenly.
+  show, where larger moves are picked more often so that the dots spread evenly. Even there, a
+  move's chance is never less than its share of the frames' area.
 - **An answer is its frames.** The sorting isn't judged. A frame that's turned differently may draw
   the same picture, but it's another move, and doesn't count.
 
 ## Other rules
 
 - A probe that repeats an earlier hop counts, but adds no arrow.
+- A press on the board does nothing if it's the second half of a double click that closed a dialog,
+  or if Escape, a show, Start over or another puzzle comes before it ends.
+- Where numbers overlap, a click or a sweep takes the one on top. One that's covered is sorted by
+  its button.
+- A frame's first ring can always be dragged to its number. Near the edge, the frame may turn too.
 - Solving a puzzle earns a star. So does having no wrong show first, and so does keeping to par,
   which is four probes for each move and two more. Start over forgets your probes and wrong shows,
   and keeps your stars.
@@ -79,7 +102,8 @@ These hold for every input. The claims are in site/src/rules/, but for the last.
   (notebooks.stet)
 - The code in a link reads back as the secret that it was written from, and no code makes its reader
   panic. (codes.stet)
-- The playbill is given an act's moves exactly when that act has a star. (puzzles.stet)
+- The playbill is given an act's moves exactly when that act has a star, and a new player has none.
+  (puzzles.stet, attempts.stet)
 - Start over wipes nothing unless the player has just said yes to a question. This rests on Stet's
   experimental model of a page. (site/src/app.stet)
 
@@ -104,12 +128,12 @@ giving more away, or a view from decoding a dare's address by hand. So secrecy i
   puzzle opens.
 - That the first release's saved work comes back with the same arrows, and that damaged work is set
   aside. Saved work is checked against its types whenever it's read.
-- The fractals, which use floats: that a show has 50,000 dots in the right places, and that the same
-  moves draw the same dots in any order.
+- The fractals, which use floats: that a show has 50,000 dots in the right places, that every move
+  gets at least 100, and that the same moves draw the same dots in any order.
 - Dragging, sweeping, Undo's steps, and which act comes next.
 - All that the page shows and saves. The page tests read back its figures and pixels, win an act
-  from its hops alone, and try 400 probes, interrupted drags, two fingers, two tabs and a small
-  phone.
+  from its hops alone, and try 400 probes, interrupted drags, double clicks, two fingers, two tabs
+  and a small phone, upright and sideways.
 
 ## The code
 
