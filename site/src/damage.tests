@@ -3,7 +3,7 @@ import json
 import test_tabs { BrowserTab, css }
 import ./helpers { click_at, dials, open_game }
 import ./rules/acts { Act }
-import ./rules/attempts { Attempt, Probe }
+import ./rules/attempts { Attempt, Probe, Progress }
 import ./rules/moves { Spot }
 import ./rules/notebooks { Notebook }
 
@@ -16,17 +16,19 @@ fn work(act: Act, probe_count: Size) -> Text {
   var notebook = Notebook(act.move_count())
   for group, move in act.secret().moves { notebook.place(group, move) }
   probes = List.filled_by(probe_count, roll => Probe { from: Spot {}, roll })
-  "\"{act.name}\":{json.encode(Attempt { notebook, probes })}"
+  json.encode(Attempt { notebook, probes })
 }
 
-fn sound_save() -> Text {
-  works = [work(:debut, 14), work(:tumble, 3), work(:stroll, 10)].join(",")
-  `{"attempts":{` + works + `},"stars":{"debut":3,"tumble":2,"plunge":1}}`
+fn save_with(tumble_work: Str = work(:tumble, 3), tumble_stars: Str = "2") -> Text {
+  `{"attempts":{"debut":DEBUT,"tumble":TUMBLE,"stroll":STROLL},"stars":{"debut":3,"tumble":STARS,"plunge":1}}`
+    .replace("DEBUT", work(:debut, 14))
+    .replace("TUMBLE", tumble_work)
+    .replace("STROLL", work(:stroll, 10))
+    .replace("STARS", tumble_stars)
 }
 
-// Only the Tumble has frames of this size.
-fn with_damaged_tumble(text: Str) -> Text {
-  text.replace(`"radius":17,"turn":9`, `"radius":30,"turn":9`)
+fn tumble_with(sound: Str, broken: Str) -> Text {
+  save_with(tumble_work: work(:tumble, 3).replace(sound, broken))
 }
 
 fn open_save(text: Str, address: Str) -> BrowserTab {
@@ -47,7 +49,7 @@ fn playbill_stars(tab: BrowserTab) -> List<Int> {
 }
 
 test "an act whose work is damaged starts afresh, and all else is kept" {
-  damaged = with_damaged_tumble(sound_save())
+  damaged = tumble_with(`"radius":17`, `"radius":30`)
   tab = open_save(damaged, "/?puzzle=stroll")
   expect tally(tab) == "10 probes" and playbill_stars(tab) == [3, 2, 1]
   expect tab.is_visible(notice)
@@ -63,7 +65,7 @@ test "an act whose work is damaged starts afresh, and all else is kept" {
 }
 
 test "an act whose stars are damaged has none, and keeps its work" {
-  tab = open_save(sound_save().replace(`"debut":3`, `"debut":4`), "/?puzzle=debut")
+  tab = open_save(save_with().replace(`"debut":3`, `"debut":4`), "/?puzzle=debut")
   tab.click("Fit")
   expect tally(tab) == "14 probes" and dials(tab) == ["0", "12", "12/24", "0°"]
   expect tab.is_visible(notice) and playbill_stars(tab) == [0, 2, 1]
@@ -84,7 +86,82 @@ test "a save that can't be read at all starts the game afresh, and says so" {
 test "a sound save, or none, brings no notice" {
   tab = open_game()
   expect not tab.is_visible(notice)
-  tab.store(:local, "progress", sound_save())
+  tab.store(:local, "progress", save_with())
   tab.reload()
   expect tally(tab) == "14 probes" and not tab.is_visible(notice)
+}
+
+// The save holds just what `save_with` gave each act, but for what was lost.
+fn expect_all_saved_but(tab: BrowserTab, lost_work: [Act], lost_stars: [Act]) {
+  sound = json.decode<Progress>(save_with())
+  saved = json.decode<Progress>(tab.stored(:local, "progress") else panic("there's a save"))
+  for act in [Act.debut, :tumble, :plunge, :stroll] {
+    source = if lost_work.has(act) { Progress() } else { copy sound }
+    expect saved.attempt(act.name, act.secret()) == source.attempt(act.name, act.secret())
+    expect saved.stars_for(act.name)
+      == if lost_stars.has(act) { 0 } else { sound.stars_for(act.name) }
+  }
+}
+
+type Damage =
+  | frame
+  | group
+  | spot
+  | roll
+  | missing_field
+  | repeated_field
+  | frame_count
+  | null_work
+  | deep_work
+  | many_stars
+  | stars_as_text
+  | all_work
+  | all_stars
+
+// The damaged save, and the acts whose work and whose stars it has lost.
+fn damaged_by(damage: Damage) -> (Text, List<Act>, List<Act>) {
+  match damage {
+    :frame => (tumble_with(`"turn":9`, `"turn":72`), [:tumble], [])
+    :group => (tumble_with(`"groups":[]`, `"groups":[[0,2]]`), [:tumble], [])
+    :spot => (tumble_with(`{"x":0,"y":0}`, `{"x":200,"y":200}`), [:tumble], [])
+    :roll => (tumble_with(`"roll":1`, `"roll":1e999`), [:tumble], [])
+    :missing_field => (tumble_with(`"frames"`, `"frame"`), [:tumble], [])
+    :repeated_field => (tumble_with(`"y":1`, `"y":1,"y":2`), [:tumble], [])
+    :frame_count => (save_with(tumble_work: work(:debut, 3)), [:tumble], [])
+    :null_work => (save_with(tumble_work: "null"), [:tumble], [])
+    :deep_work => (save_with(tumble_work: "[".repeat(300) + "]".repeat(300)), [:tumble], [])
+    :many_stars => (save_with(tumble_stars: "4"), [], [:tumble])
+    :stars_as_text => (save_with(tumble_stars: `"2"`), [], [:tumble])
+    :all_work => (save_with().replace(`"attempts":`, `"attempts":7,"was":`), Act.all, [])
+    :all_stars => (save_with().replace(`"stars":`, `"stars":[],"was":`), [], Act.all)
+  }
+}
+
+test "any damage is announced and set aside, and costs only the part that it's in" {
+  set_time_limit(3m)
+  (text, lost_work, lost_stars) = damaged_by(each(Damage.all))
+  tab = open_save(text, "/?puzzle=finale")
+  expect tab.is_visible(notice)
+  click_at(tab, 3.0, 3.0)
+  expect_all_saved_but(tab, lost_work, lost_stars)
+  expect tab.stored(:local, "progress.unread") == text
+}
+
+test "every way to save keeps what's readable, even if the tab hasn't heard of the damage" {
+  set_time_limit(3m)
+  (clicks, is_heard) = (
+    each<List<Str>>(
+      ["Hop from (0, 0)"],
+      ["Fit", "Grow"],
+      ["Start the show"],
+      ["Start over", "Wipe the page"],
+    ),
+    each(true, false),
+  )
+  tab = open_game("/?puzzle=finale")
+  damaged = tumble_with(`"radius":17`, `"radius":30`)
+  tab.store(:local, "progress", damaged, is_heard: is_heard)
+  for label in clicks { tab.click(label) }
+  expect_all_saved_but(tab, [:tumble], [])
+  expect tab.is_visible(notice) and tab.stored(:local, "progress.unread") == damaged
 }
