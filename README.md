@@ -28,8 +28,6 @@ The brief doesn't settle these. Each says what the game does today, and then the
   the browser's history leads there. The playbill could list them.
 - **Should work outlast a browser that's killed?** It's in local storage, which can then lose its
   last minute. Stet's `:unsent` area wouldn't, but players' saves would have to be moved there.
-- **Should one damaged puzzle cost the rest?** All the work and stars are set aside together, and
-  the player isn't told. The game could keep what it can read, and say so.
 - **Should Start over clear the record?** It lets a player who has seen the answer win three stars
   with no probes. Wrong shows and the count of probes could outlast it.
 - **Should a wrong show count after a win?** It takes no star away, but the next win says that
@@ -67,7 +65,11 @@ The brief doesn't settle these. Each says what the game does today, and then the
   Undo here is dropped, and the tab catches up.
 - Saved probes are hopped again from the act's moves. So an act keeps its name and its moves for
   good, and a link keeps its meaning.
-- Saved work that can't be read is set aside, and the game starts afresh.
+- Damage to one puzzle's saved work or stars costs nothing else. A puzzle whose work can't be read,
+  or has the wrong count of frames, starts afresh and keeps its stars. One whose stars can't be read
+  has none, and keeps its work. If the save isn't JSON at all, the game starts afresh.
+- The game says that a save is damaged each time that it opens, until you save something new. The
+  old text is then set aside whole, under `progress.unread` in local storage.
 - Until a show, what's shown of a puzzle depends only on its hops, its count of moves and your own
   work. An act's picture is named, and appears on the playbill, once you've solved it.
 - The secrets are in the page, and a dare's is in its link, so a determined player can read them.
@@ -126,8 +128,9 @@ giving more away, or a view from decoding a dare's address by hand. So secrecy i
 - That the eight acts are fair and keep their published moves, that the fern and the snowflake look
   like their sketches, and that a wild flea is always found. Fairness is also checked whenever a
   puzzle opens.
-- That the first release's saved work comes back with the same arrows, and that damaged work is set
-  aside. Saved work is checked against its types whenever it's read.
+- That the first release's saved work comes back with the same arrows, and that damage is announced,
+  is set aside and costs only the part that it's in. Saved work is checked against its types
+  whenever it's read. (damage.tests, rules/puzzles.tests)
 - The fractals, which use floats: that a show has 50,000 dots in the right places, that every move
   gets at least 100, and that the same moves draw the same dots in any order.
 - Dragging, sweeping, Undo's steps, and which act comes next.

@@ -158,10 +158,59 @@ test "every way to save keeps what's readable, even if the tab hasn't heard of t
     ),
     each(true, false),
   )
-  tab = open_game("/?puzzle=finale")
-  damaged = tumble_with(`"radius":17`, `"radius":30`)
+
+  // The tab knows only of the Finale's work, which gives Start over something to wipe.
+  finale = `"attempts":{"finale":` + work(:finale, 1)
+  tab = open_save("\{{finale}\}\}", "/?puzzle=finale")
+  damaged = tumble_with(`"radius":17`, `"radius":30`).replace(`"attempts":{`, "{finale},")
   tab.store(:local, "progress", damaged, is_heard: is_heard)
   for label in clicks { tab.click(label) }
   expect_all_saved_but(tab, [:tumble], [])
   expect tab.is_visible(notice) and tab.stored(:local, "progress.unread") == damaged
+}
+
+test "two tabs that open a damaged save both add to what's left of it" {
+  damaged = tumble_with(`"radius":17`, `"radius":30`)
+  first = open_save(damaged, "/?puzzle=finale")
+
+  // The acts that have stars are passed over.
+  second = open_game("/")
+  expect second.address() == "/?puzzle=whirl" and second.is_visible(notice)
+  for tab in [first, second, first] { click_at(tab, 3.0, 3.0) }
+  second.visit("/?puzzle=finale")
+  expect tally(second) == "2 probes" and not second.is_visible(notice)
+  expect_all_saved_but(second, [:tumble], [])
+  expect second.stored(:local, "progress.unread") == damaged
+}
+
+test "a damaged save stays whole while there's no room to set it aside" {
+  damaged = tumble_with(`"radius":17`, `"radius":30`)
+  tab = open_save(damaged, "/?puzzle=stroll")
+  tab.set_storage_full(true)
+  for _ in 0..2 { click_at(tab, 3.0, 3.0) }
+  expect tally(tab) == "12 probes" and tab.stored(:local, "progress") == damaged
+  expect tab.count(css("[data-kind=warning]")) == 1
+  tab.set_storage_full(false)
+  click_at(tab, 3.0, 3.0)
+  tab.reload()
+  expect tally(tab) == "13 probes" and tab.stored(:local, "progress.unread") == damaged
+}
+
+test "an open tab that hears of damage shows what's left, and Undo can't go back past it" {
+  tab = open_save(save_with(), "/?puzzle=tumble")
+  tab.click("Fit")
+  tab.click("Grow")
+  expect tally(tab) == "3 probes" and not tab.is_disabled("Undo")
+  tab.store(:local, "progress", tumble_with(`"radius":17`, `"radius":30`))
+  expect tally(tab) == "0 probes" and tab.is_disabled("Undo") and tab.is_visible(notice)
+}
+
+test "Start over is saved even if it wipes all that was left" {
+  damaged = `{"attempts":{"tumble":7,"stroll":` + work(:stroll, 10) + "\}\}"
+  tab = open_save(damaged, "/?puzzle=stroll")
+  for label in ["Start over", "Wipe the page"] { tab.click(label) }
+  expect tally(tab) == "0 probes"
+  tab.reload()
+  expect tally(tab) == "0 probes" and not tab.is_visible(notice)
+  expect tab.stored(:local, "progress.unread") == damaged
 }

@@ -190,17 +190,17 @@ test "saved work that breaks a rule is set aside" {
   tab = open_game()
   click_at(tab, 0.0, 0.0)
   text = tab.stored(:local, "progress") else panic("the probe was saved")
-  (sound, broken) = each(
-    (`"radius":5`, `"radius":30`),
-    (`"groups":[]`, `"groups":[[0,3]]`),
-    (`"from":{"x":0,"y":0}`, `"from":{"x":200,"y":200}`),
-    (`"roll":`, `"roll":-1`),
-    (`"stars":{}`, `"stars":{"debut":4}`),
+  (sound, broken, tally) = each(
+    (`"radius":5`, `"radius":30`, "0 probes"),
+    (`"groups":[]`, `"groups":[[0,3]]`, "0 probes"),
+    (`"from":{"x":0,"y":0}`, `"from":{"x":200,"y":200}`, "0 probes"),
+    (`"roll":`, `"roll":-1`, "0 probes"),
+    (`"stars":{}`, `"stars":{"debut":4}`, "1 probe"),
   )
   damaged = text.replace(sound, broken)
   tab.store(:local, "progress", damaged)
   tab.reload()
-  expect tab.texts(css(".tally")) == ["0 probes"]
+  expect tab.texts(css(".tally")) == [tally] and stars(tab) == "0 of 3 stars"
   solve_debut(tab)
   expect honors(tab).size == 3 and tab.stored(:local, "progress.unread") == damaged
 }

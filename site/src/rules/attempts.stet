@@ -31,6 +31,32 @@ pub fn Progress.new() -> Progress {
   Progress {}
 }
 
+// A save, unless some part of it is damaged. `belongs` says whether work suits the puzzle with an
+// id.
+pub fn read_whole(text: Str, belongs: fn(Str, Attempt) -> Bool) -> Progress? {
+  progress = try json.try_decode<Progress>(text)
+  if progress.attempts.all((id, work) => belongs(id, work)) { progress } else { none }
+}
+
+// What's left of a damaged save. Each puzzle's work is read by itself, and so are its stars.
+pub fn salvage(text: Str, belongs: fn(Str, Attempt) -> Bool) -> Progress {
+  // One part's repeated name or deep nesting mustn't stop the others from being read.
+  options = json.Options { allow_duplicates: true, keep_deeper_raw: true }
+  save = json.parse_with(text, options) catch _ { return Progress() }
+  var attempts = readable_entries<Attempt>(save.at("attempts"))
+  attempts.retain((id, work) => belongs(id, work))
+  Progress { attempts, stars: readable_entries<Stars>(save.at("stars")) }
+}
+
+fn readable_entries<T: Json + Owned>(object: json.Node) -> Map<Text, T> {
+  var entries = Map<Text, T>()
+  for member in object.as_object() else json.no_members {
+    entries[member.name] = member.value.decode<T>() catch _ { continue }
+  }
+
+  entries
+}
+
 // Every puzzle but this one has the work and the stars that it had.
 spec fn spares_others(before: Progress, after: Progress, id: Str) -> Bool {
   every other: Text {
