@@ -1,7 +1,7 @@
 import json
 import test_tabs { BrowserTab, css }
 import ./helpers {
-  blue, click_at, dials, disc_color, open_game, probe_fully, solve_debut, summaries,
+  blue, click_at, dials, disc_color, drag_through, open_game, probe_fully, solve_debut, summaries,
 }
 import ./rules/acts { Act }
 import ./rules/attempts { Probe, Progress }
@@ -44,6 +44,58 @@ test "a miss costs a star even if the page is reloaded, and so does going over p
   tab.click("Hop from (0, 0)")
   expect honors(tab) == ["Every move found"]
   expect stars(tab) == "2 of 3 stars"
+}
+
+fn probe_times(tab: BrowserTab, count: Int) {
+  tab.click("Probe")
+  for _ in 0..count { tab.click("Hop from (0, 0)") }
+}
+
+test "playing on after a win doesn't spoil it, after a reload or in another tab" {
+  set_time_limit(2m)
+  tab = open_game("/?puzzle=debut")
+  probe_times(tab, 14)
+  solve_debut(tab)
+  all_three: List<Text> = ["Every move found", "Right at the first show", "14 probes or fewer"]
+  expect honors(tab) == all_three
+  tab.click("Move left")
+  tab.click("Start the show")
+  expect tab.texts(css(".verdict h2")) == ["You've found 2 of the 3 moves."]
+  expect tab.texts(css(".marks li")) == ["A ✓ found", "B ✓ found", "C not yet"]
+  tab.click("Back to the page")
+  tab.click("Undo")
+  probe_times(tab, 1)
+  tab.reload()
+  expect honors(tab) == all_three and tab.texts(css(".tally")) == ["15 probes"]
+  expect honors(open_game("/?puzzle=debut")) == all_three
+}
+
+fn debut_stars_on_playbill(tab: BrowserTab) -> Int {
+  tab.click("Acts")
+  count = tab.count(css(".playbill li:first-child .star.lit"))
+  tab.click("Close")
+  count
+}
+
+test "a first win's honors stand until Start over, and the next win settles them afresh" {
+  set_time_limit(2m)
+  tab = open_game()
+  expect honors(tab).is_empty()
+  probe_times(tab, 14)
+  solve_debut(tab)
+  for _ in 0..2 {
+    expect honors(tab) == ["Every move found", "14 probes or fewer"]
+    expect debut_stars_on_playbill(tab) == 2
+    probe_times(tab, 1)
+  }
+
+  tab.click("Start over")
+  tab.click("Wipe the page")
+  expect debut_stars_on_playbill(tab) == 2
+  probe_times(tab, 15)
+  solve_debut(tab)
+  expect honors(tab) == ["Every move found", "Right at the first show"]
+  expect debut_stars_on_playbill(tab) == 2
 }
 
 test "starting over asks first, then wipes the work and keeps the stars" {
@@ -144,6 +196,30 @@ fn expect_saved_stroll(tab: BrowserTab) {
 
 test "work that the first release saved comes back with the same arrows, groups and stars" {
   expect_saved_stroll(open_first_release_save("/?puzzle=stroll"))
+}
+
+test "the first release's work has nothing settled, so its next win is judged and then stands" {
+  set_time_limit(2m)
+  tab = open_first_release_save("/?puzzle=stroll")
+  expect tab.count(css("[data-kind=warning]")) == 0
+  tab.click("Fit")
+
+  // Frame A is right already. Each row has where a frame starts, and where it and its star belong.
+  for (key, start, (x, y), star) in [
+    ("b", (15.0, 11.0), (-6.0, -12.0), (-11.36, -7.5)),
+    ("c", (11.0, -15.0), (4.0, -14.0), (9.73, -9.98)),
+    ("d", (-15.0, -11.0), (-1.0, -16.0), (-1.0, -12.0)),
+  ] {
+    tab.press(key)
+
+    // Each is held below its middle, since D's middle is on A's rim.
+    drag_through(tab, [(start.0, start.1 - 2.0), (x, y - 2.0)])
+    drag_through(tab, [(x, y + 5.0), star])
+  }
+
+  expect honors(tab) == ["Every move found", "18 probes or fewer"] and stars(tab) == "2 of 3 stars"
+  probe_times(tab, 9)
+  expect honors(tab) == ["Every move found", "18 probes or fewer"]
 }
 
 test "probing, missing, winning and starting over leave another puzzle's work and stars alone" {
