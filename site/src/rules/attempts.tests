@@ -35,3 +35,62 @@ test "par is enough to see every move from two spots" (rolls: List<Roll>) {
 test "work with the wrong count of frames is set aside" {
   expect solved_after(5).attempt("debut", Act.finale.secret()).probes.is_empty()
 }
+
+type Step = probe | five_probes | wrong_show | right_show | start_over | reload
+
+// What a player would note down about one puzzle.
+data Diary {
+  probe_count: Int = 0,
+  has_missed: Bool = false,
+  first_win: Award? = none,
+  stars: Int = 0,
+}
+
+fn show_with(edit progress: Progress, act: Act, is_right: Bool) -> Award {
+  var notebook = Notebook(act.move_count())
+  if is_right {
+    for group, move in act.secret().moves { notebook.place(group, move) }
+  }
+
+  progress.set_notebook(act.name, act.secret(), notebook)
+  progress.judge(act.name, act.secret())
+}
+
+test "every win gives the first win's honors, until that puzzle is started over" (
+  steps: List<(Bool, Step)>,
+) {
+  var progress = Progress(), diaries = [Diary {}, Diary {}]
+  for (is_tumble, step) in steps {
+    (act, par_probes) = if is_tumble { (Act.tumble, 10) } else { (Act.debut, 14) }
+    edit diary = diaries[Int(is_tumble)]
+    match step {
+      :probe | :five_probes => for _ in 0..(if step == :probe { 1 } else { 5 }) {
+        progress.add_probe(act.name, act.secret(), Probe { from: Spot {}, roll: 0 })
+        diary.probe_count += 1
+      }
+      :wrong_show => {
+        expect show_with(edit progress, act, false) == Award {}
+        diary.has_missed = true
+      }
+      :right_show => {
+        honors = diary.first_win else Award {
+          is_solved: true,
+          is_first_show: not diary.has_missed,
+          is_within_par: diary.probe_count <= par_probes,
+        }
+
+        expect show_with(edit progress, act, true) == honors
+        diary.stars = max(diary.stars, 1 + Int(honors.is_first_show) + Int(honors.is_within_par))
+        diary.first_win = honors
+      }
+      :start_over => {
+        progress.start_over(act.name)
+        diary = Diary { stars: diary.stars }
+      }
+      :reload => progress = json.decode<Progress>(json.encode(progress))
+    }
+
+    expect progress.stars_for(act.name) == diary.stars
+    expect progress.attempt(act.name, act.secret()).probes.size == diary.probe_count
+  }
+}
