@@ -30,8 +30,6 @@ The brief doesn't settle these. Each says what the game does today, and then the
   last minute. Stet's `:unsent` area wouldn't, but players' saves would have to be moved there.
 - **Should Start over clear the record?** It lets a player who has seen the answer win three stars
   with no probes. Wrong shows and the count of probes could outlast it.
-- **Should a wrong show count after a win?** It takes no star away, but the next win says that
-  "Right at the first show" was missed. Shows could stop counting once a puzzle is solved.
 - **Should a dare of untouched frames be refused?** The friend's frames start in the same places, so
   it's solved as it opens. The button could wait until a frame has moved.
 
@@ -57,8 +55,11 @@ The brief doesn't settle these. Each says what the game does today, and then the
   its button.
 - A frame's first ring can always be dragged to its number. Near the edge, the frame may turn too.
 - Solving a puzzle earns a star. So does having no wrong show first, and so does keeping to par,
-  which is four probes for each move and two more. Start over forgets your probes and wrong shows,
-  and keeps your stars.
+  which is four probes for each move and two more.
+- A puzzle's first win settles those three honors, and every later win gives the same ones. You can
+  go on probing and trying other frames, which the tally counts and a show marks as usual. Work from
+  before this rule has nothing settled until its next win, and nor has work that was damaged.
+- Start over forgets your probes, wrong shows and settled honors, and keeps your stars.
 - Undo takes back sorting and fitting, but never a probe. It forgets its steps on a reload, when you
   open another puzzle, or when another tab saves.
 - If another tab has just worked on the puzzle, and this one hasn't heard yet, a sort, a fit or an
@@ -91,10 +92,13 @@ These hold for every input. The claims are in site/src/rules/, but for the last.
   (attempts.stet, notebooks.stet)
 - Half of par from one spot and half from another show every move from both. A frame that fits two
   of a move's hops, from different spots, is that move. (attempts.stet, moves.stet)
-- A show earns a star exactly when the frames are the secret moves, in any order. A winning show
+- A show earns a star exactly when the frames are the secret moves, in any order. A first win
   earns one more exactly when no wrong show is on record, and one more exactly when it's within par.
   A wrong show is always recorded. A frame is marked as found exactly when it's a secret move, and
   no earlier frame is the same. (attempts.stet, secrets.stet)
+- A first win's honors are recorded, and every later win gives just those. No probe, sort, fit or
+  show changes them, and Start over forgets them. That they outlast a reload and reach another tab
+  is only tested. (attempts.stet)
 - Probing, saving the sorting and frames, a show and Start over each leave every other puzzle's work
   and stars alone, and none lowers any stars. Saving the sorting and frames, as Undo does, takes
   back no probe or wrong show. No two puzzles' addresses share saved work. (attempts.stet,

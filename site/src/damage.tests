@@ -110,6 +110,7 @@ type Damage =
   | roll
   | missing_field
   | repeated_field
+  | false_win
   | frame_count
   | null_work
   | deep_work
@@ -127,6 +128,7 @@ fn damaged_by(damage: Damage) -> (Text, List<Act>, List<Act>) {
     :roll => (tumble_with(`"roll":1`, `"roll":1e999`), [:tumble], [])
     :missing_field => (tumble_with(`"frames"`, `"frame"`), [:tumble], [])
     :repeated_field => (tumble_with(`"y":1`, `"y":1,"y":2`), [:tumble], [])
+    :false_win => (tumble_with(`"has_missed"`, `"first_win":{},"has_missed"`), [:tumble], [])
     :frame_count => (save_with(tumble_work: work(:debut, 3)), [:tumble], [])
     :null_work => (save_with(tumble_work: "null"), [:tumble], [])
     :deep_work => (save_with(tumble_work: "[".repeat(300) + "]".repeat(300)), [:tumble], [])

@@ -34,16 +34,16 @@ test "the arrows, their groups and the frames are all there after a reload" {
 }
 
 test "a miss costs a star even if the page is reloaded, and so does going over par" {
+  (probe_count, earned) = each<(Int, List<Text>)>(
+    (14, ["Every move found", "14 probes or fewer"]),
+    (15, ["Every move found"]),
+  )
   tab = open_game()
   expect honors(tab).is_empty() and stars(tab) == "0 of 3 stars"
   tab.reload()
-  for _ in 0..14 { tab.click("Hop from (0, 0)") }
+  probe_times(tab, probe_count)
   solve_debut(tab)
-  expect honors(tab) == ["Every move found", "14 probes or fewer"]
-  tab.click("Probe")
-  tab.click("Hop from (0, 0)")
-  expect honors(tab) == ["Every move found"]
-  expect stars(tab) == "2 of 3 stars"
+  expect honors(tab) == earned and stars(tab) == "{earned.size} of 3 stars"
 }
 
 fn probe_times(tab: BrowserTab, count: Int) {

@@ -10,7 +10,13 @@ import ./secrets { Secret }
 pub data Probe { from: Spot, roll: Roll }
 pub Probe is Json
 
-pub data Attempt { notebook: Notebook, probes: List<Probe> = [], has_missed: Bool = false }
+pub data Attempt {
+  notebook: Notebook,
+  probes: List<Probe> = [],
+  has_missed: Bool = false,
+  first_win: Win? = none,  // Every later win gives the same honors.
+}
+
 pub Attempt is Json
 
 pub type Stars = Int where 0 <= it <= 3
@@ -21,8 +27,22 @@ pub type Progress { attempts: Map<Text, Attempt> = Map(), stars: Map<Text, Stars
   claim every method {
     every puzzle: Text { @stars_for(puzzle) >= old @stars_for(puzzle) }
   }
+  // Only Start over unsettles a win.
+  claim every method except [start_over] {
+    every puzzle: Text {
+      keeps_win((old self).attempts.get(puzzle), @attempts.get(puzzle))
+    }
+  }
 
 pub Progress is Json
+
+// Work that had the wrong count of frames is let off, since it never belonged to the puzzle.
+spec fn keeps_win(before: Attempt?, after: Attempt?) -> Bool {
+  if before is some(was) and was.first_win is not none {
+    after is some(now)
+      and (now.first_win == was.first_win or now.notebook.frames.size != was.notebook.frames.size)
+  }
+}
 
 pub fn Progress.new() -> Progress {
   // A star unveils an act's moves, so a new player must have none.
@@ -112,6 +132,9 @@ pub proof fn par_is_enough(flea: Flea, first: Spot, second: Spot) {
 
 // What a show earns. A wrong answer earns nothing.
 pub data Award { is_solved: Bool = false, is_first_show: Bool = false, is_within_par: Bool = false }
+pub Award is Json
+
+pub type Win = Award where it.is_solved
 
 pub fn Award.stars(self) -> Stars {
   claim result == Int(@is_solved) + Int(@is_first_show) + Int(@is_within_par)
@@ -127,6 +150,7 @@ pub fn Progress.attempt(self, id: Str, secret: Secret) -> Attempt {
   } else {
     result.probes.is_empty()
       and not result.has_missed
+      and result.first_win is none
       and every arrow: Int { result.notebook.group_of(arrow) is none }
   }
 
@@ -142,6 +166,7 @@ pub fn Progress.add_probe(edit self, id: Str, secret: Secret, probe: Probe) {
   claim @attempt(id, secret).probes == before.probes + [probe]
   claim @attempt(id, secret).notebook == before.notebook
   claim @attempt(id, secret).has_missed == before.has_missed
+  claim @attempt(id, secret).first_win == before.first_win
   claim spares_others(old self, self, id) and @stars == old @stars
 
   var attempt = @attempt(id, secret)
@@ -171,11 +196,22 @@ pub fn Progress.judge(edit self, id: Str, secret: Secret) -> Award {
   spec before = (old self).attempt(id, secret)
   spec is_right = is_permutation(before.notebook.frames, secret.moves)
   claim (result.stars() > 0) == is_right and result.is_solved == is_right
-  claim result.is_first_show == (is_right and not before.has_missed)
-  claim result.is_within_par == (is_right and before.probes.size <= 4 * secret.moves.size + 2)
+  claim if is_right and before.first_win is some(settled) {
+    result == settled
+  } else {
+    result.is_first_show == (is_right and not before.has_missed)
+      and result.is_within_par == (is_right and before.probes.size <= 4 * secret.moves.size + 2)
+  }
 
-  // A wrong show is remembered, and no show changes the probes, the sorting or the frames.
-  claim @attempt(id, secret) == Attempt { ..before, has_missed: before.has_missed or not is_right }
+  // A wrong show is remembered, and so is a win. Neither changes the probes, the sorting or the
+  // frames.
+  claim @attempt(id, secret)
+    == if is_right {
+      Attempt { ..before, first_win: result }
+    } else {
+      Attempt { ..before, has_missed: true }
+    }
+
   claim spares_others(old self, self, id)
 
   // A worse show never takes stars away.
@@ -187,12 +223,13 @@ pub fn Progress.judge(edit self, id: Str, secret: Secret) -> Award {
     return Award {}
   }
 
-  award = Award {
+  award: Win = attempt.first_win else Award {
     is_solved: true,
     is_first_show: not attempt.has_missed,
     is_within_par: attempt.probes.size <= par(secret),
   }
 
+  @attempts[id] = Attempt { ..attempt, first_win: award }
   @stars[id] = max(@stars_for(id), award.stars())
   award
 }
