@@ -32,6 +32,20 @@ pub fn click_at(tab: BrowserTab, x: F64, y: F64) {
   tab.pointer_up()
 }
 
+// The finger touches the first point and moves through the rest.
+pub fn touch_through(tab: BrowserTab, path: [(F64, F64)]) {
+  for index, (x, y) in path {
+    (across, down) = pixel_of(tab, x, y)
+    if index == 0 {
+      tab.finger_down(css("#board"), across, down)
+    } else {
+      tab.finger_move(css("#board"), across, down)
+    }
+  }
+
+  tab.finger_up()
+}
+
 pub fn color_at(tab: BrowserTab, x: F64, y: F64) -> Text {
   (across, down) = pixel_of(tab, x, y)
   color = tab.color_at(css("#board"), across, down)

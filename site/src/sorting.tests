@@ -1,8 +1,12 @@
+import json
 import test_tabs { BrowserTab, css }
 import ./helpers {
   blue, click_at, disc_color, drag_through, hold_through, open_game, pencil, probe_fully, red,
-  summaries,
+  summaries, touch_through,
 }
+import ./rules/acts { Act }
+import ./rules/attempts { Probe, Progress }
+import ./rules/moves { Spot }
 
 with test_tabs
 
@@ -84,4 +88,31 @@ test "where two arrows land on one point, a click sorts the one whose number sho
   tab.hover("Sort")
   expect disc_color(tab, 0.0, -6.0) == red
   expect summaries(tab) == ["1 arrow", "0 arrows", "0 arrows"]
+}
+
+// Arrow 1 goes from (20, 0) to (0, -6), and arrow 2 from (-19, 0) to (0.5, -6).
+fn open_overlapping(width: Int, height: Int) -> BrowserTab {
+  var progress = Progress()
+  for (x, roll) in [(200, 1), (-190, 2)] {
+    progress.add_probe("debut", Act.debut.secret(), Probe { from: Spot { x }, roll })
+  }
+
+  tab = open_game()
+  tab.resize(width, height)
+  tab.store(:local, "progress", json.encode(progress))
+  tab.click("Sort")
+  tab
+}
+
+fn arrow_buttons(tab: BrowserTab) -> List<Text> { tab.texts(css(".arrows button")) }
+
+test "a phone's larger disc takes a tap at a point where a desktop shows the disc beneath" {
+  phone = open_overlapping(375, 667)
+  expect phone.attribute("Arrow 1", "data-tip") == "from (20, 0) to (0, −6)"
+  expect phone.attribute("Arrow 2", "data-tip") == "from (−19, 0) to (0.5, −6)"
+  touch_through(phone, [(-0.45, -6.0)])
+  expect arrow_buttons(phone) == ["1", "2 A"]
+  desktop = open_overlapping(1280, 800)
+  click_at(desktop, -0.45, -6.0)
+  expect arrow_buttons(desktop) == ["1 A", "2"]
 }
