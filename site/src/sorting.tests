@@ -1,8 +1,8 @@
 import json
-import test_tabs { BrowserTab, css }
+import test_tabs { BrowserTab, css, wait }
 import ./helpers {
-  blue, click_at, disc_color, drag_through, hold_through, open_game, pencil, probe_fully, red,
-  summaries, touch_through,
+  blue, click_at, color_at, disc_color, drag_through, hold_through, open_game, pencil, point_at,
+  probe_fully, red, summaries, touch_through,
 }
 import ./rules/acts { Act }
 import ./rules/attempts { Probe, Progress }
@@ -90,10 +90,10 @@ test "where two arrows land on one point, a click sorts the one whose number sho
   expect summaries(tab) == ["1 arrow", "0 arrows", "0 arrows"]
 }
 
-// Arrow 1 goes from (20, 0) to (0, -6), and arrow 2 from (-19, 0) to (0.5, -6).
-fn open_overlapping(width: Int, height: Int) -> BrowserTab {
+// Arrow 1 lands at (0, -6), and arrow 2 lands `gap` tenths of a step to the right of it.
+fn open_overlapping(width: Int, height: Int, gap: Int = 5) -> BrowserTab {
   var progress = Progress()
-  for (x, roll) in [(200, 1), (-190, 2)] {
+  for (x, roll) in [(200, 1), (2 * gap - 200, 2)] {
     progress.add_probe("debut", Act.debut.secret(), Probe { from: Spot { x }, roll })
   }
 
@@ -115,4 +115,84 @@ test "a phone's larger disc takes a tap at a point where a desktop shows the dis
   desktop = open_overlapping(1280, 800)
   click_at(desktop, -0.45, -6.0)
   expect arrow_buttons(desktop) == ["1 A", "2"]
+}
+
+// Arrow 1 is red and arrow 2 is blue, so the canvas says which shows. A press gives one to group C.
+fn open_colored(width: Int, height: Int) -> BrowserTab {
+  tab = open_overlapping(width, height, gap: 8)
+  tab.click("Arrow 1")
+  tab.click("Group B 0 arrows")
+  tab.click("Arrow 2")
+  tab.click("Group C 0 arrows")
+  tab
+}
+
+fn expect_taken(tab: BrowserTab, color: Str) {
+  expect arrow_buttons(tab) == if color == red { ["1 C", "2 B"] } else { ["1 A", "2 C"] }
+}
+
+// This passes through both discs, below their numbers.
+const row = -6.55
+
+test "in any window, a tap, a click, a sweep and the highlight take the disc that's painted there" {
+  set_time_limit(3m)
+  (width, height) = each((340, 640), (375, 667), (844, 390), (1024, 600), (1920, 1080))
+  tab = open_colored(width, height)
+
+  // The points to try are those on each side of the upper disc's rim.
+  across = List.filled_by(30, index => F64(index) / 20.0 - 1.0)
+  last_red = across.last_where(x => color_at(tab, x, row) == red) else panic("arrow 1 shows")
+  first_blue = across.first_where(x => color_at(tab, x, row) == blue) else panic("arrow 2 shows")
+  for (x, color) in [(last_red, red), (first_blue, blue)] {
+    // The highlighted disc is painted over the other where they overlap.
+    point_at(tab, x, row)
+    expect color_at(tab, 0.4, row) == color
+    for gesture in 0..3 {
+      match gesture {
+        0 => click_at(tab, x, row)
+        1 => touch_through(tab, [(x, row)])
+        else => drag_through(tab, [(x, row), (x, row + 0.05)])
+      }
+
+      expect_taken(tab, color)
+      tab.click("Undo")
+    }
+  }
+}
+
+test "a disc that its button has lifted over another takes a tap there, even an unsteady one" {
+  path = each<List<(F64, F64)>>([(0.4, row)], [(0.4, row), (0.5, row)])
+  tab = open_colored(375, 667)
+  expect color_at(tab, 0.4, row) == blue
+  tab.focus("Arrow 1, in group A")
+  expect color_at(tab, 0.4, row) == red
+  touch_through(tab, path)
+  expect_taken(tab, red)
+}
+
+test "a mouse that crosses a lower disc still gets the number that it was going to" {
+  tab = open_colored(1280, 800)
+  for x in [-0.4, 0.2, 0.7] { point_at(tab, x, -6.0) }
+  click_at(tab, 0.7, -6.0)
+  expect_taken(tab, blue)
+}
+
+test "a disc that's still to be painted, while the flea is in the air, doesn't hide another" {
+  // After four hops by the left move, the right one is due.
+  var progress = Progress()
+  for _ in 0..4 {
+    progress.add_probe("debut", Act.debut.secret(), Probe { from: Spot { x: 200 }, roll: 1 })
+  }
+
+  tab = open_game()
+  tab.store(:local, "progress", json.encode(progress))
+  tab.set_reduced_motion(false)
+  click_at(tab, -19.0, 0.0)
+  expect tab.has_text(css(".report"), "Arrow 2: from (−19, 0) to (0.5, −6)")
+  tab.press("2")
+  click_at(tab, 0.25, -6.0)
+  expect arrow_buttons(tab) == ["1 A", "2"]
+  wait(1s)
+  click_at(tab, 0.25, -6.0)
+  expect arrow_buttons(tab) == ["1 A", "2 A"]
 }
