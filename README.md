@@ -51,8 +51,9 @@ The brief doesn't settle these. Each says what the game does today, and then the
 - A probe that repeats an earlier hop counts, but adds no arrow.
 - A press on the board does nothing if it's the second half of a double click that closed a dialog,
   or if Escape, a show, Start over or another puzzle comes before it ends.
-- Where numbers overlap, a click or a sweep takes the one on top. One that's covered is sorted by
-  its button.
+- Where numbers overlap, a tap, a click, a sweep and the highlight take the one whose disc shows, at
+  any size of window. One that's covered is sorted by its button, which also lifts it to the top. A
+  disc that the pointer itself has highlighted gives way as soon as the pointer reaches a later one.
 - A frame's first ring can always be dragged to its number. Near the edge, the frame may turn too.
 - Solving a puzzle earns a star. So does having no wrong show first, and so does keeping to par,
   which is four probes for each move and two more.
@@ -137,7 +138,8 @@ giving more away, or a view from decoding a dare's address by hand. So secrecy i
   whenever it's read. (damage.tests, rules/puzzles.tests)
 - The fractals, which use floats: that a show has 50,000 dots in the right places, that every move
   gets at least 100, and that the same moves draw the same dots in any order.
-- Dragging, sweeping, Undo's steps, and which act comes next.
+- Dragging, sweeping, Undo's steps, and which act comes next. That a press takes the disc that shows
+  is checked against the canvas's pixels, in five sizes of window.
 - All that the page shows and saves. The page tests read back its figures and pixels, win an act
   from its hops alone, and try 400 probes, interrupted drags, double clicks, two fingers, two tabs
   and a small phone, upright and sideways.

@@ -6,7 +6,7 @@ import ./pictures/scenes
 import ./probing
 import ./rules/points { Point }
 import ./rules/tools { Tool }
-import ./rules/touches
+import ./rules/touches { Aim }
 import ./sorting
 
 data Press { id: Int, tool: Tool }
@@ -28,7 +28,7 @@ pub fn press(event: PointerEvent) {
   @pointer = point_under(event)
   match game.tool {
     :probe => {}
-    :sort => sorting.start_sweep(point_under(event), reach(event))
+    :sort => sorting.start_sweep(point_under(event), aim(event))
     :fit => fitting.start_drag(point_under(event), reach(event))
   }
 }
@@ -40,9 +40,9 @@ pub fn move(event: PointerEvent) {
   match game.tool {
     :probe => {}
     :sort => {
-      sorting.highlight(touches.arrow_at(game.arrows, point, reach(event))?.index)
+      sorting.sweep_to(point, aim(event))
+      sorting.hover(point, aim(event))
       @can_grab = sorting.highlighted is not none
-      sorting.sweep_to(point, reach(event))
     }
     :fit => {
       fitting.drag_to(point, reach(event))
@@ -95,4 +95,8 @@ fn point_under(event: PointerEvent) -> Point {
 
 fn reach(event: PointerEvent) -> F64 {
   (if event.touch { 22.0 } else { 15.0 }) * steps_per_pixel(event)
+}
+
+fn aim(event: PointerEvent) -> Aim {
+  Aim { reach: reach(event), pixels_per_step: 1.0 / steps_per_pixel(event) }
 }

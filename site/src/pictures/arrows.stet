@@ -8,8 +8,7 @@ import ./pens { Pen }
 
 const arc_pieces = 20
 
-// Discs stay large enough to read on a phone.
-pub fn disc_pixels(pen: Pen) -> F64 { max(disc_steps * pen.pixels_per_step(), 8.5) }
+pub fn disc_pixels(pen: Pen) -> F64 { disc_steps(pen.pixels_per_step()) * pen.pixels_per_step() }
 
 // Where the flea is, from 0 at the start of a hop to 1 at its end. The arc bows upward.
 pub fn along(hop: Hop, part: F64) -> Point {

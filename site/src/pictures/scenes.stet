@@ -71,7 +71,7 @@ fn draw_waiting_flea(pen: Pen, at: Point) {
   performer.draw(pen, at, flea_size(pen))
 }
 
-fn has_landed(arrow: Arrow, flight: Flight?) -> Bool {
+pub fn has_landed(arrow: Arrow, flight: Flight?) -> Bool {
   not (flight is some(flying) and flying.is_new and flying.hop == arrow.hop)
 }
 

@@ -16,21 +16,24 @@ test "a press on a disc picks the arrow that's drawn on top there" (
   x: Nearby,
   y: Nearby,
 ) {
-  // The discs are painted in order, with a radius of 0.8 steps. The pointer is between tenths, so
-  // that it's never just on a rim.
+  // The discs are painted in order, with a radius of 0.8 steps or 8.5 pixels, whichever is more.
+  // The pointer is between tenths, so that it's never just on a rim.
+  (pixels_per_step, tenths) = each((20.0, 8.0), (8.5, 10.0), (5.0, 17.0))
   pointer = Point { x: F64(x) + 0.5, y: F64(y) } / 10.0
   var on_top: Int? = none
   for index, (across, up) in landings {
-    if (F64(across - x) - 0.5).hypot(F64(up - y)) < 8.0 { on_top = index }
+    if (F64(across - x) - 0.5).hypot(F64(up - y)) < tenths { on_top = index }
   }
 
   if on_top is not none {
-    expect arrow_at(arrows_to(landings), pointer, 1.0)?.index == on_top
+    expect arrow_at(arrows_to(landings), pointer, Aim { reach: 1.0, pixels_per_step })?.index
+      == on_top
   }
 }
 
 test "a press beside the discs picks the nearest that's in reach, and not one that it hides" {
   arrows = arrows_to([(0, 0), (0, 0), (-3, 0)])
-  expect arrow_at(arrows, Point { x: 1.0 }, 1.5)?.index == 1
-  expect arrow_at(arrows, Point { x: 1.6 }, 1.5) is none
+  aim = Aim { reach: 1.5, pixels_per_step: 20.0 }
+  expect arrow_at(arrows, Point { x: 1.0 }, aim)?.index == 1
+  expect arrow_at(arrows, Point { x: 1.6 }, aim) is none
 }
