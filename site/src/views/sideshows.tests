@@ -1,4 +1,4 @@
-import test_tabs { css }
+import test_tabs { BrowserTab, css }
 import ../helpers { click_at, open_game, place_frames, report }
 
 with test_tabs
@@ -34,4 +34,28 @@ test "frames that don't make a fair puzzle can't be a dare" {
   place_frames(tab, [(0.0, 0.0), (0.0, 0.0)])
   tab.click("Acts")
   expect not tab.is_visible("Copy a dare") and tab.has_text(css(".sideshows"), "no two can make")
+}
+
+// Whether the playbill offers a dare, and whether it says to move a frame first.
+fn dare_offer(tab: BrowserTab) -> (Bool, Bool) {
+  tab.click("Acts")
+  offer = (tab.is_visible("Copy a dare"), tab.has_text(css(".sideshows"), "move a frame first"))
+  tab.click("Close")
+  offer
+}
+
+test "no dare is offered until a frame has moved" {
+  tab = open_game()
+  expect dare_offer(tab) == (false, true)
+  tab.click("Fit")
+  tab.click("Move right")
+  expect dare_offer(tab) == (true, false)
+  tab.click("Undo")
+  expect dare_offer(tab) == (false, true)
+}
+
+test "a dare of the starting frames that was copied earlier keeps its meaning" {
+  tab = open_game("/?puzzle=wnyicotvfheevxc")
+  tab.click("Start the show")
+  expect tab.texts(css(".verdict h2")) == ["Bravo! It's a perfect match."]
 }
