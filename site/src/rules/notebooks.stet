@@ -4,6 +4,7 @@ import math { pi, tau }
 import ./grips
 import ./moves { Hop, Move }
 import ./points
+import ./secrets { Secret }
 
 // A hop as the player sees it. A probe that repeats an earlier hop exactly adds no arrow.
 pub data Arrow { key index: Int, hop: Hop, group: Int? }
@@ -27,6 +28,16 @@ pub fn Notebook.new(count: Size) -> Notebook {
   })
 
   Notebook { frames, groups: Map() }
+}
+
+// The puzzle whose secret moves are these frames, if it's worth setting a friend.
+pub fn Notebook.dare(self) -> Secret? {
+  // The friend's frames, as their puzzle opens, are never its answer.
+  claim if result is some(secret) {
+    secret.moves == @frames and not secret.is_answered_by(Notebook(secret.moves.size).frames)
+  }
+
+  Secret.of(@frames)
 }
 
 pub fn Notebook.group_of(self, arrow: Int) -> Int? { @groups.get(arrow) }

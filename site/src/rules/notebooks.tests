@@ -1,3 +1,5 @@
+import random
+import ./grips { Dial }
 import ./moves { Landing, Spot }
 
 fn hop_to(x: Int) -> Hop { Hop { from: Spot {}, to: Landing { x, y: 0 } } }
@@ -29,4 +31,24 @@ test "a fit counts the group's own arrows, and finds loose ones that the frame e
   fit = fit_of(notebook.arrows(hops + [hop_to(3 * moves.grains_per_step)]), 0, frame)
   expect fit.arrow_count == 2 and fit.fitted_count == 1 and fit.widest_gap.is_near(3.0, 1e-9)
   expect fit.strays.map(arrow => arrow.index) == [1] and not fit.is_settled()
+}
+
+test "the starting frames are no dare in any order, until one of them changes" (
+  seed: Int,
+  dial: Dial,
+) {
+  count = each(2..=7)
+  var frames = copy Notebook(count).frames, dice = random.new(seed), notebook = Notebook(count)
+  dice.shuffle(edit frames)
+  for group, frame in frames { notebook.place(group, frame) }
+  expect notebook.dare() is none
+
+  // One step smaller or round, or toward the middle, keeps the frame on the page.
+  group = dice.below(count)
+  is_low = (dial == :across and frames[group].x < 0) or (dial == :up and frames[group].y < 0)
+  notebook.place(
+    group,
+    grips.nudged(frames[group], dial, if is_low { 1 } else { -1 }) else panic("it has room"),
+  )
+  expect notebook.dare()?.moves == notebook.frames
 }

@@ -6,7 +6,6 @@ import widgets/toasts
 import ../address
 import ../game
 import ../rules/codes
-import ../rules/secrets { Secret }
 import ../rules/wilds
 
 pub view Sideshows(on.choose) {
@@ -21,7 +20,7 @@ pub view Sideshows(on.choose) {
       <button on.click={catch_wild_flea()}><Icon name={icons.dices}/>"Catch a wild flea"</button>
     </section>
     <section>
-      if Secret.of(game.notebook.frames) is some(secret) {
+      if game.notebook.dare() is some(secret) {
         <p>"Dare a friend with a flea whose secret moves are your frames."</p>
         <button on.click={await copy_link(codes.write(secret))}>
           <Icon name={icons.link}/>"Copy a dare"
