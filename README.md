@@ -30,8 +30,6 @@ The brief doesn't settle these. Each says what the game does today, and then the
   last minute. Stet's `:unsent` area wouldn't, but players' saves would have to be moved there.
 - **Should Start over clear the record?** It lets a player who has seen the answer win three stars
   with no probes. Wrong shows and the count of probes could outlast it.
-- **Should a dare of untouched frames be refused?** The friend's frames start in the same places, so
-  it's solved as it opens. The button could wait until a frame has moved.
 
 ## Where the brief was open
 
@@ -72,6 +70,8 @@ The brief doesn't settle these. Each says what the game does today, and then the
   has none, and keeps its work. If the save isn't JSON at all, the game starts afresh.
 - The game says that a save is damaged each time that it opens, until you save something new. The
   old text is then set aside whole, under `progress.unread` in local storage.
+- No dare is offered while the frames are the starting frames, in any order. A link to such a dare
+  that was copied earlier still opens it.
 - Until a show, what's shown of a puzzle depends only on its hops, its count of moves and your own
   work. An act's picture is named, and appears on the playbill, once you've solved it.
 - The secrets are in the page, and a dare's is in its link, so a determined player can read them.
@@ -109,6 +109,8 @@ These hold for every input. The claims are in site/src/rules/, but for the last.
   (notebooks.stet)
 - The code in a link reads back as the secret that it was written from, and no code makes its reader
   panic. (codes.stet)
+- Your frames make a dare exactly when they're a fair secret and aren't the starting frames in some
+  order. Its moves are those frames, and it's never solved as it opens. (notebooks.stet)
 - The playbill is given an act's moves exactly when that act has a star, and a new player has none.
   (puzzles.stet, attempts.stet)
 - Start over wipes nothing unless the player has just said yes to a question. This rests on Stet's

@@ -37,7 +37,16 @@ pub fn Notebook.dare(self) -> Secret? {
     secret.moves == @frames and not secret.is_answered_by(Notebook(secret.moves.size).frames)
   }
 
-  Secret.of(@frames)
+  // Any other fair frames will do.
+  spec start = Notebook(@frames.size).frames
+  claim (result is none) == (Secret.of(@frames) is none or is_permutation(start, @frames))
+
+  if @is_unmoved() { none } else { Secret.of(@frames) }
+}
+
+// Whether the frames are the starting frames, in any order. Those always make a fair secret.
+pub fn Notebook.is_unmoved(self) -> Bool {
+  Secret.of(@frames) is some(secret) and secret.is_answered_by(Notebook(@frames.size).frames)
 }
 
 pub fn Notebook.group_of(self, arrow: Int) -> Int? { @groups.get(arrow) }

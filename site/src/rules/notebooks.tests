@@ -41,7 +41,7 @@ test "the starting frames are no dare in any order, until one of them changes" (
   var frames = copy Notebook(count).frames, dice = random.new(seed), notebook = Notebook(count)
   dice.shuffle(edit frames)
   for group, frame in frames { notebook.place(group, frame) }
-  expect notebook.dare() is none
+  expect notebook.dare() is none and notebook.is_unmoved()
 
   // One step smaller or round, or toward the middle, keeps the frame on the page.
   group = dice.below(count)

@@ -25,6 +25,8 @@ pub view Sideshows(on.choose) {
         <button on.click={await copy_link(codes.write(secret))}>
           <Icon name={icons.link}/>"Copy a dare"
         </button>
+      } else if game.notebook.is_unmoved() {
+        <p>"To dare a friend with your frames, move a frame first."</p>
       } else {
         <p>
           "To dare a friend with your frames, keep them all on the page, "

@@ -34,6 +34,7 @@ test "frames that don't make a fair puzzle can't be a dare" {
   place_frames(tab, [(0.0, 0.0), (0.0, 0.0)])
   tab.click("Acts")
   expect not tab.is_visible("Copy a dare") and tab.has_text(css(".sideshows"), "no two can make")
+  expect not tab.has_text(css(".sideshows"), "move a frame first")
 }
 
 // Whether the playbill offers a dare, and whether it says to move a frame first.
