@@ -20,17 +20,6 @@ works with a mouse, a finger or the keys that Help lists, and your work is kept 
 
 It's written in Stet, whose pages are experimental. It has only been tried in Chromium.
 
-## Questions for the owner
-
-The brief doesn't settle these. Each says what the game does today, and then the alternative.
-
-- **Should a wild flea or a dare be easy to get back to?** Its work is saved, but only its link or
-  the browser's history leads there. The playbill could list them.
-- **Should work outlast a browser that's killed?** It's in local storage, which can then lose its
-  last minute. Stet's `:unsent` area wouldn't, but players' saves would have to be moved there.
-- **Should Start over clear the record?** It lets a player who has seen the answer win three stars
-  with no probes. Wrong shows and the count of probes could outlast it.
-
 ## Where the brief was open
 
 - **"Whole steps"** are a 24th of the page's radius, for a frame's position and size, and 5° for its
@@ -58,7 +47,8 @@ The brief doesn't settle these. Each says what the game does today, and then the
 - A puzzle's first win settles those three honors, and every later win gives the same ones. You can
   go on probing and trying other frames, which the tally counts and a show marks as usual. Work from
   before this rule has nothing settled until its next win, and nor has work that was damaged.
-- Start over forgets your probes, wrong shows and settled honors, and keeps your stars.
+- Start over forgets your probes, wrong shows and settled honors, and keeps your stars. It's a
+  fresh try, even for a player who has seen the answer.
 - Undo takes back sorting and fitting, but never a probe. It forgets its steps on a reload, when you
   open another puzzle, or when another tab saves.
 - If another tab has just worked on the puzzle, and this one hasn't heard yet, a sort, a fit or an
@@ -74,6 +64,12 @@ The brief doesn't settle these. Each says what the game does today, and then the
   that was copied earlier still opens it.
 - Until a show, what's shown of a puzzle depends only on its hops, its count of moves and your own
   work. An act's picture is named, and appears on the playbill, once you've solved it.
+
+## Limits
+
+- Work is kept in local storage, so a browser that's killed may lose its last minute.
+- Wild fleas and dares aren't listed. Their work is saved, but only a link or the browser's history
+  leads back to it.
 - The secrets are in the page, and a dare's is in its link, so a determined player can read them.
 
 ## What's proved
