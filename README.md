@@ -106,7 +106,8 @@ These hold for every input. The claims are in site/src/rules/, but for the last.
 - The code in a link reads back as the secret that it was written from, and no code makes its reader
   panic. (codes.stet)
 - Your frames make a dare exactly when they're a fair secret and aren't the starting frames in some
-  order. Its moves are those frames, and it's never solved as it opens. (notebooks.stet)
+  order. Its moves are those frames, so the starting frames never solve it. That a puzzle opens with
+  the starting frames is only tested. (notebooks.stet)
 - The playbill is given an act's moves exactly when that act has a star, and a new player has none.
   (puzzles.stet, attempts.stet)
 - Start over wipes nothing unless the player has just said yes to a question. This rests on Stet's
