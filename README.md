@@ -9,9 +9,11 @@ round page that it stands on. You see only single hops, and have to work out the
    ring onto its number, and a second then swings the frame into place.
 4. **Start the show.** Both fleas hop 50,000 times, and draw their fractals side by side.
 
-There are eight acts, from a triangle to a fern and a snowflake. Under Acts you can also catch a
-wild flea, whose moves are made up, or copy a link that dares a friend to find your own frames. It
-works with a mouse, a finger or the keys that Help lists, and your work is kept in the browser.
+There are twelve acts. The first eight run from a triangle to a fern and a snowflake. The last four
+are the Hall of Mirrors, where some moves flip the page and two spots aren't enough. Under Acts you
+can also catch a wild flea or a mirror flea, whose moves are made up, or copy a link that dares a
+friend to find your own frames. It works with a mouse, a finger or the keys that Help lists, and
+your work is kept in the browser.
 
     stet run --watch    # serves it at http://127.0.0.1:8080
     stet test           # needs Chromium, since the page tests read the canvas
@@ -23,15 +25,34 @@ It's written in Stet, whose pages are experimental. It has only been tried in Ch
 ## Where the brief was open
 
 - **"Whole steps"** are a 24th of the page's radius, for a frame's position and size, and 5° for its
-  turn. A frame is 3 to 21 steps in radius. Moves never mirror or squash.
+  turn. A frame is 3 to 21 steps in radius. Moves never squash.
 - **"Anywhere"** is to a tenth of a step. A click on the curb uses the page's edge.
 - **"Belongs to exactly one move"** means that just one secret move could have made the hop. Two
   moves can still land very near each other, so a frame only fits an arrow if it's exact.
 - **The stated number of probes** is twice the count of moves. It applies to probes, and not to the
   show, where larger moves are picked more often so that the dots spread evenly. Even there, a
   move's chance is never less than its share of the frames' area.
-- **An answer is its frames.** The sorting isn't judged. A frame that's turned differently may draw
-  the same picture, but it's another move, and doesn't count.
+- **An answer is its frames.** The sorting isn't judged. A frame that's turned or flipped
+  differently may draw the same picture, but it's another move, and doesn't count.
+
+## Mirror puzzles
+
+- A flipped move first swaps the page's left and right, and then shrinks, turns and places it. Every
+  rule about moves and hops holds for it too.
+- A puzzle with any flipped move is a mirror puzzle. Its desk says that at least one is flipped, and
+  until a show, only the hops tell which or how many. Its par is six probes for each move and three
+  more. Its frames start in the usual places, unflipped.
+- Only a mirror puzzle's frames can be flipped, by the Flip button or by M, under Fit. A flip keeps
+  the frame's middle, size, turn and star, and is one step of Undo. No drag changes it.
+- Like the other keys for a frame, M ends a drag and keeps the frame where the drag had taken it.
+  Holding M down flips just once.
+- In a mirror puzzle, a frame is settled when it fits its whole group, and those arrows don't all
+  start on one straight line. The line is exact, so a spot a tenth of a step off it will do.
+  Elsewhere, any two arrows are enough.
+- A mirror flea has at least one flipped move, and may have nothing else. A wild flea has none. A
+  dare carries its frames' flips, so it's a mirror puzzle exactly when one is flipped.
+- Flips are saved with the frames, and older frames are unflipped. A flipped frame in the work of
+  any other puzzle is damage to that work.
 
 ## Other rules
 
@@ -43,7 +64,7 @@ It's written in Stet, whose pages are experimental. It has only been tried in Ch
   disc that the pointer itself has highlighted gives way as soon as the pointer reaches a later one.
 - A frame's first ring can always be dragged to its number. Near the edge, the frame may turn too.
 - Solving a puzzle earns a star. So does having no wrong show first, and so does keeping to par,
-  which is four probes for each move and two more.
+  which outside mirror puzzles is four probes for each move and two more.
 - A puzzle's first win settles those three honors, and every later win gives the same ones. You can
   go on probing and trying other frames, which the tally counts and a show marks as usual. Work from
   before this rule has nothing settled until its next win, and nor has work that was damaged.
@@ -62,8 +83,9 @@ It's written in Stet, whose pages are experimental. It has only been tried in Ch
   old text is then set aside whole, under `progress.unread` in local storage.
 - No dare is offered while the frames are the starting frames, in any order. A link to such a dare
   that was copied earlier still opens it.
-- Until a show, what's shown of a puzzle depends only on its hops, its count of moves and your own
-  work. An act's picture is named, and appears on the playbill, once you've solved it.
+- Until a show, what's shown of a puzzle depends only on its hops, its count of moves, whether it's
+  a mirror puzzle and your own work. An act's picture is named, and appears on the playbill, once
+  you've solved it.
 
 ## Limits
 
