@@ -7,6 +7,9 @@ const letters_per_move = 5
 const offset_count = 2 * page_steps + 1
 const radius_count = largest_radius + 1
 
+// Flipped moves are numbered after all the others, so links from before them keep their meaning.
+const unflipped_count = offset_count * offset_count * radius_count * turns_per_circle
+
 pub fn write(secret: Secret) -> Text {
   claim never panics
   claim spells(result.bytes, secret.moves)
@@ -76,16 +79,20 @@ fn number_of(move: Move) -> Size {
   claim move_of(result) == move
 
   place = (move.x + page_steps) * offset_count + move.y + page_steps
-  (place * radius_count + move.radius) * turns_per_circle + move.turn
+  number = (place * radius_count + move.radius) * turns_per_circle + move.turn
+  if move.is_flipped { unflipped_count + number } else { number }
 }
 
-fn move_of(number: Int) -> Move? {
+fn move_of(whole_number: Int) -> Move? {
+  is_flipped = whole_number >= unflipped_count
+  number = if is_flipped { whole_number - unflipped_count } else { whole_number }
   place = number / turns_per_circle / radius_count
   Move {
     x: try Offset.of(place / offset_count - page_steps),
     y: try Offset.of(place % offset_count - page_steps),
     radius: try Radius.of(number / turns_per_circle % radius_count),
     turn: turns.wrapped(number),
+    is_flipped,
   }
 }
 

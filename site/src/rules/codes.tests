@@ -20,3 +20,10 @@ test "a code with a letter changed is refused, or is the one code of another sec
   changed = "{code[..position]}{Char(letter)}{code[position + 1..]}"
   if read_secret(changed) is some(secret) { expect write(secret) == changed }
 }
+
+test "a flip changes its own move's letters, and reads back" {
+  (a, b) = (Move { x: -4, y: 0, radius: 12, turn: 0 }, Move { x: 4, y: 1, radius: 12, turn: 0 })
+  expect read_secret("awnmdusyve")?.moves == [a, b]
+  secret = Secret.of([a, Move { ..b, is_flipped: true }]) else panic("it's fair")
+  expect write(secret).starts_with("awnmd") and read_secret(write(secret)) == secret
+}

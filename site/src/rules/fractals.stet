@@ -14,9 +14,11 @@ pub fn scatter(list: [Move], count: Size = hop_count) -> List<Dot> {
   require list.size > 0
   claim result.size == count
 
-  order = List
-    .filled_by(list.size, index => index)
-    .sorted_by(index => (list[index].x, list[index].y, list[index].radius, list[index].turn))
+  order = List.filled_by(list.size, index => index).sorted_by(index => {
+    move = list[index]
+    (move.x, move.y, move.radius, move.turn, move.is_flipped)
+  })
+
   motions = order.map(index => points.motion_of(list[index]))
   chances = even_chances(motions.map(motion => motion.factor.length()))
 

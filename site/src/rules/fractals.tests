@@ -52,3 +52,9 @@ test "every move gets a share of the hops that can be seen" (moves: [Move; 7]) {
   dots = scatter(list)
   expect every move in 0..list.size { dots.count(dot => dot.move == move) >= 100 }
 }
+
+test "two moves that differ only in their flip draw the same dots in either order" (move: Move) {
+  twin = Move { ..move, is_flipped: not move.is_flipped }
+  expect scatter([move, twin, top], count: 50).map(dot => dot.at)
+    == scatter([twin, move, top], count: 50).map(dot => dot.at)
+}

@@ -82,14 +82,15 @@ fn landed(frame: Move, hop: Hop) -> Move {
   landing = points.of_landing(hop.to)
   unturned = slid(frame, hop, landing)
   if is_pinned(unturned, hop) { return unturned }
-  outward = landing.angle() - points.of_spot(hop.from).angle()
+  outward = landing.angle() - points.of_spot(frame.facing(hop.from)).angle()
   slid(shaped(frame, F64(frame.radius), outward), hop, landing)
 }
 
 // Sizes and turns the frame so that a hop's ring is at the target, and the pivot's on its landing.
 fn swung(frame: Move, pivot: Hop, hop: Hop, target: Point) -> Move {
   anchor = points.of_landing(pivot.to)
-  factor = (target - anchor).over(points.of_spot(hop.from) - points.of_spot(pivot.from))
+  arm = points.of_spot(frame.facing(hop.from)) - points.of_spot(frame.facing(pivot.from))
+  factor = (target - anchor).over(arm)
   slid(shaped(frame, factor.length() * page_radius, factor.angle()), pivot, anchor)
 }
 

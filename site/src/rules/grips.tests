@@ -29,7 +29,7 @@ test "from any frame, a ring can be dragged onto any landing on the page" (
   expect is_pinned(frame, hop) and frame.radius == start.radius
 }
 
-test "two hops from different spots are enough to recover any move" (
+test "two hops from different spots are enough to recover any move, given its flip" (
   secret: Move,
   start: Move,
   a: Spot,
@@ -37,13 +37,31 @@ test "two hops from different spots are enough to recover any move" (
 ) {
   if a == b { return }
   (first, second) = (hop_by(secret, a), hop_by(secret, b))
-  expect dragged(start, :ring(second, first), points.of_landing(second.to), 1.0) == secret
+  frame = Move { ..start, is_flipped: secret.is_flipped }
+  expect dragged(frame, :ring(second, first), points.of_landing(second.to), 1.0) == secret
+}
+
+test "no drag or nudge changes a frame's flip" (
+  frame: Move,
+  other: Move,
+  spots: [Spot; 3],
+  dial: Dial,
+) {
+  (hop, pivot) = (hop_by(other, spots[0]), hop_by(other, spots[1]))
+  grip = each(Grip.body(Point {}), :star, :ring(hop, none), :ring(hop, pivot))
+  if grip is :ring(_, some(_)) and hop.from == pivot.from { return }
+  for pointer in [points.of_spot(spots[2]), points.of_landing(hop.to)] {
+    expect dragged(frame, grip, pointer, 1.0).is_flipped == frame.is_flipped
+  }
+
+  if nudged(frame, dial, 1) is some(next) { expect next.is_flipped == frame.is_flipped }
 }
 
 test "a ring slides the frame until another is on its landing, and then swings it" {
-  secret = Move { x: -7, y: 4, radius: 13, turn: 11 }
+  is_flipped = each(false, true)
+  secret = Move { x: -7, y: 4, radius: 13, turn: 11, is_flipped }
   hops = [hop_by(secret, Spot { x: 100, y: 30 }), hop_by(secret, Spot { x: -80, y: -150 })]
-  var frame = small
+  var frame = Move { ..small, is_flipped }
   for hop in hops {
     grip = handle_at(frame, hops, ring_of(frame, hop), 1.0) else panic("a ring is there")
     expect frame.radius == small.radius and frame.turn == small.turn

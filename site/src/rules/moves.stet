@@ -1,5 +1,5 @@
-// The page, and the moves that shrink and turn it. The page is round, so that a turned copy of it
-// can still fit inside. Positions are measured from its middle, with y pointing up.
+// The page, and the moves that flip, shrink and turn it. The page is round, so that a turned copy
+// of it can still fit inside. Positions are measured from its middle, with y pointing up.
 import json { Json }
 import ./lengths { squared_length }
 import ./turns { Turn, trig_unit }
@@ -39,11 +39,17 @@ pub data Landing { x: Int, y: Int }
 pub data Hop { from: Spot, to: Landing }
 
 // A move is known by its frame, which is the copy of the page that it makes: where that copy's
-// middle is, how large it is, and how far it's turned.
-pub data Move { x: Offset, y: Offset, radius: Radius, turn: Turn }
+// middle is, how large it is, and how far it's turned. A flipped move first swaps the page's left
+// and right.
+pub data Move { x: Offset, y: Offset, radius: Radius, turn: Turn, is_flipped: Bool = false }
 pub Move is Json
 
-// How far one tick to the right on the page is in the frame, in grains.
+// Where a spot is once the move has done any flip, and before it shrinks and turns the page.
+pub fn Move.facing(self, spot: Spot) -> Spot {
+  if @is_flipped { Spot { x: -spot.x, y: spot.y } } else { spot }
+}
+
+// How far one tick to the right on the page is in the frame, in grains, after any flip.
 pub data Stride { x: Int, y: Int }
 
 pub fn Move.stride(self) -> Stride {
@@ -54,10 +60,10 @@ pub fn Move.stride(self) -> Stride {
 }
 
 pub fn Move.land(self, from: Spot) -> Landing {
-  stride = @stride()
+  (stride, at) = (@stride(), @facing(from))
   Landing {
-    x: @x * grains_per_step + stride.x * from.x - stride.y * from.y,
-    y: @y * grains_per_step + stride.y * from.x + stride.x * from.y,
+    x: @x * grains_per_step + stride.x * at.x - stride.y * at.y,
+    y: @y * grains_per_step + stride.y * at.x + stride.x * at.y,
   }
 }
 
@@ -79,7 +85,7 @@ pub proof fn every_move_shrinks(move: Move, a: Spot, b: Spot) {
   spec longest = largest_radius * trig_unit
 
   // A move multiplies every distance by the length of its stride, and no stride is very long.
-  lengths.lengths_multiply(stride.x, stride.y, a.x - b.x, a.y - b.y)
+  lengths.lengths_multiply(stride.x, stride.y, move.facing(a).x - move.facing(b).x, a.y - b.y)
   lengths.products_keep_order(squared_length(stride.x, stride.y), longest * longest, before, before)
 }
 
@@ -89,19 +95,21 @@ pub proof fn lands_on_page(move: Move, from: Spot) {
 
   // The hop goes to the frame's middle, and from there no further than the frame's radius.
   spec stride = move.stride()
+  spec at = move.facing(from)
   lengths.triangle_inequality(
     move.x * grains_per_step,
     move.y * grains_per_step,
     (page_steps - move.radius) * grains_per_step,
-    stride.x * from.x - stride.y * from.y,
-    stride.y * from.x + stride.x * from.y,
+    stride.x * at.x - stride.y * at.y,
+    stride.y * at.x + stride.x * at.y,
     move.radius * grains_per_step,
   )
 }
 
 // So a puzzle can be solved from its hops: a frame that fits two of a move's hops, from different
-// spots, is that move.
+// spots, is that move, so long as it has the same flip.
 pub proof fn two_hops_fix_a_move(move: Move, frame: Move, a: Spot, b: Spot) {
+  require frame.is_flipped == move.is_flipped
   require a != b and frame.land(a) == move.land(a) and frame.land(b) == move.land(b)
   claim frame == move
 
@@ -109,7 +117,7 @@ pub proof fn two_hops_fix_a_move(move: Move, frame: Move, a: Spot, b: Spot) {
   spec up = frame.stride().y - move.stride().y
 
   // The strides' difference, times the spots' difference, is zero. So the strides are the same.
-  lengths.division_undoes(a.x - b.x, a.y - b.y, across, up, 0, 0)
+  lengths.division_undoes(move.facing(a).x - move.facing(b).x, a.y - b.y, across, up, 0, 0)
   strides_differ(move, frame)
 }
 

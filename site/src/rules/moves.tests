@@ -14,3 +14,17 @@ test "a frame may touch the page's edge, but not cross it" {
   expect Move { x: 0, y: 12, radius: 12, turn: 0 }.stays_on_page()
   expect not Move { x: 1, y: 12, radius: 12, turn: 0 }.stays_on_page()
 }
+
+test "a flipped move swaps left and right before it turns" {
+  move = Move { x: 3, y: -5, radius: 12, turn: 18, is_flipped: true }
+  expect move.land(Spot { x: 240, y: 0 }) == at_steps(3, -17)
+  expect move.land(Spot { x: 0, y: 120 }) == at_steps(-3, -5)
+}
+
+test "a flipped move lands a spot where the unflipped one lands its mirror image" (
+  move: Move,
+  spot: Spot,
+) {
+  expect Move { ..move, is_flipped: true }.land(spot)
+    == Move { ..move, is_flipped: false }.land(Spot { x: -spot.x, y: spot.y })
+}

@@ -31,20 +31,29 @@ pub fn of_landing(landing: Landing) -> Point {
 }
 
 // A move that works on any point, and not just on the spots where the flea can be set down.
-pub data Motion { middle: Point, factor: Point }
+pub data Motion { middle: Point, factor: Point, is_flipped: Bool }
 
 pub fn motion_of(move: Move) -> Motion {
   stride = move.stride()
   Motion {
     middle: Point { x: F64(move.x), y: F64(move.y) },
     factor: Point { x: F64(stride.x), y: F64(stride.y) } / F64(grains_per_tick),
+    is_flipped: move.is_flipped,
   }
 }
 
-pub fn Motion.apply(self, point: Point) -> Point { @middle + point.times(@factor) }
+pub fn Motion.apply(self, point: Point) -> Point {
+  facing = if @is_flipped { Point { x: -point.x, y: point.y } } else { point }
+  @middle + facing.times(@factor)
+}
 
 // The one point that stays put, and that everything else is drawn toward.
-pub fn Motion.fixed_point(self) -> Point { @middle.over(Point { x: 1.0 } - @factor) }
+pub fn Motion.fixed_point(self) -> Point {
+  if not @is_flipped { return @middle.over(Point { x: 1.0 } - @factor) }
+
+  // Made twice, a flipped move has the same fixed point, and neither flips nor turns the page.
+  @apply(@middle) / (1.0 - @factor.length().powi(2))
+}
 
 // The spot for a point, which is on the page's edge if the point is beyond it.
 pub fn nearest_spot(point: Point) -> Spot {

@@ -1,6 +1,6 @@
 // A puzzle's hidden moves, and how an answer is judged against them.
 import ./lengths
-import ./moves { Move, Spot, grains_per_step }
+import ./moves { Move, Spot, Ticks, grains_per_step, page_ticks }
 
 pub const fewest_moves = 2
 pub const most_moves = 7
@@ -46,43 +46,83 @@ fn can_agree(a: Move, b: Move) -> Bool {
   claim result == not never_agree(a, b)
   claim if a == b { result }
 
-  spot = only_candidate(a, b)
-  prove every other: Spot {
-    if a.land(other) == b.land(other) { spot is some(found) and a.land(found) == b.land(found) }
+  prove every spot: Spot {
+    if a.land(spot) == b.land(spot) {
+      agree_at(a, b, candidate_in_column(a, b, spot.x))
+        and (a.is_flipped != b.is_flipped or agree_at(a, b, only_candidate(a, b)))
+    }
   } by {
-    candidate_is_enough(a, b, other)
+    candidate_is_enough(a, b, spot)
+    column_candidate_is_enough(a, b, spot)
   }
 
-  spot is some(found) and a.land(found) == b.land(found)
+  if a.is_flipped == b.is_flipped { return agree_at(a, b, only_candidate(a, b)) }
+
+  // A flipped move and an unflipped one can agree along a whole line, which may miss every spot.
+  for x in -page_ticks..=page_ticks {
+    if agree_at(a, b, candidate_in_column(a, b, x)) { return true }
+  }
+
+  false
 }
 
-// Moves with the same size and turn agree everywhere or nowhere, so any spot will do to try them.
-// Others agree at just one point of the plane, which this solves for.
+fn agree_at(a: Move, b: Move, candidate: Spot?) -> Bool {
+  candidate is some(spot) and a.land(spot) == b.land(spot)
+}
+
+// This is for moves with the same flip. With the same size and turn too, they agree everywhere or
+// nowhere, so any spot will do to try them. Others agree at just one point of the plane, which this
+// solves for.
 fn only_candidate(a: Move, b: Move) -> Spot? {
   (across, up) = (a.stride().x - b.stride().x, a.stride().y - b.stride().y)
   if across == 0 and up == 0 { return Spot {} }
 
   (gap_x, gap_y) = ((b.x - a.x) * grains_per_step, (b.y - a.y) * grains_per_step)
   divisor = across * across + up * up
-  Spot.at((across * gap_x + up * gap_y) / divisor, (across * gap_y - up * gap_x) / divisor)
+  a.facing(
+    try Spot.at((across * gap_x + up * gap_y) / divisor, (across * gap_y - up * gap_x) / divisor)
+  )
+}
+
+// The same, among the spots that are `x` ticks across. A flip doesn't swap up and down, so this
+// suits any two moves.
+fn candidate_in_column(a: Move, b: Move, x: Ticks) -> Spot? {
+  (across, up) = (a.stride().x - b.stride().x, a.stride().y - b.stride().y)
+  if across == 0 and up == 0 { return Spot { x } }
+
+  (from_a, from_b) = (a.land(Spot { x }), b.land(Spot { x }))
+  (gap_x, gap_y) = (from_b.x - from_a.x, from_b.y - from_a.y)
+  Spot.at(x, (across * gap_y - up * gap_x) / (across * across + up * up))
 }
 
 proof fn candidate_is_enough(a: Move, b: Move, spot: Spot) {
-  claim if a.land(spot) == b.land(spot) {
-    only_candidate(a, b) is some(found) and a.land(found) == b.land(found)
+  claim if a.is_flipped == b.is_flipped and a.land(spot) == b.land(spot) {
+    agree_at(a, b, only_candidate(a, b))
   }
 
   spec across = a.stride().x - b.stride().x
   spec up = a.stride().y - b.stride().y
-  if a.land(spot) == b.land(spot) and (across != 0 or up != 0) {
+  if a.is_flipped == b.is_flipped and a.land(spot) == b.land(spot) and (across != 0 or up != 0) {
     lengths.division_undoes(
       across,
       up,
-      spot.x,
+      a.facing(spot).x,
       spot.y,
       (b.x - a.x) * grains_per_step,
       (b.y - a.y) * grains_per_step,
     )
+  }
+}
+
+proof fn column_candidate_is_enough(a: Move, b: Move, spot: Spot) {
+  claim if a.land(spot) == b.land(spot) { agree_at(a, b, candidate_in_column(a, b, spot.x)) }
+
+  spec across = a.stride().x - b.stride().x
+  spec up = a.stride().y - b.stride().y
+  spec from_a = a.land(Spot { x: spot.x })
+  spec from_b = b.land(Spot { x: spot.x })
+  if a.land(spot) == b.land(spot) and (across != 0 or up != 0) {
+    lengths.division_undoes(across, up, 0, spot.y, from_b.x - from_a.x, from_b.y - from_a.y)
   }
 }
 
