@@ -183,12 +183,27 @@ dialog.playbill h2 { margin: 0; font: 700 1.7rem var(--font-heading); color: var
 .playbill .easel, .playbill li b { grid-column: 1 / -1; }
 .playbill li b { font: 700 1rem/1.2 var(--font-heading); }
 .playbill small { color: var(--quiet); }
+.hall { display: grid; gap: 0.75rem; }
+.hall > * { margin: 0; }
+.playbill .hall h3 { font: 700 1.35rem var(--font-heading); color: var(--gold); }
 .playbill > header { display: flex; align-items: center; justify-content: space-between; }
 
 .sideshows { display: grid; grid-template-columns: repeat(auto-fit, minmax(17rem, 1fr)); gap: 0.75rem 2rem; }
 .sideshows section { display: flex; align-items: center; justify-content: space-between; gap: 0.75rem; }
 .sideshows p { margin: 0; color: var(--quiet); font-size: 0.85rem; }
 .sideshows button { flex: none; }
+
+/* A wide window has the Hall of Mirrors beside the other acts, so that they're all in sight. */
+@media (min-width: 72rem) {
+  dialog.playbill[open] { display: grid; grid-template-columns: 1fr calc(100% / 3 + 0.25rem); gap: 1rem 1.5rem; width: min(100vw - 2rem, 78rem); }
+  .playbill > * { margin: 0; }
+  .playbill > header { grid-area: 1 / 1 / 2 / 3; z-index: 1; }
+  .playbill > ol { grid-area: 2 / 1; }
+  .hall { grid-area: 1 / 2 / 3 / 3; grid-template-rows: subgrid; gap: 1rem; padding-left: 1.5rem; border-left: 1px solid var(--seam); }
+  .hall h3 { align-self: center; }
+  .playbill .hall ol { grid-template-columns: 1fr 1fr; }
+  .sideshows { grid-column: 1 / -1; }
+}
 
 /* An unsolved act is behind a curtain. */
 .easel.veiled {

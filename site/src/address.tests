@@ -9,7 +9,7 @@ test "each act keeps its own work, and Back returns to it" {
   tab = open_game()
   click_at(tab, 3.0, 3.0)
   tab.click("Acts")
-  tab.click(css(".playbill li:last-child a"))
+  tab.click(css(".playbill > ol > li:last-child a"))
   expect heading(tab) == ["The Winter Finale", "0 probes", "· par 30"]
   expect tab.texts(css(".facts"))
     == ["This flea knows 7 secret moves. None goes unused for more than 14 probes in a row."]
@@ -32,8 +32,9 @@ test "a solved act is unveiled on the playbill, and leads to the next" {
   expect heading(tab) == ["The Double Tumble", "0 probes", "· par 10"]
   expect tab.count(css("dialog")) == 0
   tab.click("Acts")
-  expect tab.count(css(".veiled")) == 7 and tab.count(css(".playbill .star.lit")) == 3
-  expect tab.texts(css(".playbill small")) == [3, 2, 3, 3, 4, 4, 4, 7].map(count => "{count} moves")
+  expect tab.count(css(".veiled")) == 11 and tab.count(css(".playbill .star.lit")) == 3
+  expect tab.texts(css(".playbill small"))
+    == [3, 2, 3, 3, 4, 4, 4, 7, 2, 3, 4, 5].map(count => "{count} moves")
   tab.visit("/")
   expect tab.address() == "/?puzzle=tumble"
 }
@@ -48,7 +49,7 @@ test "leaving an act while it asks to start over wipes neither" {
   tab = open_game()
   click_at(tab, 3.0, 3.0)
   tab.click("Acts")
-  tab.click(css(".playbill li:last-child a"))
+  tab.click(css(".playbill > ol > li:last-child a"))
   tab.click("Start over")
   tab.back()
   if tab.is_visible("Wipe the page") { tab.click("Wipe the page") }
@@ -58,7 +59,7 @@ test "leaving an act while it asks to start over wipes neither" {
 test "a press that began on one act spends no probe of the act that Back opens" {
   tab = open_game()
   tab.click("Acts")
-  tab.click(css(".playbill li:last-child a"))
+  tab.click(css(".playbill > ol > li:last-child a"))
   hold_through(tab, [(3.0, 3.0)])
   tab.back()
   tab.pointer_up()

@@ -43,7 +43,7 @@ fn tally(tab: BrowserTab) -> Text { tab.texts(css(".tally")).join(" ") }
 // The lit stars of the first three acts.
 fn playbill_stars(tab: BrowserTab) -> List<Int> {
   tab.click("Acts")
-  counts = [1, 2, 3].map(card => tab.count(css(".playbill li:nth-child({card}) .star.lit")))
+  counts = [1, 2, 3].map(card => tab.count(css(".playbill > ol > li:nth-child({card}) .star.lit")))
   tab.click("Close")
   counts
 }
@@ -70,7 +70,8 @@ test "an act whose stars are damaged has none, and keeps its work" {
   expect tally(tab) == "14 probes" and dials(tab) == ["0", "12", "12/24", "0°"]
   expect tab.is_visible(notice) and playbill_stars(tab) == [0, 2, 1]
   tab.click("Acts")
-  expect tab.count(css(".playbill li:first-child .veiled")) == 1 and tab.count(css(".veiled")) == 6
+  expect tab.count(css(".playbill > ol > li:first-child .veiled")) == 1
+  expect tab.count(css(".veiled")) == 10
 }
 
 test "a save that can't be read at all starts the game afresh, and says so" {

@@ -51,6 +51,7 @@ pub var group = 0
 pub live puzzle_id = @puzzle.id
 pub live title = @puzzle.title
 pub live move_count = @puzzle.secret.moves.size
+pub live is_mirror = @puzzle.secret.is_mirror()
 pub live patience = fleas.patience(@puzzle.secret)
 pub live par = attempts.par(@puzzle.secret)
 pub live hops = @flea.hops

@@ -72,7 +72,7 @@ test "playing on after a win doesn't spoil it, after a reload or in another tab"
 
 fn debut_stars_on_playbill(tab: BrowserTab) -> Int {
   tab.click("Acts")
-  count = tab.count(css(".playbill li:first-child .star.lit"))
+  count = tab.count(css(".playbill > ol > li:first-child .star.lit"))
   tab.click("Close")
   count
 }

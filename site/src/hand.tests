@@ -10,7 +10,7 @@ test "a press that's interrupted changes nothing when it ends, and the next one 
   (tool, interruption) = (each("1", "2", "3"), each(Interruption.all))
   tab = open_game()
   tab.click("Acts")
-  tab.click(css(".playbill li:last-child a"))
+  tab.click(css(".playbill > ol > li:last-child a"))
   tab.click("Hop from (0, 0)")
   tab.press(tool)
   hold_through(tab, [(-11.0, 15.0), (0.0, 0.0)])
@@ -39,7 +39,7 @@ test "a press that's interrupted changes nothing when it ends, and the next one 
 test "a double click on an act's card opens it, and spends no probe" {
   tab = open_game()
   tab.click("Acts")
-  tab.double_click(css(".playbill li:nth-child(2) a"))
+  tab.double_click(css(".playbill > ol > li:nth-child(2) a"))
   expect tab.texts(css(".desk h2, .tally")) == ["The Double Tumble", "0 probes"]
 }
 

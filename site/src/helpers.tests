@@ -1,5 +1,7 @@
 // Steps for the page tests. They work out the board's geometry for themselves.
+import json
 import test_tabs { BrowserTab, css, open_blank_tab }
+import ./rules/attempts { Progress }
 
 pub const pencil = "#5f5348"
 pub const red = "#cf3a2b"
@@ -12,6 +14,13 @@ pub fn open_game(address: Str = "/") -> BrowserTab {
   tab.set_reduced_motion(true)
   tab.visit(address)
   if tab.is_visible("Step inside") { tab.click("Step inside") }
+  tab
+}
+
+pub fn open_saved(address: Str, progress: Progress) -> BrowserTab {
+  tab = open_game(address)
+  tab.store(:local, "progress", json.encode(progress))
+  tab.reload()
   tab
 }
 

@@ -13,6 +13,12 @@ test "each flea in a show hops 50,000 times, by its own moves" {
   }
 }
 
+test "the Looking Glass's own frames draw the same dots as its flea, in either order" {
+  secret = Act.glass.secret()
+  (hidden, guessed) = pair(secret, each(secret.moves, secret.moves.reversed()))
+  expect hidden.dots.map(dot => dot.at) == guessed.dots.map(dot => dot.at)
+}
+
 test "a wrong answer can't crop any of the hidden fractal" (frames: [Move; 4]) {
   hidden = pair(Act.stroll.secret(), frames).0
   expect hidden.dots.all(dot => {

@@ -2,7 +2,13 @@ import ./codes
 import ./fractals
 
 test "every act is a fair puzzle" {
-  expect Act.all.map(act => act.secret().moves.size) == [3, 2, 3, 3, 4, 4, 4, 7]
+  expect Act.all.map(act => act.secret().moves.size) == [3, 2, 3, 3, 4, 4, 4, 7, 2, 3, 4, 5]
+}
+
+test "the Hall of Mirrors has just the mirror puzzles, and all but its first have both kinds of move" {
+  act = each(Act.all)
+  expect act.is_in_hall == act.secret().is_mirror()
+  expect act.secret().moves.all(move => move.is_flipped) == (act == :glass)
 }
 
 // Players' saved arrows and shared links depend on these rows. Add to them, but never edit one.
@@ -15,6 +21,10 @@ const published = [
   ("cartwheel", "arfeewbqfeklqtbuihng"),
   ("fall", "qeyeepxrucjbjnfqghde"),
   ("finale", "aofeeczpfegtsogaghngyatceqiqtbyubvb"),
+  ("glass", "ccdzkutpao"),
+  ("climb", "ycxmmqhczemqlce"),
+  ("dash", "qmlwdzvqmmezamevizcl"),
+  ("flutter", "ddzukxixwfstahlsdmifiyqmm"),
 ]
 
 test "every act keeps the name and the moves that it was published with" {
@@ -94,4 +104,95 @@ test "the finale draws a snowflake" {
     ..................+##+..................
     """
   expect_likeness(:finale, -20.0, 22.0, sketch)
+}
+
+test "the glass draws Koch's curve" {
+  sketch = """
+    .................######.................
+    ..............#####..#####..............
+    .............######..######.............
+    .......#.....###........###.....#.......
+    .....#####...###........###...#####.....
+    ######..#######..........#######..######
+    """
+  expect_likeness(:glass, -20.0, 10.0, sketch)
+}
+
+test "the climb draws a frond whose leaflets alternate" {
+  sketch = """
+    .....................
+    .........##..........
+    ........+##+.........
+    ........####.........
+    .......#####+........
+    ......+######........
+    .......#######.......
+    .....+#######........
+    ......+########......
+    ....##########.......
+    .....########+##+....
+    ...#..+#########.....
+    ...#####+#####.......
+    ....########+..+##...
+    .....+######+####+...
+    +####....#######.....
+    ..############.......
+    ...########+....+####
+    ....#######.++######.
+    .......++#########...
+    ........+########....
+    .........######+.....
+    ........+##..........
+    .........###.........
+    """
+  expect_likeness(:climb, -10.0, 26.0, sketch)
+}
+
+test "the dash draws a bolt of lightning" {
+  sketch = """
+    ...........####...
+    .........####.....
+    .........###......
+    ......#######.....
+    ....#########.....
+    .......#+###......
+    .......####+......
+    ........##+#+.....
+    ........#########.
+    .......###.+####+.
+    ....#++###..#####.
+    ...#####+.....####
+    .###+###....####..
+    ####.###....+###..
+    ##.#..##.....###+.
+    ..........#######.
+    ........####+.###.
+    ........+..#+###..
+    ...........#####..
+    .............##+..
+    .............#....
+    """
+  expect_likeness(:dash, -13.0, 20.0, sketch)
+}
+
+test "the flutter draws a butterfly" {
+  sketch = """
+    .##+............................+##.
+    ######........................######
+    ####################################
+    ####################################
+    ++##############+##+##############++
+    +################++################+
+    +##################################+
+    .####+..####################..+####.
+    ..+#...+####++########++####+...#+..
+    .......######################.......
+    .....+..+##################+..+.....
+    ....+############..############+....
+    .....##########......##########.....
+    ......+.######........######.+......
+    ........#####+........+#####........
+    ..........###+........+###..........
+    """
+  expect_likeness(:flutter, -18.0, 16.0, sketch)
 }

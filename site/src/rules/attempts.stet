@@ -115,7 +115,10 @@ fn probed(take flea: Flea, probe: Probe) -> Flea? {
   flea
 }
 
-pub fn par(secret: Secret) -> Int { 2 * (fleas.patience(secret) + 1) }
+// Enough probes to see every move from two spots, or in a mirror puzzle, from three.
+pub fn par(secret: Secret) -> Int {
+  (if secret.is_mirror() { 3 } else { 2 }) * (fleas.patience(secret) + 1)
+}
 
 // Half of par from one spot and half from another show every move from both, however the dice fall.
 pub proof fn par_is_enough(flea: Flea, first: Spot, second: Spot) {
@@ -195,12 +198,19 @@ pub fn Progress.stars_for(self, id: Str) -> Stars { @stars.get(id) else 0 }
 pub fn Progress.judge(edit self, id: Str, secret: Secret) -> Award {
   spec before = (old self).attempt(id, secret)
   spec is_right = is_permutation(before.notebook.frames, secret.moves)
+  spec count = secret.moves.size
+  spec allowed = if secret.moves.any(move => move.is_flipped) {
+    6 * count + 3
+  } else {
+    4 * count + 2
+  }
+
   claim (result.stars() > 0) == is_right and result.is_solved == is_right
   claim if is_right and before.first_win is some(settled) {
     result == settled
   } else {
     result.is_first_show == (is_right and not before.has_missed)
-      and result.is_within_par == (is_right and before.probes.size <= 4 * secret.moves.size + 2)
+      and result.is_within_par == (is_right and before.probes.size <= allowed)
   }
 
   // A wrong show is remembered, and so is a win. Neither changes the probes, the sorting or the

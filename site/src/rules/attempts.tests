@@ -32,6 +32,10 @@ test "par is enough to see every move from two spots" (rolls: List<Roll>) {
   expect Notebook(2).arrows(replay(secret, probes).hops).size == 2 * secret.moves.size
 }
 
+test "par is four probes a move and two more, or in a mirror puzzle six and three more" {
+  expect Act.all.map(act => par(act.secret())) == [14, 10, 14, 14, 18, 18, 18, 30, 15, 21, 27, 33]
+}
+
 test "work with the wrong count of frames is set aside" {
   expect solved_after(5).attempt("debut", Act.finale.secret()).probes.is_empty()
 }

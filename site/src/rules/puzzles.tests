@@ -19,6 +19,7 @@ fn solved(acts: [Act]) -> Progress {
 test "the next act is the first that's unsolved, whatever order they're played in" {
   expect next_act(solved([])) == Act.debut
   expect next_act(solved([:finale, :debut, :plunge])) == Act.tumble
+  expect next_act(solved(Act.all[..8])) == Act.glass
   expect next_act(solved(Act.all)) is none
 }
 

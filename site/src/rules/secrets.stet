@@ -126,6 +126,9 @@ proof fn column_candidate_is_enough(a: Move, b: Move, spot: Spot) {
   }
 }
 
+// A puzzle with any flipped move is a mirror puzzle.
+pub fn Secret.is_mirror(self) -> Bool { @moves.any(move => move.is_flipped) }
+
 // How many of the secret moves are among the frames.
 pub fn Secret.count_found(self, frames: [Move]) -> Int { @moves.count(move => frames.has(move)) }
 

@@ -28,7 +28,9 @@ pub view Desk() {
       <StarRow count={game.stars_for(game.puzzle_id)}/>
       <p class="facts">
         "This flea knows " <strong>"{game.move_count} secret moves"</strong>
-        ". None goes unused for more than {game.patience} probes in a row."
+        ". "
+        if game.is_mirror { "At least one is flipped. " }
+        "None goes unused for more than {game.patience} probes in a row."
       </p>
     </header>
     <div class="tools">

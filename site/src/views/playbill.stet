@@ -20,11 +20,19 @@ pub view Playbill(on.close) {
         <Icon name={icons.x}/>
       </button>
     </header>
-    <ol>
-      for act in Act.all { <li><ActCard act={act} on.choose={on.close()}/></li> }
-    </ol>
+    <ActList acts={Act.all.filter(act => not act.is_in_hall)} on.choose={on.close()}/>
+    <section class="hall">
+      <h3>"The Hall of Mirrors"</h3>
+      <ActList acts={Act.all.filter(act => act.is_in_hall)} on.choose={on.close()}/>
+    </section>
     <Sideshows on.choose={on.close()}/>
   </dialog.Dialog>
+}
+
+view ActList(acts: List<Act>, on.choose) {
+  <ol>
+    for act in acts { <li><ActCard act={act} on.choose={on.choose()}/></li> }
+  </ol>
 }
 
 view ActCard(act: Act, on.choose) {

@@ -1,0 +1,121 @@
+// The Hall of Mirrors, and the other puzzles that have flipped moves.
+import test_tabs { BrowserTab, css }
+import ./helpers { click_at, open_game, open_saved }
+import ./rules/acts { Act }
+import ./rules/attempts { Probe, Progress }
+import ./rules/moves { Move, Spot }
+import ./rules/notebooks { Notebook }
+
+with test_tabs
+
+// The Looking Glass's moves, which are turned by -150° and 150°.
+const left = Move { x: -9, y: 3, radius: 14, turn: 42, is_flipped: true }
+const right = Move { x: 9, y: 3, radius: 14, turn: 30, is_flipped: true }
+
+fn set_frames(edit progress: Progress, act: Act, frames: [Move]) {
+  var notebook = progress.attempt(act.name, act.secret()).notebook
+  for group, frame in frames { notebook.place(group, frame) }
+  progress.set_notebook(act.name, act.secret(), notebook)
+}
+
+fn open_glass(frames: [Move], probe_count: Int = 0) -> BrowserTab {
+  var progress = Progress()
+  set_frames(edit progress, :glass, frames)
+  for roll in 0..probe_count {
+    progress.add_probe("glass", Act.glass.secret(), Probe { from: Spot {}, roll })
+  }
+
+  open_saved("/?puzzle=glass", progress)
+}
+
+test "the Looking Glass says that a move is flipped, and par shows both moves from three spots" {
+  tab = open_game("/?puzzle=glass")
+  expect tab.texts(css(".desk h2, .facts, .par")) == [
+    "The Looking Glass",
+    "This flea knows 2 secret moves. At least one is flipped. None goes unused for more than 4 probes in a row.",
+    "· par 15",
+  ]
+  for (x, y) in [(0.0, 0.0), (12.0, 0.0), (0.0, 12.0)] {
+    for _ in 0..5 { click_at(tab, x, y) }
+  }
+
+  tab.click("Sort")
+  expect tab.count(css(".arrows button")) == 6
+  tips = List.filled_by(6, index => tab.attribute("Arrow {index + 1}", "data-tip") else "")
+  expect tips.sorted() == [
+    "from (0, 0) to (9, 3)",
+    "from (0, 0) to (−9, 3)",
+    "from (0, 12) to (5.5, −3.1)",
+    "from (0, 12) to (−5.5, −3.1)",
+    "from (12, 0) to (15.1, −0.5)",
+    "from (12, 0) to (−2.9, 6.5)",
+  ]
+}
+
+test "unflipped frames find neither move of the Looking Glass" {
+  (left_turn, right_turn) = each((6, 66), (42, 30))
+  tab = open_glass([
+    Move { ..left, turn: left_turn, is_flipped: false },
+    Move { ..right, turn: right_turn, is_flipped: false },
+  ])
+  tab.click("Start the show")
+  expect tab.texts(css(".verdict h2")) == ["You've found 0 of the 2 moves."]
+}
+
+test "the right frames win the Looking Glass in either order, and par is 15" {
+  (frames, probe_count, missed) = each<([Move; 2], Int, List<Text>)>(
+    ([left, right], 15, []),
+    ([right, left], 16, ["Missed: 15 probes or fewer"]),
+  )
+  tab = open_glass(frames, probe_count: probe_count)
+  tab.click("Start the show")
+  expect tab.texts(css(".verdict h2")) == ["Bravo! It's Koch's curve."]
+  expect tab.texts(css(".honor:not(.earned)")) == missed and tab.count(css(".honor")) == 3
+}
+
+test "the Winter Finale leads to the Hall of Mirrors, whose acts are veiled but open" {
+  var progress = Progress()
+  for act in Act.all[..8] {
+    set_frames(edit progress, act, act.secret().moves)
+    if act != :finale { _ = progress.judge(act.name, act.secret()) }
+  }
+
+  tab = open_saved("/?puzzle=finale", progress)
+  tab.click("Start the show")
+  tab.click("Next: The Looking Glass")
+  expect tab.address() == "/?puzzle=glass"
+  tab.click("Acts")
+  expect tab.texts(css(".hall h3, .hall b")) == [
+    "The Hall of Mirrors",
+    "The Looking Glass",
+    "The Zigzag Climb",
+    "The Crooked Dash",
+    "The Last Flutter",
+  ]
+  expect tab.count(css(".hall .veiled")) == 4 and tab.count(css(".veiled")) == 4
+  tab.click(css(".hall li:last-child a"))
+  expect tab.texts(css(".desk h2, .par")) == ["The Last Flutter", "· par 33"]
+}
+
+test "a win in the Hall of Mirrors unveils its picture" {
+  tab = open_glass([left, right])
+  tab.click("Start the show")
+  tab.click("Back to the page")
+  tab.click("Acts")
+  expect tab.attribute(css(".hall li:first-child .easel"), "aria-label") == "Koch's curve"
+  expect tab.count(css(".hall .veiled")) == 3 and tab.count(css(".hall .star.lit")) == 3
+}
+
+test "the playbill's cards are all one size, and a desk shows the whole of it at once" {
+  (width, height) = each((340, 640), (900, 700), (1152, 720), (1366, 650), (1920, 1080))
+  tab = open_game()
+  tab.resize(width, height)
+  tab.click("Acts")
+  cards = tab.bounding_boxes(css(".playbill li"))
+  expect cards.size == 12 and cards.all(card => card.width.is_near(cards[0].width, 1.0))
+  expect not tab.overflows_horizontally(css("dialog"))
+  if width >= 1152 {
+    sideshows = tab.bounding_box(css(".sideshows"))
+    expect sideshows.y + sideshows.height <= F64(height)
+  }
+}
