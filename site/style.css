@@ -116,6 +116,8 @@ main {
 .dial { display: flex; align-items: center; }
 .dial span { flex: 1; color: var(--quiet); }
 .dial output { min-width: 2.9rem; text-align: center; font-variant-numeric: tabular-nums; }
+.flipper { grid-column: 1 / -1; display: flex; align-items: center; gap: 0.75rem; color: var(--quiet); }
+.flipper [aria-pressed="true"] { background: var(--gold); color: var(--night); }
 
 .toolbar { display: flex; align-items: center; gap: 0.2rem; }
 .toolbar p { flex: 1; }

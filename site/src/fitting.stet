@@ -44,6 +44,13 @@ pub fn nudge(dial: Dial, steps: i8) {
   game.change(notebook => notebook.place(group, next))
 }
 
+// Only a mirror puzzle's frames can be flipped.
+pub fn flip() {
+  if not game.is_mirror { return }
+  (next, group) = (Move { ..@frame, is_flipped: not @frame.is_flipped }, game.group)
+  game.change(notebook => notebook.place(group, next))
+}
+
 pub fn collect_strays() {
   (strays, group) = (@fit.strays, game.group)
   game.change(notebook => {

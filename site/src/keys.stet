@@ -17,6 +17,7 @@ pub type Action =
   | step(across: i8, up: i8)
   | creep(across: i8, up: i8)
   | nudge(dial: Dial, steps: i8)
+  | flip
   | let_go
   | undo
   | redo
@@ -29,6 +30,7 @@ pub const anywhere: List<Command<Action>> = [
   Command { id: :nudge(:size, -1), label: "Shrink the frame", keys: "-" },
   Command { id: :nudge(:turn, 1), label: "Turn it counterclockwise", keys: "[" },
   Command { id: :nudge(:turn, -1), label: "Turn it clockwise", keys: "]" },
+  Command { id: :flip, label: "Flip it, in a mirror puzzle", keys: "m" },
   Command { id: :let_go, label: "Cancel a drag", keys: "escape" },
   Command { id: :undo, label: "Undo", keys: "mod+z" },
   Command { id: :redo, label: "Redo", keys: "mod+shift+z" },
@@ -54,7 +56,10 @@ live for_groups = List.filled_by(game.move_count, group => {
 var listener = shortcuts.Listener()
 
 pub fn press_anywhere(event: KeyEvent) {
-  if @listener.press(event, anywhere + @for_groups) is some(action) { run(action) }
+  action = @listener.press(event, anywhere + @for_groups) else return
+
+  // A key that's held down would flip the frame back and forth.
+  if action != :flip or not event.repeat { run(action) }
 }
 
 pub fn press_on_board(event: KeyEvent) {
@@ -77,6 +82,7 @@ fn run(action: Action) {
       walk_flea(points.of_spot(Spot { x: across, y: up }))
     }
     :nudge(dial, steps) => if game.tool == :fit { fitting.nudge(dial, steps) }
+    :flip => if game.tool == :fit { fitting.flip() }
     :let_go => hand.let_go()
     :undo => game.undo_change()
     :redo => game.redo_change()

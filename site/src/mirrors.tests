@@ -1,6 +1,8 @@
 // The Hall of Mirrors, and the other puzzles that have flipped moves.
 import test_tabs { BrowserTab, css }
-import ./helpers { click_at, open_game, open_saved }
+import ./helpers {
+  blue, click_at, color_at, dials, hold_through, open_game, open_saved, point_at, red, report,
+}
 import ./rules/acts { Act }
 import ./rules/attempts { Probe, Progress }
 import ./rules/moves { Move, Spot }
@@ -27,6 +29,31 @@ fn open_glass(frames: [Move], probe_count: Int = 0) -> BrowserTab {
 
   open_saved("/?puzzle=glass", progress)
 }
+
+// The Looking Glass under Fit, with the left move's arrows from these spots in group A.
+fn fit_glass(spots: [Spot], frames: [Move] = []) -> BrowserTab {
+  var progress = Progress(), notebook = Notebook(2)
+
+  // Each spot has a loose arrow of the right move too, so that the move never falls due.
+  for at, from in spots {
+    for roll in [0, 1] {
+      progress.add_probe("glass", Act.glass.secret(), Probe { from, roll })
+    }
+
+    notebook.sort(2 * at, 0)
+  }
+
+  progress.set_notebook("glass", Act.glass.secret(), notebook)
+  set_frames(edit progress, :glass, frames)
+  tab = open_saved("/?puzzle=glass", progress)
+  tab.click("Fit")
+  tab
+}
+
+fn is_flipped(tab: BrowserTab) -> Bool { tab.attribute("Flip", "aria-pressed") == "true" }
+
+// Frame A starts at (-11, 15), with a radius of 5.
+const start: List<Text> = ["−11", "15", "5/24", "0°"]
 
 test "the Looking Glass says that a move is flipped, and par shows both moves from three spots" {
   tab = open_game("/?puzzle=glass")
@@ -118,4 +145,78 @@ test "the playbill's cards are all one size, and a desk shows the whole of it at
     sideshows = tab.bounding_box(css(".sideshows"))
     expect sideshows.y + sideshows.height <= F64(height)
   }
+}
+
+test "M flips a frame's rings and nothing else, as one step of Undo that's saved" {
+  set_time_limit(2m)
+  tab = fit_glass([Spot { x: 120 }])
+  expect color_at(tab, -8.5, 15.0) == red and not is_flipped(tab)
+  tab.press("m")
+  expect color_at(tab, -13.5, 15.0) == red and color_at(tab, -8.5, 15.0) != red
+  expect is_flipped(tab) and dials(tab) == start and color_at(tab, -11.0, 20.65) == "#f2c14e"
+  tab.click("Undo")
+  expect not is_flipped(tab) and tab.is_disabled("Undo")
+  tab.click("Redo")
+  tab.reload()
+  tab.click("Fit")
+  expect is_flipped(tab)
+  tab.press("b")
+  expect not is_flipped(tab)
+  for label in ["Start over", "Wipe the page", "Fit"] { tab.click(label) }
+  expect not is_flipped(tab) and dials(tab) == start
+}
+
+test "M flips once however long it's held, and only under Fit" {
+  tab = fit_glass([])
+  for key in ["1", "m", "2", "m", "3"] { tab.press(key) }
+  expect tab.is_disabled("Undo")
+  tab.key_down("m")
+  tab.key_repeat("m")
+  tab.key_up("m")
+  expect is_flipped(tab)
+  tab.click("Flip")
+  expect not is_flipped(tab)
+}
+
+test "M in the middle of a drag flips the frame where it is, and ends the drag" {
+  tab = fit_glass([])
+  hold_through(tab, [(-11.0, 15.0), (0.0, 0.0)])
+  tab.press("m")
+  point_at(tab, 5.0, 5.0)
+  tab.pointer_up()
+  expect is_flipped(tab) and dials(tab) == ["0", "0", "5/24", "0°"]
+}
+
+test "the Debut's frames can't be flipped" {
+  tab = open_game()
+  tab.click("Fit")
+  tab.press("m")
+  expect not tab.is_visible("Flip") and tab.is_disabled("Undo")
+  expect not tab.has_text(css(".desk"), "flip") and tab.texts(css(".par")) == ["· par 14"]
+}
+
+test "a flipped frame has an arrow under its star, whether or not it's chosen" {
+  tab = fit_glass([])
+
+  // The arrow is 2.4 discs below the star, and a disc's radius is 0.8 steps.
+  for (key, x, y, ink) in [("a", -11.0, 18.08, red), ("b", 11.0, -11.92, blue)] {
+    tab.press(key)
+    expect color_at(tab, x + 0.3, y) != ink
+    tab.click("Flip")
+    expect color_at(tab, x + 0.3, y) == ink
+  }
+
+  expect color_at(tab, -10.7, 18.08) == red
+}
+
+test "a flipped frame finds the loose arrows that it fits" {
+  tab = fit_glass([Spot { x: 120 }, Spot { y: 120 }], frames: [
+    left,
+    Move { ..right, is_flipped: false },
+  ])
+  tab.press("b")
+  expect not tab.is_visible("Collect 2 loose arrows that it fits")
+  tab.click("Flip")
+  tab.click("Collect 2 loose arrows that it fits")
+  expect report(tab).starts_with("Frame B fits its 2 arrows")
 }

@@ -1,4 +1,5 @@
-// A frame is drawn as a small copy of the page, with the same axes and the same star.
+// A frame is drawn as a small copy of the page, with the same axes and the same star. A flipped one
+// has a broken rim, and a two-headed arrow under its star.
 import ../rules/fractals
 import ../rules/grips
 import ../rules/moves { Hop, Move }
@@ -23,15 +24,29 @@ pub fn draw_frame(pen: Pen, frame: Move, group: Int, is_chosen: Bool) {
   motion = points.motion_of(frame)
   pen.circle(motion.middle, F64(frame.radius) * pen.pixels_per_step())
   pen.faded(if is_chosen { 0.1 } else { 0.04 }, () => pen.fill(hue.ink))
-  pen.faded(
-    if is_chosen { 1.0 } else { 0.55 },
-    () => pen.stroke(hue.ink, if is_chosen { 2.5 } else { 1.3 }),
-  )
+  pen.faded(if is_chosen { 1.0 } else { 0.55 }, () => {
+    dashes: List<F64> = if frame.is_flipped { [9.0, 7.0] } else { [] }
+    pen.stroke(hue.ink, if is_chosen { 2.5 } else { 1.3 }, dashes: dashes)
+  })
+
+  if frame.is_flipped { draw_swap(pen, frame, hue.ink) }
   if is_chosen {
     for end in [Point { x: page_radius }, Point { y: page_radius }] {
       pen.path([motion.apply(end * -1.0), motion.apply(end)])
       pen.faded(0.4, () => pen.stroke(hue.ink, 1.0))
     }
+  }
+}
+
+// The arrow points to the frame's left and right, and is the same size in any frame.
+fn draw_swap(pen: Pen, frame: Move, color: Str) {
+  star = grips.star_of(frame)
+  disc_steps = arrows.disc_pixels(pen) / pen.pixels_per_step()
+  down = (points.motion_of(frame).middle - star) * (disc_steps / F64(frame.radius))
+  for side in [-1.0, 1.0] {
+    corners = [(2.4, 0.0), (2.4, 1.3), (1.9, 0.8), (2.4, 1.3), (2.9, 0.8)]
+    pen.path(corners.map(((below, out)) => star + down.times(Point { x: below, y: side * out })))
+    pen.stroke(color, 2.0)
   }
 }
 

@@ -17,6 +17,7 @@ pub view FitPanel() {
   <Groups/>
   <div class="dials">
     for dial in Dial.all { <Stepper dial={dial}/> }
+    if game.is_mirror { <Flipper/> }
   </div>
   <p class="report" role="status">{report(colors.hue(game.group).letter, fitting.fit)}</p>
   if not fitting.fit.strays.is_empty() {
@@ -44,6 +45,17 @@ view Nudge(dial: Dial, steps: i8) {
   >
     <Icon name={if steps < 0 { icons.minus } else { icons.plus }}/>
   </button>
+}
+
+view Flipper() {
+  <div class="flipper">
+    <button class="small" aria-pressed={fitting.frame.is_flipped} on.click={fitting.flip()}>
+      <Icon name={icons.move_horizontal}/>"Flip"
+    </button>
+    <span>
+      if fitting.frame.is_flipped { "Its left and right are swapped." } else { "It isn't flipped." }
+    </span>
+  </div>
 }
 
 fn reading(frame: Move, dial: Dial) -> Text {
