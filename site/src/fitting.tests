@@ -36,6 +36,7 @@ test "dragging two rings onto their numbers fits the frame, which then finds the
   drag_through(tab, [(2.5, 12.0), (6.4, 11.5)])
   expect dials(tab) == ["0", "12", "12/24", "0°"]
   expect report(tab) == "Frame A fits its 2 arrows exactly."
+  expect tab.texts(css(".readiness")) == ["Frames that fit their arrows: 1 of 3"]
   tab.click("Collect 1 loose arrow that it fits")
   expect summaries(tab) == ["✓ 3 fit", "0 arrows", "0 arrows"]
 }

@@ -1,7 +1,8 @@
 // The Hall of Mirrors, and the other puzzles that have flipped moves.
 import test_tabs { BrowserTab, css }
 import ./helpers {
-  blue, click_at, color_at, dials, hold_through, open_game, open_saved, point_at, red, report,
+  blue, click_at, color_at, dials, drag_through, summaries, hold_through, open_game, open_saved,
+  point_at, red, report,
 }
 import ./rules/acts { Act }
 import ./rules/attempts { Probe, Progress }
@@ -218,5 +219,37 @@ test "a flipped frame finds the loose arrows that it fits" {
   expect not tab.is_visible("Collect 2 loose arrows that it fits")
   tab.click("Flip")
   tab.click("Collect 2 loose arrows that it fits")
-  expect report(tab).starts_with("Frame B fits its 2 arrows")
+  expect summaries(tab) == ["2 arrows", "2 arrows"]
+}
+
+// The left move's mirror image, which makes the same hops from all along the page's level axis.
+const impostor = Move { ..left, turn: 6, is_flipped: false }
+
+fn readiness(tab: BrowserTab) -> Text { tab.texts(css(".readiness")).join(" ") }
+
+test "arrows from spots in a line don't settle a mirror puzzle's frame, even the right one" {
+  (count, frame) = (each(2, 3), each(impostor, left))
+  tab = fit_glass([Spot {}, Spot { x: 120 }, Spot { x: 60 }][..count], frames: [frame])
+  expect report(tab)
+    == "Frame A fits its {count} arrows, but its mirror image might too. Try a spot off their line."
+  expect readiness(tab) == "Frames that fit their arrows: 0 of 2"
+  expect summaries(tab) == ["{count} arrows", "0 arrows"]
+}
+
+test "one arrow is reported as it is in any other puzzle" {
+  tab = fit_glass([Spot {}], frames: [left])
+  expect report(tab) == "Frame A fits its one arrow. It takes two to settle the size and the turn."
+}
+
+test "a spot off the line shows up the mirror image, and a flip and two drags then settle it" {
+  spots = [Spot {}, Spot { x: 120 }, Spot { x: 60 }, Spot { y: 120 }]
+  tab = fit_glass(spots, frames: [impostor])
+  expect report(tab) == "Frame A fits 3 of 4 arrows. Its worst ring is 14 steps out."
+  tab.click("Flip")
+  drag_through(tab, [(-9.0, 3.0), (-9.0, 3.1)])
+  drag_through(tab, [(-15.1, -0.5), (-2.9, 6.5)])
+  expect dials(tab) == ["−9", "3", "14/24", "−150°"] and is_flipped(tab)
+  expect report(tab) == "Frame A fits its 4 arrows exactly."
+  expect readiness(tab) == "Frames that fit their arrows: 1 of 2"
+  expect summaries(tab) == ["✓ 4 fit", "0 arrows"]
 }

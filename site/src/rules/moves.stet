@@ -33,6 +33,10 @@ pub fn Spot.at(x: Int, y: Int) -> Spot? {
   Spot { x: across, y: up }
 }
 
+pub fn are_in_line(a: Spot, b: Spot, c: Spot) -> Bool {
+  (b.x - a.x) * (c.y - a.y) == (b.y - a.y) * (c.x - a.x)
+}
+
 // Where a hop ends, in grains.
 pub data Landing { x: Int, y: Int }
 

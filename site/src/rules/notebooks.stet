@@ -123,6 +123,7 @@ pub data Fit {
   arrow_count: Int,
   fitted_count: Int,
   widest_gap: F64,
+  is_in_line: Bool,     // Whether the group's arrows all start on one straight line.
   strays: List<Arrow>,  // Arrows in no group, which the frame fits too.
 }
 
@@ -140,15 +141,25 @@ pub fn fit_of(arrows: [Arrow], group: Int, frame: Move) -> Fit {
     arrow_count: own.size,
     fitted_count: own.count(arrow => frame.explains(arrow.hop)),
     widest_gap: own.map(arrow => grips.gap(frame, arrow.hop)).max() else 0.0,
+    is_in_line: start_in_line(own),
     strays: in_group(arrows, none).filter(arrow => frame.explains(arrow.hop)),
   }
 }
 
-pub fn Notebook.count_settled(self, arrows: [Arrow]) -> Int {
-  List
-    .filled_by(@frames.size, group => fit_of(arrows, group, @frames[group]))
-    .count(fit => fit.is_settled())
+fn start_in_line(arrows: [Arrow]) -> Bool {
+  first = arrows.first() else return true
+  second = arrows.first_where(arrow => arrow.hop.from != first.hop.from) else return true
+  arrows.all(arrow => moves.are_in_line(first.hop.from, second.hop.from, arrow.hop.from))
 }
 
-// One arrow isn't enough, since many frames can fit it.
-pub fn Fit.is_settled(self) -> Bool { @arrow_count >= 2 and @fitted_count == @arrow_count }
+pub fn Notebook.count_settled(self, arrows: [Arrow], is_mirror: Bool) -> Int {
+  List
+    .filled_by(@frames.size, group => fit_of(arrows, group, @frames[group]))
+    .count(fit => fit.is_settled(is_mirror))
+}
+
+// One arrow isn't enough, since many frames can fit it. In a mirror puzzle, nor are any that start
+// in line, since the frame's mirror image could fit those too.
+pub fn Fit.is_settled(self, is_mirror: Bool) -> Bool {
+  @arrow_count >= 2 and @fitted_count == @arrow_count and not (is_mirror and @is_in_line)
+}

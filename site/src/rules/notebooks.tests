@@ -30,7 +30,26 @@ test "a fit counts the group's own arrows, and finds loose ones that the frame e
   notebook.sort(3, 0)
   fit = fit_of(notebook.arrows(hops + [hop_to(3 * moves.grains_per_step)]), 0, frame)
   expect fit.arrow_count == 2 and fit.fitted_count == 1 and fit.widest_gap.is_near(3.0, 1e-9)
-  expect fit.strays.map(arrow => arrow.index) == [1] and not fit.is_settled()
+  expect fit.strays.map(arrow => arrow.index) == [1] and not fit.is_settled(false)
+}
+
+// A group of the frame's own hops from these spots.
+fn fit_from(frame: Move, spots: [Spot]) -> Fit {
+  var notebook = Notebook(2)
+  for arrow in 0..spots.size { notebook.sort(arrow, 0) }
+  fit_of(notebook.arrows(spots.map(from => Hop { from, to: frame.land(from) })), 0, frame)
+}
+
+test "spots on any one line don't settle a mirror puzzle's frame, and one a tick off it does" (
+  frame: Move,
+) {
+  (across, up) = each((10, 0), (0, 10), (7, -3))
+  line = [2, -1, 0, 5].map(n => Spot { x: 30 + n * across, y: -20 + n * up })
+  expect fit_from(frame, line).is_settled(false) and not fit_from(frame, line).is_settled(true)
+  for at in 0..=line.size {
+    spots = line[..at] + [Spot { x: 31, y: -19 }] + line[at..]
+    expect fit_from(frame, spots).is_settled(true)
+  }
 }
 
 test "the starting frames are no dare in any order, until one of them changes" (

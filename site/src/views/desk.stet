@@ -15,7 +15,7 @@ import ./stars { StarRow }
 pub view Desk() {
   var billing: Billing? = none
 
-  live settled_count = game.notebook.count_settled(game.arrows)
+  live settled_count = game.notebook.count_settled(game.arrows, game.is_mirror)
 
   fn start_show() {
     hand.let_go()

@@ -72,8 +72,13 @@ fn report(letter: Str, fit: Fit) -> Text {
     return "Frame {letter} has no rings yet. Sort some arrows into its group."
   }
 
-  if fit.is_settled() {
+  if fit.is_settled(game.is_mirror) {
     return "Frame {letter} fits its {fit.arrow_count} arrows exactly."
+  }
+
+  if fit.fitted_count == fit.arrow_count and fit.arrow_count >= 2 {
+    return "Frame {letter} fits its {fit.arrow_count} arrows, but its mirror image might too. "
+      + "Try a spot off their line."
   }
 
   if fit.fitted_count == fit.arrow_count {

@@ -24,7 +24,7 @@ pub view Groups() {
 
 fn summary(group: Int) -> Text {
   fit = notebooks.fit_of(game.arrows, group, game.notebook.frames[group])
-  if fit.is_settled() {
+  if fit.is_settled(game.is_mirror) {
     "✓ {fit.arrow_count} fit"
   } else {
     fit.arrow_count.with_noun("arrow", "arrows")
