@@ -74,6 +74,19 @@ test "an act whose stars are damaged has none, and keeps its work" {
   expect tab.count(css(".veiled")) == 10
 }
 
+test "a flipped frame is damage to the Debut's work, but not to the Looking Glass's" {
+  damaged = `{"attempts":{"debut":DEBUT,"glass":GLASS},"stars":{"debut":3}}`
+    .replace("DEBUT", work(:debut, 14).replace(`false}]`, `true}]`))
+    .replace("GLASS", work(:glass, 4))
+  tab = open_save(damaged, "/?puzzle=debut")
+  tab.click("Fit")
+  expect tally(tab) == "0 probes" and dials(tab) == ["−11", "15", "5/24", "0°"]
+  expect tab.is_visible(notice) and playbill_stars(tab) == [3, 0, 0]
+  tab.visit("/?puzzle=glass")
+  tab.click("Fit")
+  expect tally(tab) == "4 probes" and tab.attribute("Flip", "aria-pressed") == "true"
+}
+
 test "a save that can't be read at all starts the game afresh, and says so" {
   tab = open_save(`{"attempts":`, "/")
   expect tab.is_visible(notice)
@@ -113,6 +126,7 @@ type Damage =
   | repeated_field
   | false_win
   | frame_count
+  | flip
   | null_work
   | deep_work
   | many_stars
@@ -131,6 +145,7 @@ fn damaged_by(damage: Damage) -> (Text, List<Act>, List<Act>) {
     :repeated_field => (tumble_with(`"y":1`, `"y":1,"y":2`), [:tumble], [])
     :false_win => (tumble_with(`"has_missed"`, `"first_win":{},"has_missed"`), [:tumble], [])
     :frame_count => (save_with(tumble_work: work(:debut, 3)), [:tumble], [])
+    :flip => (tumble_with(`"is_flipped":false`, `"is_flipped":true`), [:tumble], [])
     :null_work => (save_with(tumble_work: "null"), [:tumble], [])
     :deep_work => (save_with(tumble_work: "[".repeat(300) + "]".repeat(300)), [:tumble], [])
     :many_stars => (save_with(tumble_stars: "4"), [], [:tumble])

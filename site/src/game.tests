@@ -195,7 +195,11 @@ fn expect_saved_stroll(tab: BrowserTab) {
 }
 
 test "work that the first release saved comes back with the same arrows, groups and stars" {
-  expect_saved_stroll(open_first_release_save("/?puzzle=stroll"))
+  tab = open_first_release_save("/?puzzle=stroll")
+  expect_saved_stroll(tab)
+  tab.click("Fit")
+  expect dials(tab) == ["0", "3", "20/24", "−5°"] and tab.texts(css(".par")) == ["· par 18"]
+  expect tab.count(css("[data-kind=warning]")) == 0
 }
 
 test "the first release's work has nothing settled, so its next win is judged and then stands" {

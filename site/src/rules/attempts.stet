@@ -178,8 +178,8 @@ pub fn Progress.add_probe(edit self, id: Str, secret: Secret, probe: Probe) {
 }
 
 pub fn Progress.set_notebook(edit self, id: Str, secret: Secret, notebook: Notebook) {
-  // With any other count of frames, the whole attempt would be set aside.
-  require notebook.frames.size == secret.moves.size
+  // With any other frames, the whole attempt would be set aside as damaged.
+  require notebook.suits(secret)
   claim @attempt(id, secret) == Attempt { ..(old self).attempt(id, secret), notebook }
   claim spares_others(old self, self, id) and @stars == old @stars
 

@@ -49,6 +49,12 @@ pub fn Notebook.is_unmoved(self) -> Bool {
   Secret.of(@frames) is some(secret) and secret.is_answered_by(Notebook(@frames.size).frames)
 }
 
+// Work needs a frame for each of its puzzle's moves, and only a mirror puzzle's can be flipped.
+pub fn Notebook.suits(self, secret: Secret) -> Bool {
+  @frames.size == secret.moves.size
+    and (secret.is_mirror() or not @frames.any(frame => frame.is_flipped))
+}
+
 pub fn Notebook.group_of(self, arrow: Int) -> Int? { @groups.get(arrow) }
 
 pub fn Notebook.arrows(self, hops: [Hop]) -> List<Arrow> {

@@ -23,10 +23,10 @@ pub fn find(id: Str) -> Puzzle? {
 pub fn read_save(text: Str) -> Progress? { attempts.read_whole(text, belongs) }
 pub fn salvage_save(text: Str) -> Progress { attempts.salvage(text, belongs) }
 
-// Work needs a frame for each of its puzzle's moves. An unknown id may be a later release's act.
+// An unknown id may be a later release's act.
 fn belongs(id: Str, work: Attempt) -> Bool {
   puzzle = find(id) else return true
-  work.notebook.frames.size == puzzle.secret.moves.size
+  work.notebook.suits(puzzle.secret)
 }
 
 // An act's moves, for its picture on the playbill, once it's been solved.

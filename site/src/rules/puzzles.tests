@@ -82,3 +82,19 @@ test "a dare's work is damaged if it has the wrong count of frames, and an unkno
   expect read_save(json.encode(progress)) is none and salvage_save(json.encode(progress)) == left
   expect read_save(json.encode(left)) == left
 }
+
+test "a flipped frame is damage, except to a mirror puzzle's work or an unknown act's" {
+  (id, is_sound) = each(
+    ("tumble", false),
+    (codes.write(Act.tumble.secret()), false),
+    ("glass", true),
+    (codes.write(Act.glass.secret()), true),
+    ("encore", true),
+  )
+  var notebook = Notebook(2), progress = Progress()
+  notebook.place(each(0, 1), Act.glass.secret().moves[0])
+  progress.set_notebook(id, Act.glass.secret(), notebook)
+  text = json.encode(progress)
+  expect (read_save(text) == progress) == is_sound and (read_save(text) is none) != is_sound
+  expect salvage_save(text) == if is_sound { progress } else { Progress() }
+}
