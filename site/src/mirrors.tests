@@ -6,7 +6,7 @@ import ./helpers {
 }
 import ./rules/acts { Act }
 import ./rules/attempts { Probe, Progress }
-import ./rules/moves { Move, Spot }
+import ./rules/moves { Move, Offset, Radius, Spot }
 import ./rules/notebooks { Notebook }
 
 with test_tabs
@@ -252,4 +252,44 @@ test "a spot off the line shows up the mirror image, and a flip and two drags th
   expect report(tab) == "Frame A fits its 4 arrows exactly."
   expect readiness(tab) == "Frames that fit their arrows: 1 of 2"
   expect summaries(tab) == ["✓ 4 fit", "0 arrows"]
+}
+
+fn level(x: Offset, y: Offset, radius: Radius, is_flipped: Bool = false) -> Move {
+  Move { x, y, radius, turn: 0, is_flipped }
+}
+
+test "a dare is offered only if a flipped frame and an unflipped one never make the same hop" {
+  (a_x, b_x, b_radius, is_offered) =
+    each((-4, 4, 12, false), (-12, 12, 12, false), (-4, 5, 6, false), (-4, 4, 6, true))
+  tab = open_glass([level(a_x, 0, 12), level(b_x, 0, b_radius, is_flipped: true)])
+  tab.click("Acts")
+  expect tab.is_visible("Copy a dare") == is_offered
+  expect tab.has_text(css(".sideshows"), "no two can make") != is_offered
+}
+
+fn dare_address(tab: BrowserTab) -> Text {
+  for label in ["Acts", "Copy a dare", "Close"] { tab.click(label) }
+  (_, query) = (tab.copied() else panic("the link was copied")).cut('?')
+  "/?{query else panic("the link has a query")}"
+}
+
+test "a dare carries its flips, and without any it's the link and the puzzle that it always was" {
+  set_time_limit(2m)
+  tab = open_glass([level(-4, 0, 12), level(4, 1, 12, is_flipped: true)])
+  mirror_dare = dare_address(tab)
+  for key in ["3", "b", "m"] { tab.press(key) }
+  expect dare_address(tab) == "/?puzzle=awnmdusyve"
+
+  tab.visit(mirror_dare)
+  for _ in 0..5 { click_at(tab, 10.0, 6.0) }
+  tab.click("Sort")
+  expect [1, 2].map(arrow => tab.attribute("Arrow {arrow}", "data-tip") else "").sorted()
+    == ["from (10, 6) to (1, 3)", "from (10, 6) to (−1, 4)"]
+  tab.click("Fit")
+  expect tab.texts(css(".tally, .par")) == ["5 probes", "· par 15"]
+  expect dials(tab) == start and not is_flipped(tab)
+
+  tab.visit("/?puzzle=awnmdusyve")
+  tab.click("Fit")
+  expect tab.texts(css(".tally, .par")) == ["0 probes", "· par 10"] and not tab.is_visible("Flip")
 }

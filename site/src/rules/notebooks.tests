@@ -71,3 +71,9 @@ test "the starting frames are no dare in any order, until one of them changes" (
   )
   expect notebook.dare()?.moves == notebook.frames
 }
+
+test "flipping a starting frame is enough to make a dare" {
+  var notebook = Notebook(each(2..=7))
+  notebook.place(0, Move { ..notebook.frames[0], is_flipped: true })
+  expect notebook.dare()?.moves == notebook.frames and not notebook.is_unmoved()
+}

@@ -8,16 +8,23 @@ import ./points
 import ./secrets { Secret }
 import ./turns
 
-pub fn invent(seed: Int) -> Secret {
+pub fn invent(seed: Int, is_mirror: Bool = false) -> Secret {
+  claim result.is_mirror() == is_mirror
+
   var dice = random.new(seed)
   loop {
-    proposal = match dice.below(3) {
-      0 => rosette(edit dice)
-      1 => spiral(edit dice)
-      else => leaf(edit dice)
+    // A heart or a coil is never flipped, since it would stop winding and draw a few bare sticks.
+    (plan, first_to_flip) = match dice.below(3) {
+      0 => (rosette(edit dice), 1)
+      1 => (spiral(edit dice), 1)
+      else => (leaf(edit dice), 0)
     }
 
-    if Secret.of(proposal) is some(secret) { return secret }
+    proposal = List.filled_by(plan.size, at => {
+      Move { ..plan[at], is_flipped: is_mirror and at >= first_to_flip and dice.chance(0.5) }
+    })
+
+    if Secret.of(proposal) is some(secret) and secret.is_mirror() == is_mirror { return secret }
   }
 }
 

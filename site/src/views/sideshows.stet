@@ -1,4 +1,4 @@
-// The puzzles that aren't on the playbill: a made-up one, and one that the player sets.
+// The puzzles that aren't on the playbill: made-up ones, and one that the player sets.
 import browser
 import icons { Icon }
 import router
@@ -9,15 +9,22 @@ import ../rules/codes
 import ../rules/wilds
 
 pub view Sideshows(on.choose) {
-  fn catch_wild_flea() {
-    router.push(address.link_to(codes.write(wilds.invent(Random.below(1 << 40)))))
+  fn catch_flea(is_mirror: Bool = false) {
+    secret = wilds.invent(Random.below(1 << 40), is_mirror: is_mirror)
+    router.push(address.link_to(codes.write(secret)))
     on.choose()
   }
 
   <div class="sideshows">
     <section>
       <p>"A wild flea has moves that are made up on the spot."</p>
-      <button on.click={catch_wild_flea()}><Icon name={icons.dices}/>"Catch a wild flea"</button>
+      <button on.click={catch_flea()}><Icon name={icons.dices}/>"Catch a wild flea"</button>
+    </section>
+    <section>
+      <p>"A mirror flea is wild too, and flips the page."</p>
+      <button on.click={catch_flea(is_mirror: true)}>
+        <Icon name={icons.move_horizontal}/>"Catch a mirror flea"
+      </button>
     </section>
     <section>
       if game.notebook.dare() is some(secret) {

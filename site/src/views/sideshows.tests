@@ -16,6 +16,15 @@ test "a wild flea is a new puzzle, whose work outlasts a reload" {
   expect tab.texts(css(".tally")) == ["0 probes"]
 }
 
+test "a mirror flea is a mirror puzzle, and a wild flea isn't, wherever it's caught" {
+  tab = open_game()
+  for (label, is_mirror) in [("Catch a mirror flea", true), ("Catch a wild flea", false)] {
+    for button in ["Acts", label, "Fit"] { tab.click(button) }
+    expect tab.has_text(css(".facts"), "At least one is flipped.") == is_mirror
+    expect tab.is_visible("Flip") == is_mirror
+  }
+}
+
 test "a dare's link opens a puzzle whose answer is the frames that made it" {
   middles = [(0.0, 0.0), (8.0, 8.0), (-12.0, 0.0)]
   tab = open_game()
