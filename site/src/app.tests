@@ -40,7 +40,7 @@ test "an act with turned moves is won from its hops alone" {
 }
 
 test "every screen fits a small phone" {
-  tab = open_game("/?puzzle=finale")
+  tab = open_game(each("/?puzzle=finale", "/?puzzle=flutter"))
   probe_fully(tab, 3.0, 3.0)
   tab.resize(340, 640)
   for name in ["Probe", "Sort", "Fit"] {

@@ -190,10 +190,14 @@ test "M in the middle of a drag flips the frame where it is, and ends the drag" 
 
 test "the Debut's frames can't be flipped" {
   tab = open_game()
-  tab.click("Fit")
+  for tool in ["Probe", "Sort", "Fit"] {
+    tab.click(tool)
+    expect not tab.has_text(css(".desk"), "flip")
+  }
+
   tab.press("m")
   expect not tab.is_visible("Flip") and tab.is_disabled("Undo")
-  expect not tab.has_text(css(".desk"), "flip") and tab.texts(css(".par")) == ["· par 14"]
+  expect tab.texts(css(".par")) == ["· par 14"]
 }
 
 test "a flipped frame has an arrow under its star, whether or not it's chosen" {
@@ -292,4 +296,22 @@ test "a dare carries its flips, and without any it's the link and the puzzle tha
   tab.visit("/?puzzle=awnmdusyve")
   tab.click("Fit")
   expect tab.texts(css(".tally, .par")) == ["0 probes", "· par 10"] and not tab.is_visible("Flip")
+}
+
+test "a mirror puzzle's tips, its marks and Help all explain flips" {
+  tab = open_game("/?puzzle=glass")
+  for (tool, words) in [
+    ("Probe", "probe a third spot"), ("Sort", "it's flipped"), ("Fit", "flip the frame"),
+  ] {
+    tab.click(tool)
+    expect tab.has_text(css(".tools"), words)
+  }
+
+  tab.click("Start the show")
+  expect tab.has_text(css(".verdict"), "A frame's turn and flip have to match too.")
+  for label in ["Back to the page", "Help"] { tab.click(label) }
+  tab.press_in("Keys", "enter")
+  for words in ["swaps the page's left and right", "a third spot", "Flip it"] {
+    expect tab.has_text(css("dialog"), words)
+  }
 }

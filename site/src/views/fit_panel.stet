@@ -25,6 +25,11 @@ pub view FitPanel() {
       "Collect {fitting.fit.strays.size.with_noun("loose arrow", "loose arrows")} that it fits"
     </button>
   }
+  if game.is_mirror {
+    <p class="tip">
+      "If two rings fit and one from a third spot won't, flip the frame and drag two again."
+    </p>
+  }
 }
 
 view Stepper(dial: Dial) {

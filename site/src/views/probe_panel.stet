@@ -14,6 +14,12 @@ pub view ProbePanel() {
     "Try one spot several times, to see all the places it can lead. Then try a spot nearby. "
     "The same move will land nearby too."
   </p>
+  if game.is_mirror {
+    <p class="tip">
+      "A flipped move swaps the page's left and right first. From two spots it can pass for its mirror image, "
+      "so probe a third spot that's off their line."
+    </p>
+  }
 }
 
 fn latest_report() -> Text {

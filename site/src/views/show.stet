@@ -77,5 +77,12 @@ view Marks(secret: Secret, frames: List<Move>) {
       </li>
     }
   </ul>
-  <p>"The pale parts come from moves that you haven't found. A frame's turn has to match too."</p>
+  <p>
+    "The pale parts come from moves that you haven't found. "
+    if secret.is_mirror() {
+      "A frame's turn and flip have to match too."
+    } else {
+      "A frame's turn has to match too."
+    }
+  </p>
 }

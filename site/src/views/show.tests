@@ -85,8 +85,8 @@ test "both fractals, the verdict and the way back are in sight together, in any 
   (width, height) =
     each((340, 640), (568, 320), (667, 375), (844, 390), (1024, 500), (1366, 650), (1920, 1080))
 
-  // Seven moves make the longest verdict.
-  tab = open_game("/?puzzle=finale")
+  // Seven moves make the longest verdict, and a mirror puzzle's has a few more words.
+  tab = open_game(each("/?puzzle=finale", "/?puzzle=gdpmmemrmmcvtmmaewmmymymmwvanmuednm"))
   tab.resize(width, height)
   tab.click("Start the show")
   for part in [css(".easels"), css(".verdict"), "Back to the page"] {

@@ -20,6 +20,9 @@ pub view SortPanel() {
   <p class="tip">
     "Every move shrinks, so two of its arrows always end closer together than they start. "
     "Two arrows from one spot can't share a move."
+    if game.is_mirror {
+      " If three of a move's arrows start clockwise and land counterclockwise, it's flipped."
+    }
   </p>
 }
 

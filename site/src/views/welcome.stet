@@ -39,6 +39,12 @@ pub view Welcome(on.close) {
         </li>
       </ol>
       <p>
+        <strong>"In a mirror puzzle,"</strong>
+        " at least one move is flipped: it swaps the page's left and right first. "
+        "From two spots, a move and its mirror image look alike, so probe a third spot off their line. "
+        "A flipped frame has a dashed rim."
+      </p>
+      <p>
         "Solving an act earns a star. So does getting it at the first show, and keeping your probes to par."
       </p>
       <button class="primary curtain" autofocus on.click={on.close()}>"Step inside"</button>
