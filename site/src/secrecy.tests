@@ -1,7 +1,6 @@
 // Two different fleas that have made the same hops must look alike, until a show.
-import json
 import test_tabs { BrowserTab, css }
-import ./helpers { color_at, open_game, solve_debut }
+import ./helpers { color_at, open_game, open_saved, solve_debut }
 import ./rules/acts { Act }
 import ./rules/attempts { Probe, Progress }
 import ./rules/codes
@@ -12,7 +11,7 @@ import ./rules/secrets { Secret }
 
 with test_tabs
 
-data World { moves: List<Move>, rolls: List<Roll> }
+data World { moves: List<Move>, spots: List<Spot>, rolls: List<Roll> }
 
 // Both fleas hop from the page's left edge to (-7, -9) and (7, 9), and then from its right edge to
 // (7, -9) and (-7, 9). They share no move, and pair those four arrows differently.
@@ -20,30 +19,41 @@ const spots = [Spot { x: -240 }, Spot { x: -240 }, Spot { x: 240 }, Spot { x: 24
 
 const level = World {
   moves: [Move { x: 0, y: -9, radius: 7, turn: 0 }, Move { x: 0, y: 9, radius: 7, turn: 36 }],
+  spots,
   rolls: [0, 1, 2, 3],
 }
 
 const upright = World {
   moves: [Move { x: 7, y: 0, radius: 9, turn: 54 }, Move { x: -7, y: 0, radius: 9, turn: 18 }],
+  spots,
   rolls: [101, 200, 300, 419],
 }
 
-// The player's work is the same in both, and it's the level flea's answer.
-fn open_world(world: World) -> BrowserTab {
+// A flip does nothing to a hop from the page's upright axis, so these two hop alike from there.
+fn mirror_world(is_top_flipped: Bool) -> World {
+  World {
+    moves: [
+      Move { x: 0, y: 12, radius: 12, turn: 0, is_flipped: is_top_flipped },
+      Move { x: 0, y: -12, radius: 12, turn: 0, is_flipped: true },
+    ],
+    spots: [Spot {}, Spot {}, Spot { y: 100 }, Spot { y: 100 }],
+    rolls: [0, 1, 2, 3],
+  }
+}
+
+// The player's work is the same in both of a pair, and it's the answer to one of them.
+fn open_world(world: World, frames: [Move]) -> BrowserTab {
   secret = Secret.of(world.moves) else panic("both worlds are fair")
   id = codes.write(secret)
   var notebook = Notebook(2), progress = Progress()
-  for group, frame in level.moves { notebook.place(group, frame) }
+  for group, frame in frames { notebook.place(group, frame) }
   for (arrow, group) in [(0, 0), (2, 0), (1, 1)] { notebook.sort(arrow, group) }
   progress.set_notebook(id, secret, notebook)
   for at, roll in world.rolls {
-    progress.add_probe(id, secret, Probe { from: spots[at], roll })
+    progress.add_probe(id, secret, Probe { from: world.spots[at], roll })
   }
 
-  tab = open_game("/?puzzle={id}")
-  tab.store(:local, "progress", json.encode(progress))
-  tab.reload()
-  tab
+  open_saved("/?puzzle={id}", progress)
 }
 
 const attribute_names = [
@@ -82,18 +92,9 @@ fn sight(tab: BrowserTab) -> List<Text> {
     + board_colors(tab)
 }
 
-test "nothing that's shown before a show tells two fleas with the same hops apart" {
-  set_time_limit(3m)
-
-  // The second of each pair makes sure that the right screen is being compared.
-  (button, landmark) = each(
-    ("Probe", "aria-label=The page, with 4 hops on it"),
-    ("Sort", "data-tip=from (24, 0) to (7, −9)"),
-    ("Fit", "aria-label=Turn clockwise"),
-    ("Acts", "aria-label=The playbill"),
-  )
-  sights = [level, upright].map(world => {
-    tab = open_world(world)
+fn expect_alike(first: World, second: World, button: Str, landmark: Str) {
+  sights = [first, second].map(world => {
+    tab = open_world(world, first.moves)
     tab.click(button)
     seen = sight(tab)
     tab.close()
@@ -104,10 +105,34 @@ test "nothing that's shown before a show tells two fleas with the same hops apar
   expect sights[0] == sights[1]
 }
 
+test "nothing that's shown before a show tells two fleas with the same hops apart" {
+  set_time_limit(3m)
+
+  // The second of each pair makes sure that the right screen is being compared.
+  (button, landmark) = each(
+    ("Probe", "aria-label=The page, with 4 hops on it"),
+    ("Sort", "data-tip=from (24, 0) to (7, −9)"),
+    ("Fit", "aria-label=Turn clockwise"),
+    ("Acts", "aria-label=The playbill"),
+  )
+  expect_alike(level, upright, button, landmark)
+}
+
+test "nothing that's shown before a show tells which moves are flipped, or how many" {
+  set_time_limit(3m)
+  (button, landmark) = each(
+    ("Probe", "aria-label=The page, with 4 hops on it"),
+    ("Sort", "data-tip=from (0, 10) to (0, 17)"),
+    ("Fit", "class=flipper"),
+    ("Acts", "aria-label=The playbill"),
+  )
+  expect_alike(mirror_world(false), mirror_world(true), button, landmark)
+}
+
 test "a show does tell them apart" {
   (world, verdict) =
     each((level, "Bravo! It's a perfect match."), (upright, "You've found 0 of the 2 moves."))
-  tab = open_world(world)
+  tab = open_world(world, level.moves)
   tab.click("Start the show")
   expect tab.texts(css(".verdict h2")) == [verdict]
 }
