@@ -37,3 +37,17 @@ pub proof fn division_undoes(a: Int, b: Int, x: Int, y: Int, product_x: Int, pro
   claim (a * product_x + b * product_y) / (a * a + b * b) == x
   claim (a * product_y - b * product_x) / (a * a + b * b) == y
 }
+
+// Nothing but zero is at right angles to two directions that aren't parallel.
+pub proof fn only_zero_crosses_both(p: Int, q: Int, a: Int, b: Int, x: Int, y: Int) {
+  require a * y != b * x and p * a + q * b == 0 and p * x + q * y == 0
+  claim p == 0 and q == 0
+}
+
+// Two directions that are parallel to a third are parallel to each other.
+pub proof fn parallels_agree(p: Int, q: Int, a: Int, b: Int, x: Int, y: Int) {
+  require (p != 0 or q != 0) and p * b == q * a and p * y == q * x
+  claim a * y == b * x
+
+  if a * y != b * x { only_zero_crosses_both(q, -p, a, b, x, y) }
+}

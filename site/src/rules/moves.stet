@@ -37,6 +37,13 @@ pub fn are_in_line(a: Spot, b: Spot, c: Spot) -> Bool {
   (b.x - a.x) * (c.y - a.y) == (b.y - a.y) * (c.x - a.x)
 }
 
+pub proof fn one_line_holds_all(p: Spot, q: Spot, a: Spot, b: Spot, c: Spot) {
+  require p != q and are_in_line(p, q, a) and are_in_line(p, q, b) and are_in_line(p, q, c)
+  claim are_in_line(a, b, c)
+
+  lengths.parallels_agree(q.x - p.x, q.y - p.y, b.x - a.x, b.y - a.y, c.x - a.x, c.y - a.y)
+}
+
 // Where a hop ends, in grains.
 pub data Landing { x: Int, y: Int }
 
@@ -123,6 +130,40 @@ pub proof fn two_hops_fix_a_move(move: Move, frame: Move, a: Spot, b: Spot) {
   // The strides' difference, times the spots' difference, is zero. So the strides are the same.
   lengths.division_undoes(move.facing(a).x - move.facing(b).x, a.y - b.y, across, up, 0, 0)
   strides_differ(move, frame)
+}
+
+// In a mirror puzzle it takes three: a frame, flipped or not, that fits a move's hops from spots
+// that aren't in line is that move.
+pub proof fn three_hops_fix_a_move(move: Move, frame: Move, a: Spot, b: Spot, c: Spot) {
+  require not are_in_line(a, b, c)
+  require frame.land(a) == move.land(a)
+    and frame.land(b) == move.land(b)
+    and frame.land(c) == move.land(c)
+  claim frame == move
+
+  // With different flips, the two would only agree along a line.
+  if frame.is_flipped != move.is_flipped {
+    spec flipped = (if move.is_flipped { move } else { frame }).stride()
+    spec plain = (if move.is_flipped { frame } else { move }).stride()
+    lengths.only_zero_crosses_both(
+      plain.x + flipped.x,
+      flipped.y - plain.y,
+      b.x - a.x,
+      b.y - a.y,
+      c.x - a.x,
+      c.y - a.y,
+    )
+    lengths.only_zero_crosses_both(
+      plain.y + flipped.y,
+      plain.x - flipped.x,
+      b.x - a.x,
+      b.y - a.y,
+      c.x - a.x,
+      c.y - a.y,
+    )
+  } else {
+    two_hops_fix_a_move(move, frame, a, b)
+  }
 }
 
 proof fn strides_differ(a: Move, b: Move) {

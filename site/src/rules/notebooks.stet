@@ -2,7 +2,7 @@
 import json { Json }
 import math { pi, tau }
 import ./grips
-import ./moves { Hop, Move }
+import ./moves { Hop, Move, Spot }
 import ./points
 import ./secrets { Secret }
 
@@ -153,9 +153,25 @@ pub fn fit_of(arrows: [Arrow], group: Int, frame: Move) -> Fit {
 }
 
 fn start_in_line(arrows: [Arrow]) -> Bool {
+  claim result == every a in arrows {
+    every b in arrows {
+      every c in arrows { moves.are_in_line(a.hop.from, b.hop.from, c.hop.from) }
+    }
+  }
+
   first = arrows.first() else return true
   second = arrows.first_where(arrow => arrow.hop.from != first.hop.from) else return true
-  arrows.all(arrow => moves.are_in_line(first.hop.from, second.hop.from, arrow.hop.from))
+  (p, q) = (first.hop.from, second.hop.from)
+  if not arrows.all(arrow => moves.are_in_line(p, q, arrow.hop.from)) { return false }
+  prove every a in arrows {
+    every b in arrows {
+      every c in arrows { moves.are_in_line(a.hop.from, b.hop.from, c.hop.from) }
+    }
+  } by {
+    moves.one_line_holds_all(p, q, a.hop.from, b.hop.from, c.hop.from)
+  }
+
+  true
 }
 
 pub fn Notebook.count_settled(self, arrows: [Arrow], is_mirror: Bool) -> Int {
@@ -168,4 +184,58 @@ pub fn Notebook.count_settled(self, arrows: [Arrow], is_mirror: Bool) -> Int {
 // in line, since the frame's mirror image could fit those too.
 pub fn Fit.is_settled(self, is_mirror: Bool) -> Bool {
   @arrow_count >= 2 and @fitted_count == @arrow_count and not (is_mirror and @is_in_line)
+}
+
+// In a mirror puzzle, a settled frame fits its arrows, and no other frame does, flipped or not.
+pub proof fn no_other_frame_fits(arrows: [Arrow], group: Int, frame: Move, other: Move) {
+  require fit_of(arrows, group, frame).is_settled(true)
+  claim (other == frame) == every arrow in arrows {
+    arrow.group != group or other.land(arrow.hop.from) == arrow.hop.to
+  }
+
+  spec own = in_group(arrows, group)
+  prove own.all(arrow => frame.explains(arrow.hop)) and not start_in_line(own)
+  if every arrow in arrows { arrow.group != group or other.explains(arrow.hop) } {
+    spread_arrows_fix_a_frame(own, frame, other)
+  }
+}
+
+proof fn spread_arrows_fix_a_frame(arrows: [Arrow], frame: Move, other: Move) {
+  require every arrow in arrows { frame.explains(arrow.hop) and other.explains(arrow.hop) }
+  claim other == frame or start_in_line(arrows)
+
+  prove every a in arrows {
+    every b in arrows {
+      every c in arrows {
+        other == frame or moves.are_in_line(a.hop.from, b.hop.from, c.hop.from)
+      }
+    }
+  } by {
+    if not moves.are_in_line(a.hop.from, b.hop.from, c.hop.from) {
+      moves.three_hops_fix_a_move(frame, other, a.hop.from, b.hop.from, c.hop.from)
+    }
+  }
+}
+
+// A frame is settled once it fits its whole group, and that has arrows from three such spots.
+pub proof fn three_spots_settle(
+  arrows: [Arrow],
+  group: Int,
+  frame: Move,
+  a: Spot,
+  b: Spot,
+  c: Spot,
+) {
+  require not moves.are_in_line(a, b, c)
+  require every arrow in arrows { arrow.group != group or frame.explains(arrow.hop) }
+  require any arrow in arrows { arrow.group == group and arrow.hop.from == a }
+  require any arrow in arrows { arrow.group == group and arrow.hop.from == b }
+  require any arrow in arrows { arrow.group == group and arrow.hop.from == c }
+  claim fit_of(arrows, group, frame).is_settled(true)
+
+  spec own = in_group(arrows, group)
+  prove any arrow in own { arrow.hop.from == a }
+  prove any arrow in own { arrow.hop.from == b }
+  prove any arrow in own { arrow.hop.from == c }
+  prove not start_in_line(own)
 }

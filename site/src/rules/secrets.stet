@@ -46,21 +46,34 @@ fn can_agree(a: Move, b: Move) -> Bool {
   claim result == not never_agree(a, b)
   claim if a == b { result }
 
-  prove every spot: Spot {
-    if a.land(spot) == b.land(spot) {
-      agree_at(a, b, candidate_in_column(a, b, spot.x))
-        and (a.is_flipped != b.is_flipped or agree_at(a, b, only_candidate(a, b)))
-    }
+  if a.is_flipped != b.is_flipped { return agree_in_some_column(a, b) }
+
+  spot = only_candidate(a, b)
+  prove every other: Spot {
+    if a.land(other) == b.land(other) { agree_at(a, b, spot) }
   } by {
-    candidate_is_enough(a, b, spot)
-    column_candidate_is_enough(a, b, spot)
+    candidate_is_enough(a, b, other)
   }
 
-  if a.is_flipped == b.is_flipped { return agree_at(a, b, only_candidate(a, b)) }
+  agree_at(a, b, spot)
+}
 
-  // A flipped move and an unflipped one can agree along a whole line, which may miss every spot.
+// A flipped move and an unflipped one can agree along a whole line, which may miss every spot. So
+// this tries each column of spots in turn.
+fn agree_in_some_column(a: Move, b: Move) -> Bool {
+  claim result == not never_agree(a, b)
+
   for x in -page_ticks..=page_ticks {
-    if agree_at(a, b, candidate_in_column(a, b, x)) { return true }
+    invariant every other: Spot { other.x >= x or a.land(other) != b.land(other) }
+
+    spot = candidate_in_column(a, b, x)
+    prove every other: Spot {
+      if other.x == x and a.land(other) == b.land(other) { agree_at(a, b, spot) }
+    } by {
+      column_candidate_is_enough(a, b, other)
+    }
+
+    if agree_at(a, b, spot) { return true }
   }
 
   false
@@ -92,6 +105,8 @@ fn candidate_in_column(a: Move, b: Move, x: Ticks) -> Spot? {
 
   (from_a, from_b) = (a.land(Spot { x }), b.land(Spot { x }))
   (gap_x, gap_y) = (from_b.x - from_a.x, from_b.y - from_a.y)
+  prove -1_000_000_000 <= gap_x <= 1_000_000_000 and -1_000_000_000 <= gap_y <= 1_000_000_000
+  prove -500_000 <= across <= 500_000 and -500_000 <= up <= 500_000
   Spot.at(x, (across * gap_y - up * gap_x) / (across * across + up * up))
 }
 
