@@ -43,11 +43,3 @@ pub proof fn only_zero_crosses_both(p: Int, q: Int, a: Int, b: Int, x: Int, y: I
   require a * y != b * x and p * a + q * b == 0 and p * x + q * y == 0
   claim p == 0 and q == 0
 }
-
-// Two directions that are parallel to a third are parallel to each other.
-pub proof fn parallels_agree(p: Int, q: Int, a: Int, b: Int, x: Int, y: Int) {
-  require (p != 0 or q != 0) and p * b == q * a and p * y == q * x
-  claim a * y == b * x
-
-  if a * y != b * x { only_zero_crosses_both(q, -p, a, b, x, y) }
-}

@@ -40,8 +40,6 @@ pub fn are_in_line(a: Spot, b: Spot, c: Spot) -> Bool {
 pub proof fn one_line_holds_all(p: Spot, q: Spot, a: Spot, b: Spot, c: Spot) {
   require p != q and are_in_line(p, q, a) and are_in_line(p, q, b) and are_in_line(p, q, c)
   claim are_in_line(a, b, c)
-
-  lengths.parallels_agree(q.x - p.x, q.y - p.y, b.x - a.x, b.y - a.y, c.x - a.x, c.y - a.y)
 }
 
 // Where a hop ends, in grains.

@@ -194,7 +194,6 @@ pub proof fn no_other_frame_fits(arrows: [Arrow], group: Int, frame: Move, other
   }
 
   spec own = in_group(arrows, group)
-  prove own.all(arrow => frame.explains(arrow.hop)) and not start_in_line(own)
   if every arrow in arrows { arrow.group != group or other.explains(arrow.hop) } {
     spread_arrows_fix_a_frame(own, frame, other)
   }
@@ -234,8 +233,8 @@ pub proof fn three_spots_settle(
   claim fit_of(arrows, group, frame).is_settled(true)
 
   spec own = in_group(arrows, group)
-  prove any arrow in own { arrow.hop.from == a }
-  prove any arrow in own { arrow.hop.from == b }
-  prove any arrow in own { arrow.hop.from == c }
+
+  // All three spots are in the group, so its arrows can't start in line.
+  prove [a, b, c].all(spot => own.any(arrow => arrow.hop.from == spot))
   prove not start_in_line(own)
 }

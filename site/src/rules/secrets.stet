@@ -64,6 +64,7 @@ fn agree_in_some_column(a: Move, b: Move) -> Bool {
   claim result == not never_agree(a, b)
 
   for x in -page_ticks..=page_ticks {
+    // They agree nowhere to the left of this column.
     invariant every other: Spot { other.x >= x or a.land(other) != b.land(other) }
 
     spot = candidate_in_column(a, b, x)
@@ -105,6 +106,8 @@ fn candidate_in_column(a: Move, b: Move, x: Ticks) -> Spot? {
 
   (from_a, from_b) = (a.land(Spot { x }), b.land(Spot { x }))
   (gap_x, gap_y) = (from_b.x - from_a.x, from_b.y - from_a.y)
+
+  // These keep the products below from overflowing, so that no link can make its reader panic.
   prove -1_000_000_000 <= gap_x <= 1_000_000_000 and -1_000_000_000 <= gap_y <= 1_000_000_000
   prove -500_000 <= across <= 500_000 and -500_000 <= up <= 500_000
   Spot.at(x, (across * gap_y - up * gap_x) / (across * across + up * up))
