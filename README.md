@@ -43,14 +43,17 @@ It's written in Stet, whose pages are experimental. It has only been tried in Ch
   until a show, only the hops tell which or how many. Its par is six probes for each move and three
   more. Its frames start in the usual places, unflipped.
 - Only a mirror puzzle's frames can be flipped, by the Flip button or by M, under Fit. A flip keeps
-  the frame's middle, size, turn and star, and is one step of Undo. No drag changes it.
+  the frame's middle, size, turn and star, and is one step of Undo. No drag changes it. A flipped
+  frame has a dashed rim, and a two-headed arrow under its star.
 - Like the other keys for a frame, M ends a drag and keeps the frame where the drag had taken it.
-  Holding M down flips just once.
+  One Undo then takes back both. Holding M down flips just once.
 - In a mirror puzzle, a frame is settled when it fits its whole group, and those arrows don't all
   start on one straight line. The line is exact, so a spot a tenth of a step off it will do.
   Elsewhere, any two arrows are enough.
-- A mirror flea has at least one flipped move, and may have nothing else. A wild flea has none. A
-  dare carries its frames' flips, so it's a mirror puzzle exactly when one is flipped.
+- A mirror flea has at least one flipped move, and a wild flea has none. The large move that winds a
+  spiral or a rosette is never flipped, since the picture would be a few bare sticks.
+- A dare carries its frames' flips, so it's a mirror puzzle exactly when one is flipped. Flipping a
+  starting frame counts as moving it.
 - Flips are saved with the frames, and older frames are unflipped. A flipped frame in the work of
   any other puzzle is damage to that work.
 
@@ -92,25 +95,36 @@ It's written in Stet, whose pages are experimental. It has only been tried in Ch
 - Work is kept in local storage, so a browser that's killed may lose its last minute.
 - Wild fleas and dares aren't listed. Their work is saved, but only a link or the browser's history
   leads back to it.
+- A release from before flips, in a stale tab or after a rollback, unflips every frame when it
+  saves.
 - The secrets are in the page, and a dare's is in its link, so a determined player can read them.
 
 ## What's proved
 
 These hold for every input. The claims are in site/src/rules/, but for the last.
 
-- Every move shrinks: two fleas that are set down and make it end at most 7/8 as far apart. Its
-  position, size and turn are whole steps, since its type can hold nothing else. (moves.stet)
+- Every move shrinks, flipped or not: two fleas that are set down and make it end at most 7/8 as far
+  apart. Its position, size and turn are whole steps, since its type can hold nothing else.
+  (moves.stet)
 - No probe lands the flea off the page. (moves.stet, fleas.stet)
 - Each recorded hop is made by one of the secret moves, and no other could have made it. A list of
   moves is accepted as a secret exactly when it has two to seven, all on the page, and no two can
-  make the same hop. That goes for wild fleas and dares too. (fleas.stet, secrets.stet)
+  make the same hop. That goes for flipped moves, wild fleas and dares too. (fleas.stet,
+  secrets.stet)
 - Whatever the dice say, no move goes unused for more than twice as many probes as there are moves.
   (fleas.stet)
 - Saving a probe and hopping them all again adds one hop, from the spot that was given, and changes
   no earlier one. Each hop has exactly one arrow, and later hops change no arrow's number or group.
   (attempts.stet, notebooks.stet)
 - Half of par from one spot and half from another show every move from both. A frame that fits two
-  of a move's hops, from different spots, is that move. (attempts.stet, moves.stet)
+  of a move's hops, from different spots, and has its flip, is that move. (attempts.stet,
+  moves.stet)
+- In a mirror puzzle, a settled frame fits all of its group's arrows, and no other frame does,
+  flipped or not. A third of par from each of three spots that aren't in line is enough to settle
+  every frame, once it's a secret move and its group has just that move's arrows. That the desk
+  uses this rule in mirror puzzles alone is only tested. (notebooks.stet, attempts.stet)
+- A mirror flea has a flipped move, and a wild flea has none. That's checked on every call, and
+  another is made up until it's so. (wilds.stet)
 - A show earns a star exactly when the frames are the secret moves, in any order. A first win
   earns one more exactly when no wrong show is on record, and one more exactly when it's within par.
   A wrong show is always recorded. A frame is marked as found exactly when it's a secret move, and
@@ -148,12 +162,17 @@ giving more away, or a view from decoding a dare's address by hand. So secrecy i
 
 - That nothing gives the secret away. Two fleas that share no move, but have made the same hops,
   show the same text, labels, tips, classes and styles under each tool and on the playbill, and the
-  same colors at 484 points of the board. (secrecy.tests)
-- That a move turns and scales by the amounts that it shows, that a frame may touch the page's edge,
-  and that the dice favor no move.
-- That the eight acts are fair and keep their published moves, that the fern and the snowflake look
-  like their sketches, and that a wild flea is always found. Fairness is also checked whenever a
-  puzzle opens.
+  same colors at 484 points of the board. So do two that differ only in how many moves are flipped.
+  (secrecy.tests)
+- That a move flips, turns and scales as it shows, that a frame may touch the page's edge, and that
+  the dice favor no move.
+- That the twelve acts are fair and keep their published moves, that older links keep their meaning,
+  and that the fern, the snowflake and the Hall's four pictures look like their sketches. Fairness
+  is also checked whenever a puzzle opens.
+- That a wild flea or a mirror flea is always found, that mirror fleas' flips vary, and that a
+  hundred of them draw neither dust nor a blot.
+- That only a mirror puzzle's frames can be flipped, which is also checked whenever frames are saved
+  or read, and that a flip changes nothing else.
 - That the first release's saved work comes back with the same arrows, and that damage is announced,
   is set aside and costs only the part that it's in. Saved work is checked against its types
   whenever it's read. (damage.tests, rules/puzzles.tests)

@@ -1,5 +1,5 @@
 // A frame is drawn as a small copy of the page, with the same axes and the same star. A flipped one
-// has a broken rim, and a two-headed arrow under its star.
+// has a dashed rim, and a two-headed arrow under its star.
 import ../rules/fractals
 import ../rules/grips
 import ../rules/moves { Hop, Move }
