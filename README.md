@@ -57,9 +57,25 @@ It's written in Stet, whose pages are experimental. It has only been tried in Ch
 - Flips are saved with the frames, and older frames are unflipped. A flipped frame in the work of
   any other puzzle is damage to that work.
 
+## Probing a spot again
+
+- From a spot that it has hopped from before, the flea passes over the moves that it has made from
+  there, and picks among the others, favoring none. At a new spot, or one from which it has made
+  every move, it picks among them all. That goes for every act, wild flea, mirror flea and dare.
+- A move that has fallen due comes first, even if that's a repeat, since none may go unused for more
+  than the stated number of probes. One that this try hasn't used at all can fall due a few probes
+  early, so that no two fall due at once. That's never a repeat.
+- Even so, as many probes in a row from one spot as the flea has moves always leave an arrow for
+  every move from that spot. The tip under Probe gives that count.
+- A spot is the same only if it's exactly the same, so one a tenth of a step away is another.
+- The flea remembers every probe of this try at this puzzle, whatever came between, and whichever
+  tab or release made it. Only Start over makes it forget, or damage to that puzzle's work.
+- A probe that repeats an earlier hop counts and says "again", but adds no arrow.
+- A sound save from an earlier release opens with the same probes, arrows, numbers and groups, even
+  where it has repeats.
+
 ## Other rules
 
-- A probe that repeats an earlier hop counts, but adds no arrow.
 - A press on the board does nothing if it's the second half of a double click that closed a dialog,
   or if Escape, a show, Start over or another puzzle comes before it ends.
 - Where numbers overlap, a tap, a click, a sweep and the highlight take the one whose disc shows, at
