@@ -203,6 +203,13 @@ pub fn Progress.attempt(self, id: Str, secret: Secret) -> Attempt {
   Attempt { notebook: Notebook(secret.moves.size) }
 }
 
+// Makes a new probe. Its roll is steered before it's saved, and not as it's hopped again, so that
+// every release finds the same hops in a save, whichever of them wrote it.
+pub fn Progress.probe(edit self, id: Str, secret: Secret, from: Spot, roll: Roll) {
+  flea = replay(secret, @attempt(id, secret).probes)
+  @add_probe(id, secret, Probe { from, roll: flea.steer(from, roll) })
+}
+
 pub fn Progress.add_probe(edit self, id: Str, secret: Secret, probe: Probe) {
   spec before = (old self).attempt(id, secret)
   claim @attempt(id, secret).probes == before.probes + [probe]

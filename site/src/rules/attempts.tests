@@ -115,3 +115,85 @@ test "every win gives the first win's honors, until that puzzle is started over"
     expect progress.attempt(act.name, act.secret()).probes.size == diary.probe_count
   }
 }
+
+fn hops_in(progress: Progress, act: Act) -> List<Hop> {
+  replay(act.secret(), progress.attempt(act.name, act.secret()).probes).hops
+}
+
+// These are a tenth of a step apart, and few enough that probes often come back to one.
+const near_spots = [Spot {}, Spot { x: 1 }, Spot { y: 1 }, Spot { x: 1, y: 1 }]
+
+type Place = Int where 0 <= it < 4
+
+// An older release saved each roll as it fell, so its probes can repeat at any time.
+data Visit { place: Place, roll: Roll, is_by_older_release: Bool }
+
+test "a probe repeats only if it must, and a probe for each move shows them all" (
+  act: Act,
+  visits: List<Visit>,
+  last_place: Place,
+  last_rolls: List<Roll>,
+) {
+  (id, secret, count) = (act.name, act.secret(), act.move_count())
+  run = List.filled_by(count, at => Visit {
+    place: last_place,
+    roll: last_rolls.get(at) else 0,
+    is_by_older_release: false,
+  })
+
+  var progress = Progress(), rests = List.filled(count, 0), made = Set<(Place, Int)>()
+  for Visit { place, roll, is_by_older_release } in visits + run {
+    from = near_spots[place]
+    var older = copy progress
+    older.add_probe(id, secret, Probe { from, roll })
+    if is_by_older_release { progress = copy older } else { progress.probe(id, secret, from, roll) }
+
+    hop = hops_in(progress, act).last() else panic("a probe adds a hop")
+    choice = secret.moves.find_where(move => move.explains(hop)) else panic("it's a secret move")
+    made_here = made.count(((other, _)) => other == place)
+    if made_here == 0 or made_here == count {
+      expect hops_in(progress, act) == hops_in(older, act)
+    } else if not is_by_older_release {
+      expect not made.has((place, choice)) or rests[choice] == 2 * count
+    }
+
+    made.add((place, choice))
+    for edit rest in rests { rest += 1 }
+    rests[choice] = 0
+    expect rests.all(rest => rest <= 2 * count)
+  }
+
+  expect made.count(((place, _)) => place == last_place) == count
+}
+
+test "the Debut's three landings come in all six orders, equally often" {
+  var orders = Map<List<Hop>, Int>()
+
+  // Six faces in a row are as fair as the whole die, among three moves, two or one.
+  for rolls in 0..216 {
+    var progress = Progress()
+    for roll in [rolls % 6, 100 + rolls / 6 % 6, 414 + rolls / 36] {
+      progress.probe("debut", Act.debut.secret(), Spot {}, roll)
+    }
+
+    orders.get_or_insert(hops_in(progress, :debut), 0) += 1
+  }
+
+  expect orders.size == 6 and orders.all((hops, count) => Set.of(hops).size == 3 and count == 36)
+}
+
+test "the Double Tumble's second probe makes its other move, unless it's a tenth of a step away" {
+  (from, expected) = each<(Spot, List<Int>)>((Spot {}, [0, 420]), (Spot { x: 1 }, [210, 210]))
+  secret = Act.tumble.secret()
+  var seconds = List<Hop>()
+  for roll in 0..fleas.die_faces {
+    var progress = Progress()
+    progress.probe("tumble", secret, Spot {}, 0)
+    progress.probe("tumble", secret, from, roll)
+    [first, second] = hops_in(progress, :tumble) else panic("there were two probes")
+    expect first.to == moves.Landing { x: -6 * moves.grains_per_step, y: moves.grains_per_step }
+    seconds.push(second)
+  }
+
+  expect secret.moves.map(move => seconds.count(hop => move.explains(hop))) == expected
+}

@@ -1,10 +1,10 @@
-// The flea that the player probes. It picks its moves by the roll of a die, except that it never
-// lets one rest for too long.
+// The flea that the player probes. It picks its moves by the roll of a die, passing over those that
+// it has made from the same spot, except that it never lets one rest for too long.
 import ./lengths { squared_length }
 import ./moves { Hop, Move, Spot, page_grains }
 import ./secrets { Secret }
 
-// Every count of moves divides this, so a roll favors none of them.
+// Every count up to the most moves divides this, so a roll favors none of those it picks among.
 pub const die_faces = 420
 pub type Roll = Int where 0 <= it < die_faces
 
@@ -43,6 +43,21 @@ pub fn Flea.new(take secret: Secret) -> Flea {
   Flea { secret, hops: [], last_used }
 }
 
+fn Flea.has_made(self, move: Move, from: Spot) -> Bool {
+  @hops.has(Hop { from, to: move.land(from) })
+}
+
+// Turns a roll of the die into one that picks a move not yet made from this spot, if there's one.
+pub fn Flea.steer(self, from: Spot, roll: Roll) -> Roll {
+  var untried = List<Roll>()
+  for index, move in @secret.moves {
+    if not @has_made(move, from) { untried.push(index) }
+  }
+
+  if untried.is_empty() { roll } else { untried[roll % untried.size] }
+}
+
+// Saved rolls are hopped again through here, so the move that a roll picks must never change.
 pub fn Flea.probe(edit self, from: Spot, roll: Roll) {
   claim @secret == old @secret
   claim @hops.size == old @hops.size + 1 and @hops[..@hops.size - 1] == old @hops
