@@ -5,7 +5,7 @@ import storage
 import extra/undo
 import widgets/toasts
 import ./rules/acts { Act }
-import ./rules/attempts { Award, Probe, Progress, Stars }
+import ./rules/attempts { Award, Progress, Stars }
 import ./rules/fleas
 import ./rules/moves { Move, Spot }
 import ./rules/notebooks { Notebook }
@@ -99,7 +99,7 @@ pub fn open(id: Str) -> Bool {
 
 pub fn probe(from: Spot) {
   (Puzzle { id, secret, .. }, roll) = (@puzzle, Random.below(fleas.die_faces))
-  save(progress => progress.add_probe(id, secret, Probe { from, roll }))
+  save(progress => progress.probe(id, secret, from, roll))
 }
 
 // A show keeps the frames that it began with.
