@@ -23,6 +23,16 @@ fn hops(from: Str, landings: [Str]) -> List<Text> { landings.map(to => "from {fr
 
 fn debut_from_middle() -> List<Text> { hops("(0, 0)", ["(0, 12)", "(−10, −6)", "(10, −6)"]) }
 
+test "the tip gives the open puzzle's count of moves" {
+  tab = open_game()
+  for (id, count) in [("debut", 3), ("finale", 7), ("glass", 2)] {
+    tab.visit("/?puzzle={id}")
+    expect tab.texts(css(".tip"))[0]
+      == "Try one spot {count} times in a row, to see all the places it can lead. "
+        + "Then try a spot nearby. The same move will land nearby too."
+  }
+}
+
 test "seven probes from the middle of the Winter Finale leave seven arrows, and an eighth repeats" {
   tab = open_game("/?puzzle=finale")
   for number in 1..=7 {
@@ -74,6 +84,7 @@ test "a wild flea and a mirror flea pass over their moves too" {
   tab.click(each("Catch a wild flea", "Catch a mirror flea"))
   expect tab.texts(css(".desk h2")) == ["A Wild Flea"]
   count = tab.texts(css(".facts strong"))[0].cut(' ').0.to_int() else panic("it gives a count")
+  expect tab.has_text(css(".tip"), "Try one spot {count} times in a row, ")
   for x in [0.0, 5.0, 10.0] {
     for _ in 0..count { click_at(tab, x, 0.0) }
   }

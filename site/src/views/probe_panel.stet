@@ -11,8 +11,8 @@ pub view ProbePanel() {
   <button on.click={probing.hop()}>"Hop from {wording.place(points.of_spot(probing.spot))}"</button>
   <p class="report" role="status">{latest_report()}</p>
   <p class="tip">
-    "Try one spot several times, to see all the places it can lead. Then try a spot nearby. "
-    "The same move will land nearby too."
+    "Try one spot {game.move_count} times in a row, to see all the places it can lead. "
+    "Then try a spot nearby. The same move will land nearby too."
   </p>
   if game.is_mirror {
     <p class="tip">
