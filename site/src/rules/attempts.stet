@@ -206,6 +206,19 @@ pub fn Progress.attempt(self, id: Str, secret: Secret) -> Attempt {
 // Makes a new probe. Its roll is steered before it's saved, and not as it's hopped again, so that
 // every release finds the same hops in a save, whichever of them wrote it.
 pub fn Progress.probe(edit self, id: Str, secret: Secret, from: Spot, roll: Roll) {
+  spec before = (old self).attempt(id, secret)
+  claim @attempt(id, secret).notebook == before.notebook
+  claim @attempt(id, secret).has_missed == before.has_missed
+  claim @attempt(id, secret).first_win == before.first_win
+  claim spares_others(old self, self, id) and @stars == old @stars
+  claim if replayed(secret, before.probes) is some(was)
+      and replayed(secret, @attempt(id, secret).probes) is some(now) {
+    now.hops.size == was.hops.size + 1
+      and now.hops[..was.hops.size] == was.hops
+      and now.hops[was.hops.size].from == from
+      and fleas.repeats_only_if_it_must(secret, was.hops, now.hops[was.hops.size])
+  }
+
   flea = replay(secret, @attempt(id, secret).probes)
   @add_probe(id, secret, Probe { from, roll: flea.steer(from, roll) })
 }
@@ -291,13 +304,61 @@ pub fn Progress.judge(edit self, id: Str, secret: Secret) -> Award {
 }
 
 // This is the way that the page probes: it saves the probe, and then hops them all again.
-pub fn probe_adds_one_hop(edit progress: Progress, id: Str, secret: Secret, probe: Probe) -> Bool {
+pub fn probe_adds_one_hop(
+  edit progress: Progress,
+  id: Str,
+  secret: Secret,
+  from: Spot,
+  roll: Roll,
+) -> Bool {
   claim result
 
   before = replay(secret, progress.attempt(id, secret).probes).hops
-  progress.add_probe(id, secret, probe)
+  progress.probe(id, secret, from, roll)
   after = replay(secret, progress.attempt(id, secret).probes).hops
   after.size == before.size + 1
     and after[..before.size] == before
-    and after[before.size].from == probe.from
+    and after[before.size].from == from
+}
+
+// Any run of probes from one spot, after any others. It gives the hops that the page then shows.
+pub fn probe_in_a_row(
+  edit progress: Progress,
+  id: Str,
+  secret: Secret,
+  from: Spot,
+  rolls: [Roll],
+) -> List<Hop> {
+  spec start = (old progress).attempt(id, secret).probes.size
+  claim result.size == start + rolls.size
+  claim every at in start..result.size {
+    fleas.repeats_only_if_it_must(secret, result[..at], result[at])
+  }
+
+  claim if rolls.size == secret.moves.size { fleas.shows_every_move(secret, result, from) }
+
+  var flea = replay(secret, progress.attempt(id, secret).probes)
+  for done, roll in rolls {
+    invariant replayed(secret, progress.attempt(id, secret).probes) == flea
+    invariant flea.secret == secret and flea.hops.size == start + done
+    invariant every at in start..flea.hops.size {
+      flea.hops[at].from == from
+        and fleas.repeats_only_if_it_must(secret, flea.hops[..at], flea.hops[at])
+    }
+
+    spec earlier = flea.hops
+    progress.probe(id, secret, from, roll)
+    flea = replay(secret, progress.attempt(id, secret).probes)
+    prove flea.hops[..earlier.size] == earlier and flea.hops[earlier.size].from == from
+    prove fleas.repeats_only_if_it_must(secret, earlier, flea.hops[earlier.size])
+    prove every at in start..earlier.size {
+      flea.hops[..at] == earlier[..at] and flea.hops[at] == earlier[at]
+    }
+  }
+
+  if rolls.size == secret.moves.size {
+    proof fleas.run_shows_every_move(flea, start, from)
+  }
+
+  flea.hops
 }

@@ -34,6 +34,10 @@ pub type Flea {
       and (at < 0 or @secret.moves[index].explains(@hops[at]))
       and every other in 0..index { @last_used[other] != at }
   }
+  // So a move falls due only once it has really rested that long.
+  claim every index, move in @secret.moves {
+    every at, hop in @hops { at <= @last_used[index] or not move.explains(hop) }
+  }
 
 pub fn Flea.new(take secret: Secret) -> Flea {
   claim result.secret == secret and result.hops.is_empty()
@@ -49,8 +53,16 @@ fn Flea.has_made(self, move: Move, from: Spot) -> Bool {
 
 // Turns a roll of the die into one that picks a move not yet made from this spot, if there's one.
 pub fn Flea.steer(self, from: Spot, roll: Roll) -> Roll {
+  spec count = @secret.moves.size
+  spec has_made_all = @secret.moves.all(move => @has_made(move, from))
+  spec is_new_spot = @hops.all(hop => hop.from != from)
+  claim has_made_all or not @has_made(@secret.moves[result % count], from)
+  claim if has_made_all or is_new_spot { result % count == roll % count }
+
   var untried = List<Roll>()
   for index, move in @secret.moves {
+    invariant if is_new_spot { untried == range_list(0, index) }
+
     if not @has_made(move, from) { untried.push(index) }
   }
 
@@ -62,12 +74,49 @@ pub fn Flea.probe(edit self, from: Spot, roll: Roll) {
   claim @secret == old @secret
   claim @hops.size == old @hops.size + 1 and @hops[..@hops.size - 1] == old @hops
   claim @hops[@hops.size - 1].from == from
+  claim @secret.moves[roll % @secret.moves.size].explains(@hops[@hops.size - 1])
+    or is_due(@secret, old @hops, @hops[@hops.size - 1])
 
   deadline = @hops.size - 1 - patience(@secret)
   choice = @last_used.find(deadline) else roll % @secret.moves.size
   hop = Hop { from, to: @secret.moves[choice].land(from) }
   @last_used[choice] = @hops.size
   @hops.push(hop)
+}
+
+// Whether this hop's move was used by none of the latest hops, going back twice the count of moves.
+spec fn is_due(secret: Secret, earlier: [Hop], hop: Hop) -> Bool {
+  any move in secret.moves {
+    move.explains(hop) and every at, other in earlier {
+      at < earlier.size - 2 * secret.moves.size or not move.explains(other)
+    }
+  }
+}
+
+pub spec fn shows_every_move(secret: Secret, hops: [Hop], from: Spot) -> Bool {
+  every move in secret.moves { hops.has(Hop { from, to: move.land(from) }) }
+}
+
+pub spec fn repeats_only_if_it_must(secret: Secret, earlier: [Hop], hop: Hop) -> Bool {
+  not earlier.has(hop)
+    or shows_every_move(secret, earlier, hop.from)
+    or is_due(secret, earlier, hop)
+}
+
+// A move that has just been used isn't due, so a short run of probes from one spot makes no hop
+// twice until it has shown them all.
+pub proof fn run_shows_every_move(flea: Flea, start: Int, from: Spot) {
+  require 0 <= start and start + flea.secret.moves.size == flea.hops.size
+  require every at in start..flea.hops.size {
+    flea.hops[at].from == from
+      and repeats_only_if_it_must(flea.secret, flea.hops[..at], flea.hops[at])
+  }
+
+  claim shows_every_move(flea.secret, flea.hops, from)
+
+  if not shows_every_move(flea.secret, flea.hops, from) {
+    pigeonhole(flea.hops[start..], hop => hop.to, flea.secret.moves.map(move => move.land(from)))
+  }
 }
 
 pub proof fn belongs_to_one_move(flea: Flea, hop: Hop, first: Int, second: Int) {
