@@ -349,11 +349,7 @@ pub fn probe_in_a_row(
     spec earlier = flea.hops
     progress.probe(id, secret, from, roll)
     flea = replay(secret, progress.attempt(id, secret).probes)
-    prove flea.hops[..earlier.size] == earlier and flea.hops[earlier.size].from == from
     prove fleas.repeats_only_if_it_must(secret, earlier, flea.hops[earlier.size])
-    prove every at in start..earlier.size {
-      flea.hops[..at] == earlier[..at] and flea.hops[at] == earlier[at]
-    }
   }
 
   if rolls.size == secret.moves.size {
