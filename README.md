@@ -129,6 +129,11 @@ These hold for every input. The claims are in site/src/rules/, but for the last.
   secrets.stet)
 - Whatever the dice say, no move goes unused for more than twice as many probes as there are moves.
   (fleas.stet)
+- A new probe repeats a hop only if the flea has made every move from that exact spot, or if that
+  move has gone unused for twice as many probes as there are moves. As many probes in a row from one
+  spot as there are moves leave a hop for every move from it. Both hold whatever probes were saved
+  before. That the flea favors none of the moves that are left is only tested. (attempts.stet,
+  fleas.stet)
 - Saving a probe and hopping them all again adds one hop, from the spot that was given, and changes
   no earlier one. Each hop has exactly one arrow, and later hops change no arrow's number or group.
   (attempts.stet, notebooks.stet)
@@ -181,7 +186,11 @@ giving more away, or a view from decoding a dare's address by hand. So secrecy i
   same colors at 484 points of the board. So do two that differ only in how many moves are flipped.
   (secrecy.tests)
 - That a move flips, turns and scales as it shows, that a frame may touch the page's edge, and that
-  the dice favor no move.
+  the dice favor no move. Every face of the die is counted, for every set of moves that could have
+  been made from a spot. (rules/fleas.tests)
+- That at a new spot, or one that has shown every move, a roll makes the hop that it always did.
+  That the flea remembers its probes across reloads, tabs, shows and Undo, and that an older save
+  keeps its repeats. (rules/attempts.tests, repeats.tests)
 - That the twelve acts are fair and keep their published moves, that older links keep their meaning,
   and that the fern, the snowflake and the Hall's four pictures look like their sketches. Fairness
   is also checked whenever a puzzle opens.

@@ -321,7 +321,8 @@ pub fn probe_adds_one_hop(
     and after[before.size].from == from
 }
 
-// Any run of probes from one spot, after any others. It gives the hops that the page then shows.
+// This is here for its claims, which cover any run of probes from one spot, after any others. It
+// gives the hops that the page would then show.
 pub fn probe_in_a_row(
   edit progress: Progress,
   id: Str,

@@ -34,7 +34,7 @@ pub type Flea {
       and (at < 0 or @secret.moves[index].explains(@hops[at]))
       and every other in 0..index { @last_used[other] != at }
   }
-  // So a move falls due only once it has really rested that long.
+  // No move has been used since, so one that falls due has really rested.
   claim every index, move in @secret.moves {
     every at, hop in @hops { at <= @last_used[index] or not move.explains(hop) }
   }
