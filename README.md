@@ -117,61 +117,73 @@ It's written in Stet, whose pages are experimental. It has only been tried in Ch
 
 ## What's proved
 
-These hold for every input. The claims are in site/src/rules/, but for the last.
+These rules are proved for every input. The claims are in site/src/rules/, but for the last.
 
-- Every move shrinks, flipped or not: two fleas that are set down and make it end at most 7/8 as far
-  apart. Its position, size and turn are whole steps, since its type can hold nothing else.
-  (moves.stet)
-- No probe lands the flea off the page. (moves.stet, fleas.stet)
-- Each recorded hop is made by one of the secret moves, and no other could have made it. A list of
-  moves is accepted as a secret exactly when it has two to seven, all on the page, and no two can
-  make the same hop. That goes for flipped moves, wild fleas and dares too. (fleas.stet,
-  secrets.stet)
-- Whatever the dice say, no move goes unused for more than twice as many probes as there are moves.
-  (fleas.stet)
-- A new probe repeats a hop only if the flea has made every move from that exact spot, or if that
-  move has gone unused for twice as many probes as there are moves. As many probes in a row from one
-  spot as there are moves leave a hop for every move from it. Both hold whatever probes were saved
-  before. That the flea favors none of the moves that are left is only tested. (attempts.stet,
-  fleas.stet)
-- Saving a probe and hopping them all again adds one hop, from the spot that was given, and changes
-  no earlier one. Each hop has exactly one arrow, and later hops change no arrow's number or group.
-  (attempts.stet, notebooks.stet)
-- Half of par from one spot and half from another show every move from both. A frame that fits two
-  of a move's hops, from different spots, and has its flip, is that move. (attempts.stet,
-  moves.stet)
-- In a mirror puzzle, a settled frame fits all of its group's arrows, and no other frame does,
-  flipped or not. A third of par from each of three spots that aren't in line is enough to settle
-  every frame, once it's a secret move and its group has just that move's arrows. That the desk
-  uses this rule in mirror puzzles alone is only tested. (notebooks.stet, attempts.stet)
+The proofs stop at the rules, so the page around them is only tested. That includes which puzzle a
+link opens, what a click or a key does, what's drawn, and that your work is saved and read back,
+after a reload or in another tab.
+
+**Moves** (moves.stet, secrets.stet, fleas.stet, wilds.stet)
+
+- Every move shrinks, flipped or not: two fleas that make it end at most 7/8 as far apart. Its
+  position, size and turn are whole steps.
+- Moves are accepted as a puzzle exactly when they're *fair*: there are two to seven, their frames
+  are all on the page, and no two can make the same hop. That goes for wild fleas and dares too.
+- Each recorded hop is made by one of the secret moves, and no other could have made it. No probe
+  lands the flea off the page.
 - A mirror flea has a flipped move, and a wild flea has none. That's checked on every call, and
-  another is made up until it's so. (wilds.stet)
-- A show earns a star exactly when the frames are the secret moves, in any order. A first win
-  earns one more exactly when no wrong show is on record, and one more exactly when it's within par.
-  A wrong show is always recorded. A frame is marked as found exactly when it's a secret move, and
-  no earlier frame is the same. (attempts.stet, secrets.stet)
-- A first win's honors are recorded, and every later win gives just those. No probe, sort, fit or
-  show changes them, and Start over forgets them. That they outlast a reload and reach another tab
-  is only tested. (attempts.stet)
-- Probing, saving the sorting and frames, a show and Start over each leave every other puzzle's work
-  and stars alone, and none lowers any stars. Saving the sorting and frames, as Undo does, takes
-  back no probe or wrong show. No two puzzles' addresses share saved work. (attempts.stet,
-  puzzles.stet)
-- Sorting an arrow puts it in just the chosen group, and moves no other arrow. Placing a frame
-  changes no other frame, and no arrow's group. The counts of arrows that a frame fits are exact.
-  (notebooks.stet)
-- The code in a link reads back as the secret that it was written from, and no code makes its reader
-  panic. (codes.stet)
-- Your frames make a dare exactly when they're a fair secret and aren't the starting frames in some
-  order. Its moves are those frames, so the starting frames never solve it. That a puzzle opens with
-  the starting frames is only tested. (notebooks.stet)
-- The playbill is given an act's moves exactly when that act has a star, and a new player has none.
-  (puzzles.stet, attempts.stet)
-- Start over wipes nothing unless the player has just said yes to a question. This rests on Stet's
-  experimental model of a page. (site/src/app.stet)
+  another flea is made up until it's so.
 
-The proofs stop at the rules. That game.stet passes them the open puzzle, saves what they give back
-and makes no other change is only tested, and so is all that the views do with the answers.
+**Probes** (fleas.stet, attempts.stet, notebooks.stet)
+
+- No move goes unused for more than the stated number of probes, which is twice the count of moves.
+- A probe adds one hop, from the spot that was given, and changes no earlier one. Each hop has
+  exactly one arrow, and later probes change no arrow's number or group.
+- A new probe repeats a hop only if the flea has made every move from that exact spot, or if that
+  move has gone unused for the stated number of probes.
+- As many probes in a row from one spot as there are moves show every move from it, whatever probes
+  came before.
+- How the flea picks among the moves that are left isn't proved. It's tested to favor none while no
+  move is due. A move that's due comes first, as "Probing a spot again" says.
+
+**Sorting and fitting** (notebooks.stet, moves.stet, attempts.stet)
+
+- Sorting an arrow puts it in just the chosen group, and moves no other arrow. Placing a frame
+  changes no other frame, and no arrow's group. The count of arrows that a frame fits is exact.
+- A frame that fits two of one move's hops, from different spots, and has the same flip, is that
+  move. The sorting is up to you: a frame can fit a group that mixes two moves' arrows, get its ✓,
+  and be no secret move.
+- In a mirror puzzle, a settled frame (one with a ✓) fits all of its group's arrows, and no other
+  frame does, flipped or not. When a frame is settled in other puzzles is only tested.
+- Par is enough. Spend half of it on one spot and then half on another, and you see every move from
+  both. In a mirror puzzle, spend a third on each of three spots that aren't in line, one spot after
+  another. The right sorting and the right frames then settle every frame.
+
+**Shows and stars** (attempts.stet, secrets.stet, puzzles.stet)
+
+- A show wins exactly when the frames are the secret moves, in any order. A frame is marked as found
+  exactly when it's a secret move, and no earlier frame is the same.
+- A wrong show is recorded, and earns nothing. A first win earns one star, another exactly when no
+  wrong show came first, and another exactly when it's within par.
+- Every later win gives the first win's honors. No probe, sort, fit or show changes them, and Start
+  over forgets them.
+- The playbill gets an act's picture exactly when that act has a star, and a new player has none.
+
+**Dares** (notebooks.stet, codes.stet)
+
+- Your frames make a dare exactly when they're fair, and aren't the starting frames in some order.
+  The dare's moves are your frames, so the starting frames never solve it. That a puzzle opens with
+  the starting frames is only tested.
+- The code in a link reads back as the moves that it was written from, and no code, however garbled,
+  crashes its reader.
+
+**Your work** (attempts.stet, puzzles.stet, site/src/app.stet)
+
+- Each puzzle has its own work and stars. No probe, sort, fit, show or Start over touches another
+  puzzle's, or lowers any stars.
+- Sorting, fitting and Undo never take back a probe or a wrong show.
+- Start over wipes nothing unless you've just said yes to a question. This rests on Stet's
+  experimental model of a page.
 
 ## What the compiler checks
 
@@ -186,8 +198,8 @@ giving more away, or a view from decoding a dare's address by hand. So secrecy i
   same colors at 484 points of the board. So do two that differ only in how many moves are flipped.
   (secrecy.tests)
 - That a move flips, turns and scales as it shows, that a frame may touch the page's edge, and that
-  the dice favor no move. Every face of the die is counted, for every set of moves that could have
-  been made from a spot. (rules/fleas.tests)
+  the dice favor no move while none is due. Every face of the die is counted, for every set of moves
+  that could have been made from a spot. (rules/fleas.tests)
 - That at a new spot, or one that has shown every move, a roll makes the hop that it always did.
   That the flea remembers its probes across reloads, tabs, shows and Undo, and that an older save
   keeps its repeats. (rules/attempts.tests, repeats.tests)
