@@ -1,5 +1,83 @@
 # Reviews
 
+## 2027-01-09, a second look, at d0800da
+
+Four more bugs. The first can cost a star, and the others are small. The code hasn't changed since
+the review below, so its three bugs still stand.
+
+### Bugs, worst first
+
+**1. Clicking Undo twice can start the show, which costs a star.**
+
+- Input: in a fresh Looking Glass, at 1280 by 800, probe twice from each of (0, 0), (12, 0) and
+  (0, 12). Put the arrows that land at (−9, 3) and (−2.9, 6.5) in group A. Under Fit, press Flip and
+  drag both rings onto their numbers. Click Undo, wait a second, and click again without moving the
+  mouse.
+- Right: both drags are taken back, and nothing is judged. Clicking Undo again and again is the usual
+  way to go back several steps, and a wrong show can't be undone.
+- Seen: after the first click, "Collect 1 loose arrow that it fits" goes, and the buttons below it
+  jump up 45 pixels. The second click lands on "Start the show", and a wrong show is saved. Winning
+  afterwards gave two stars, and missed "Right at the first show". Only Start over, which wipes the
+  work, brings that honor back in reach.
+- It happened with 0.55, 1 and 2 seconds between the clicks. With 0.2 or 0.4, the second click did
+  nothing at all. On a desktop it happened in both mirror acts that were tried, and not in the Debut
+  or the Finale. On a phone of 390 by 750 it happened in all four, with the page scrolled just far
+  enough to show Undo. The Debut was spared when the page was scrolled to its very end.
+
+**2. On a phone, "Next" opens the next act with its board scrolled out of sight.**
+
+- Input: on a touch screen of 375 by 553, scroll down to "Start the show", win the Debut, and tap
+  "Next: The Double Tumble".
+- Right: the new act opens at its top. Its first instruction is "Click the page to set the flea
+  down", so the page should be in view.
+- Seen: it opens scrolled to the bottom, with none of the board showing. At 390 by 664, only the
+  board's lowest quarter shows, without the flea. Scrolling up finds it.
+
+**3. The [ and ] keys don't turn a frame if they're typed with Option.** That's how a German or
+French Mac types them. It's akin to the earlier review's bug 1, so try the two together.
+
+- Input: open the Debut, press 3 for Fit, and press Option and 5, which types [ on a German Mac. This
+  was sent as the key "[" with Alt held, and not from a real Mac.
+- Right: frame A turns from 0° to 5°. README.md says that the game works with "the keys that Help
+  lists".
+- Seen: it doesn't turn. The Turn buttons work, and so does a [ that's typed with AltGr alone.
+
+**4. After a probe from the top of the page, a frame's star can't be dragged.**
+
+- Input: in a fresh Debut, click the middle of the gold star on the curb, which probes from (0, 24).
+  Put that arrow in group A. Under Fit, drag frame A's star from (−11, 20) to (−3, 15).
+- Right: the frame stays at (−11, 15), and gets size 8 and turn −90°, as it does when the probe was
+  from (0, 12). Fit says "You can also drag the frame, or its star", and the star is drawn on top.
+- Seen: the frame slides to (−3, 10), and keeps its size and turn. The drag took the ring that's
+  hidden under the star, at each of six points of the star. From (0.1, 23.9), part of the star takes
+  the ring and part doesn't. The Size and Turn buttons still work.
+
+### For the owner to decide
+
+- **A ✓ can lead a player into a wrong show.** README.md names this gap. In the Debut, put the arrows
+  from (0, 0) to (10, −6) and from (20, 0) to (0, −6) in group A, and drag both rings. Fit says
+  "Frame A fits its 2 arrows exactly", and it gets its ✓, but a show marks it "not yet". Such pairs
+  are rare, but six of the first eight acts have some.
+- **Two identical frames both count as fitting.** In the Double Tumble, share four arrows of one move
+  between A and B, and fit both. The desk says "2 of 2" and lights "Start the show", though the
+  frames are the same, and so can't be the answer. The show finds 1 of the 2 moves.
+
+### What was tried, and held
+
+All of it was on the released site, in Chromium alone. Touch screens and keyboards were emulated.
+
+- Each tool and dialog in 15 windows, from 320 by 256 to 2560 by 1300, and Sort in forced colors.
+  Apart from the earlier review's bug 2, only the smallest window was too tight.
+- Double clicks and double taps on nine buttons that open, close or change a dialog. Keys after the
+  focused button has gone, Caps Lock, Enter held on "Hop from", and a second mouse button.
+- Ring drags as short as 4 pixels by finger, and a finger that stays down while a dialog opens.
+- Undo in a tab that was frozen, or left and gone Back to, while another tab worked.
+- Odd values in one puzzle's save, such as 1e999, half a surrogate pair and 3,000 nested lists. None
+  cost another puzzle its work or stars.
+- Copying a dare over plain HTTP works. With copying made to fail, the notice gives the link, though
+  one of seven moves pushes the notice's × off a phone's screen.
+- Memory stayed at 10 MB over 40 shows, and 24 wild and mirror fleas all drew good pictures.
+
 ## 2027-01-09, at d2f83d8
 
 Three small bugs. None loses work or misjudges a show.
