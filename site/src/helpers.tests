@@ -7,21 +7,31 @@ pub const pencil = "#5f5348"
 pub const red = "#cf3a2b"
 pub const blue = "#1769c4"
 
+pub data Screen { width: Int = 1280, height: Int = 800, is_touch: Bool = false }
+
+pub fn phone(width: Int, height: Int) -> Screen { Screen { width, height, is_touch: true } }
+
 // The game without its animations, so that a hop lands at once.
-pub fn open_game(address: Str = "/") -> BrowserTab {
+pub fn open_game(address: Str = "/", screen: Screen = Screen {}) -> BrowserTab {
   tab = open_blank_tab()
-  tab.resize(1280, 800)
+  if screen.is_touch { tab.add_touch_screen() }
+  tab.resize(screen.width, screen.height)
   tab.set_reduced_motion(true)
   tab.visit(address)
   if tab.is_visible("Step inside") { tab.click("Step inside") }
   tab
 }
 
-pub fn open_saved(address: Str, progress: Progress) -> BrowserTab {
-  tab = open_game(address)
+pub fn open_saved(address: Str, progress: Progress, screen: Screen = Screen {}) -> BrowserTab {
+  tab = open_game(address, screen: screen)
   tab.store(:local, "progress", json.encode(progress))
   tab.reload()
   tab
+}
+
+// Turns the wheel until the page is this many pixels down, or at its end.
+pub fn scroll_to(tab: BrowserTab, top: F64) {
+  tab.scroll_by(css("html"), 0.0, top + tab.bounding_box(css("html")).y)
 }
 
 // The board is 52.4 steps wide, and y points up from its middle.
@@ -103,4 +113,18 @@ pub fn place_frames(tab: BrowserTab, middles: [(F64, F64)]) {
 
 pub fn solve_debut(tab: BrowserTab) {
   place_frames(tab, [(10.0, -6.0), (0.0, 12.0), (-10.0, -6.0)])
+}
+
+// Probes each spot as many times as the flea has moves, and so sees every move from it.
+pub fn probe_spots(tab: BrowserTab, move_count: Int, spots: [(F64, F64)]) {
+  for (x, y) in spots {
+    for _ in 0..move_count { click_at(tab, x, y) }
+  }
+}
+
+// Clicks the buttons of these arrows, such as "from (0, 0) to (0, 12)", with this group chosen.
+pub fn sort_into(tab: BrowserTab, key: Str, hops: [Str]) {
+  tab.click("Sort")
+  tab.press(key)
+  for hop in hops { tab.click(css(".arrows [data-tip='{hop}']")) }
 }

@@ -1,0 +1,88 @@
+// Undo and Redo are pressed again and again without looking, so they have to stay put.
+import test_tabs { BoundingBox, BrowserTab, css, wait }
+import ./helpers {
+  Screen, dials, drag_through, open_game, phone, probe_spots, scroll_to, sort_into,
+}
+
+with test_tabs
+
+// Presses the middle of this part of the screen, whatever is there now, and waits a second.
+fn press_at(tab: BrowserTab, box: BoundingBox, is_touch: Bool = false) {
+  page = tab.bounding_box(css("html"))
+  (x, y) = (box.x + box.width / 2.0 - page.x, box.y + box.height / 2.0 - page.y)
+  if is_touch {
+    tab.finger_down(css("html"), x, y)
+    tab.finger_up()
+  } else {
+    tab.point_at(css("html"), x, y)
+    tab.pointer_down()
+    tab.pointer_up()
+  }
+
+  wait(1s)
+}
+
+test "two clicks at one point of Undo take back two drags, and start no show" {
+  set_time_limit(2m)
+  tab = open_game("/?puzzle=glass")
+  probe_spots(tab, 2, [(0.0, 0.0), (12.0, 0.0), (0.0, 12.0)])
+  sort_into(tab, "a", ["from (0, 0) to (−9, 3)", "from (12, 0) to (−2.9, 6.5)"])
+  for label in ["Fit", "Flip"] { tab.click(label) }
+  drag_through(tab, [(-11.0, 15.0), (-9.0, 3.0)])
+  drag_through(tab, [(-11.5, 3.0), (-2.9, 6.5)])
+  expect dials(tab) == ["−9", "3", "14/24", "−150°"]
+
+  (undo, redo) = (tab.bounding_box("Undo"), tab.bounding_box("Redo"))
+  for _ in 0..2 { press_at(tab, undo) }
+  expect tab.count(css("dialog")) == 0
+  expect dials(tab) == ["−11", "15", "5/24", "0°"]
+    and tab.attribute("Flip", "aria-pressed") == "true"
+  for _ in 0..2 { press_at(tab, redo) }
+  expect dials(tab) == ["−9", "3", "14/24", "−150°"]
+
+  sort_into(tab, "b", ["from (0, 0) to (9, 3)", "from (12, 0) to (15.1, −0.5)"])
+  for label in ["Fit", "Flip"] { tab.click(label) }
+  drag_through(tab, [(11.0, -15.0), (9.0, 3.0)])
+  drag_through(tab, [(6.5, 3.0), (15.1, -0.5)])
+  tab.click("Start the show")
+  expect tab.texts(css(".honor.earned")).has("Right at the first show")
+}
+
+test "two taps at one point of Undo take back two nudges, however far a phone is scrolled" {
+  set_time_limit(2m)
+  tab = open_game(screen: phone(390, 750))
+  probe_spots(tab, 3, [(0.0, 0.0), (12.0, 0.0), (0.0, 12.0)])
+  tab.click("Fit")
+  scroll_to(tab, 0.0)
+  drag_through(tab, [(-11.0, 15.0), (0.0, 10.0)])
+  drag_through(tab, [(0.0, 15.0), (0.0, 22.0)])
+  sort_into(tab, "a", ["from (0, 0) to (0, 12)", "from (12, 0) to (6, 12)"])
+  for label in ["Fit", "Move up", "Move up"] { tab.tap(label) }
+  expect tab.is_visible("Collect 1 loose arrow that it fits")
+
+  scroll_to(tab, 0.0)
+  below = tab.bounding_box("Undo")
+  scroll_to(tab, each(below.y + below.height - 750.0, 9999.0))
+  undo = tab.bounding_box("Undo")
+  for _ in 0..2 { press_at(tab, undo, is_touch: true) }
+  expect tab.count(css("dialog")) == 0
+  expect dials(tab) == ["0", "10", "12/24", "0°"] and tab.bounding_box("Undo") == undo
+}
+
+test "Space on an Undo or a Redo that has run out doesn't scroll the page" {
+  tab = open_game(screen: Screen { width: 800, height: 600 })
+  for label in ["Fit", "Grow"] { tab.click(label) }
+  for label in ["Undo", "Redo"] {
+    scroll_to(tab, 0.0)
+    below = tab.bounding_box(label)
+    scroll_to(tab, below.y + below.height - 600.0)
+    tab.focus(label)
+    box = tab.bounding_box(label)
+    for _ in 0..3 {
+      tab.press("space")
+      wait(1s)
+    }
+
+    expect tab.is_disabled(label) and tab.bounding_box(label) == box
+  }
+}
