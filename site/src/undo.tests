@@ -1,8 +1,14 @@
 // Undo and Redo are pressed again and again without looking, so they have to stay put.
+import random
 import test_tabs { BoundingBox, BrowserTab, css, wait }
 import ./helpers {
-  Screen, dials, drag_through, open_game, phone, probe_spots, scroll_to, sort_into,
+  Screen, dials, drag_through, open_game, open_saved, phone, probe_spots, scroll_to, sort_into,
 }
+import ./rules/acts { Act }
+import ./rules/attempts { Progress }
+import ./rules/moves { Spot }
+import ./rules/notebooks { Notebook }
+import ./rules/tools { Tool }
 
 with test_tabs
 
@@ -85,4 +91,92 @@ test "Space on an Undo or a Redo that has run out doesn't scroll the page" {
 
     expect tab.is_disabled(label) and tab.bounding_box(label) == box
   }
+}
+
+// The right frames, and ten arrows of each move from spots in a line. One of each move's is loose,
+// so a single change can bring another report, a longer count, or the Collect button.
+fn nearly_solved(act: Act) -> Progress {
+  secret = act.secret()
+  var progress = Progress(), notebook = Notebook(secret.moves.size)
+  for spot in 0..10 {
+    for _ in secret.moves { progress.probe(act.name, secret, Spot { x: 10 * spot }, 0) }
+  }
+
+  arrows = notebook.arrows(attempts.replay(secret, progress.attempt(act.name, secret).probes).hops)
+  for group, move in secret.moves {
+    notebook.place(group, move)
+    for arrow in arrows {
+      if move.explains(arrow.hop) and arrow.hop.from != Spot {} {
+        notebook.sort(arrow.index, group)
+      }
+    }
+  }
+
+  progress.set_notebook(act.name, secret, notebook)
+  progress
+}
+
+// Makes a change of every kind, in an order that the seed picks, and returns how many.
+fn make_changes(tab: BrowserTab, act: Act, seed: Int) -> Int {
+  var labels: List<Text> = ["Turn clockwise", "Shrink", "Sort"], dice = random.new(seed)
+  if act.is_in_hall { labels.push("Flip") }
+  dice.shuffle(edit labels)
+  labels.insert(0, "Collect 1 loose arrow that it fits")
+  for label in labels {
+    tab.click("Fit")
+    tab.click(label)
+    if label == "Sort" { tab.click("Arrow 1, in group A") }
+  }
+
+  labels.size
+}
+
+// Goes all the way back and forward, with the page scrolled a little further each time.
+fn expect_steady(act: Act, tool: Tool, screen: Screen, seed: Int) {
+  tab = open_saved("/?puzzle={act.name}", nearly_solved(act), screen: screen)
+  tab.set_frame_rate(4)
+  count = make_changes(tab, act, seed)
+  tab.click(tool.label)
+  scroll_to(tab, 0.0)
+  below = tab.bounding_box("Undo")
+  nearest = below.y + below.height - F64(screen.height)
+  for top in [nearest, nearest + F64(seed.floor_mod(100)), 9999.0] {
+    scroll_to(tab, top)
+    boxes = tab.bounding_boxes(css(".toolbar button"))
+    for at, label in ["Undo", "Redo"] {
+      // The last press finds nothing left to do.
+      for _ in 0..=count {
+        press_at(tab, boxes[at], is_touch: screen.is_touch)
+        expect tab.bounding_boxes(css(".toolbar button")) == boxes
+      }
+
+      expect tab.is_disabled(label) and tab.count(css("dialog")) == 0
+    }
+  }
+}
+
+test "no change moves Undo or Redo as it's taken back, on a desktop or a phone" {
+  set_time_limit(3m)
+  (act, screen) = each(
+    (Act.flutter, Screen {}),
+    (Act.flutter, phone(320, 568)),
+    (Act.finale, phone(390, 750)),
+    (Act.dash, phone(667, 375)),
+  )
+  expect_steady(act, each(Tool.sort, Tool.fit), screen, 50)
+}
+
+type Width = Int where 240 <= it <= 1600
+type Height = Int where 240 <= it <= 1000
+
+test "nor does one in any act, under any tool, in any window" (
+  act: Act,
+  tool: Tool,
+  width: Width,
+  height: Height,
+  is_touch: Bool,
+  seed: Int,
+) {
+  set_time_limit(3m)
+  expect_steady(act, tool, Screen { width, height, is_touch }, seed)
 }
