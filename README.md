@@ -91,6 +91,8 @@ It's written in Stet, whose pages are experimental. It has only been tried in Ch
   fresh try, even for a player who has seen the answer.
 - Undo takes back sorting and fitting, but never a probe. It forgets its steps on a reload, when you
   open another puzzle, or when another tab saves.
+- Pressing Undo or Redo leaves both where they are on the screen, under every tool, at any size of
+  window and however far it's scrolled. So Fit keeps room for its longest report and for Collect.
 - If another tab has just worked on the puzzle, and this one hasn't heard yet, a sort, a fit or an
   Undo here is dropped, and the tab catches up.
 - Saved probes are hopped again from the act's moves. So an act keeps its name and its moves for

@@ -71,7 +71,9 @@ main {
 .facts { grid-column: 1 / -1; color: var(--quiet); }
 .facts strong { color: var(--paper); }
 
-.tools { border: 1px solid var(--seam); border-radius: 0.9rem; background: var(--velvet); }
+/* Undo and Redo are below the tools, and mustn't move when they're pressed. So no part's size may
+   depend on the sorting or the frames, and the scroll mustn't follow a word that shifts. */
+.tools { border: 1px solid var(--seam); border-radius: 0.9rem; background: var(--velvet); overflow-anchor: none; }
 .tools [role="tablist"] { gap: 0; margin: 0; counter-reset: tool; }
 .tools [role="tab"] { flex: 1; justify-content: center; gap: 0.5rem; height: 3rem; font-size: 1.05rem; }
 .tools [role="tab"]::before { counter-increment: tool; content: counter(tool) / ""; color: var(--gold); }
@@ -84,10 +86,13 @@ main {
 .groups button {
   display: flex;
   flex-wrap: wrap;
+  align-content: center;
   align-items: baseline;
   justify-content: center;
   gap: 0 0.35rem;
-  padding: 0.4rem 0.2rem;
+  height: 2.45rem;
+  padding: 0 0.2rem;
+  line-height: 1.1;
   border: 1px solid var(--seam);
   border-radius: 0.5rem;
 }
@@ -117,7 +122,12 @@ main {
 .dial span { flex: 1; color: var(--quiet); }
 .dial output { min-width: 2.9rem; text-align: center; font-variant-numeric: tabular-nums; }
 .flipper { grid-column: 1 / -1; display: flex; align-items: center; gap: 0.75rem; color: var(--quiet); }
+.flipper span { flex: 1; display: flex; align-items: center; contain: size; line-height: 1.1; }
 .flipper [aria-pressed="true"] { background: var(--gold); color: var(--night); }
+
+/* This has room for the longest report and the Collect button, whether or not they're there. */
+.findings { display: grid; align-content: space-between; height: 5.75rem; margin: -0.25rem; padding: 0.25rem; overflow-y: auto; }
+@media (max-width: 52rem), (pointer: coarse) { .findings { height: 7.9rem; } }
 
 .toolbar { display: flex; align-items: center; gap: 0.2rem; }
 .toolbar p { flex: 1; }
@@ -127,7 +137,7 @@ main {
 .star { width: 1.2rem; height: 1.2rem; color: #7a6990; }
 .star.lit { color: var(--gold); fill: var(--gold); }
 
-.desk .readiness { margin-top: -0.4rem; color: var(--quiet); font-size: 0.85rem; text-align: center; }
+.desk .readiness { margin-top: -0.4rem; color: var(--quiet); font-size: 0.85rem; font-variant-numeric: tabular-nums; text-align: center; }
 .curtain { height: 3rem; font: 700 1.2rem var(--font-heading); }
 
 /* The show */

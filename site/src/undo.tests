@@ -1,6 +1,6 @@
 // Undo and Redo are pressed again and again without looking, so they have to stay put.
 import random
-import test_tabs { BoundingBox, BrowserTab, css, wait }
+import test_tabs { BoundingBox, BrowserTab, css, role, wait }
 import ./helpers {
   Screen, dials, drag_through, open_game, open_saved, phone, probe_spots, scroll_to, sort_into,
 }
@@ -78,19 +78,25 @@ test "two taps at one point of Undo take back two nudges, however far a phone is
 test "Space on an Undo or a Redo that has run out doesn't scroll the page" {
   tab = open_game(screen: Screen { width: 800, height: 600 })
   for label in ["Fit", "Grow"] { tab.click(label) }
-  for label in ["Undo", "Redo"] {
+  for button in [role(:button, "Undo"), role(:button, "Redo")] {
     scroll_to(tab, 0.0)
-    below = tab.bounding_box(label)
+    below = tab.bounding_box(button)
     scroll_to(tab, below.y + below.height - 600.0)
-    tab.focus(label)
-    box = tab.bounding_box(label)
+    tab.focus(button)
+    box = tab.bounding_box(button)
     for _ in 0..3 {
       tab.press("space")
       wait(1s)
     }
 
-    expect tab.is_disabled(label) and tab.bounding_box(label) == box
+    expect tab.is_disabled(button) and tab.bounding_box(button) == box
   }
+}
+
+test "an Undo or a Redo that has run out saves nothing" {
+  tab = open_game()
+  for label in ["Undo", "Redo"] { press_at(tab, tab.bounding_box(role(:button, label))) }
+  expect tab.stored(:local, "progress") is none
 }
 
 // The right frames, and ten arrows of each move from spots in a line. One of each move's is loose,

@@ -64,6 +64,8 @@ pub view Desk() {
   </section>
 }
 
+// An Undo that has run out is only marked as disabled, so that it keeps the focus. Otherwise one
+// more Space would scroll the page.
 view Toolbar() {
   <div class="toolbar">
     <p>
@@ -73,14 +75,14 @@ view Toolbar() {
     <IconButton
       label="Undo"
       icon={icons.undo_2}
-      disabled={not game.history.can_undo()}
-      on.click={game.undo_change()}
+      aria-disabled={not game.history.can_undo()}
+      on.click={if game.history.can_undo() { game.undo_change() }}
     />
     <IconButton
       label="Redo"
       icon={icons.redo_2}
-      disabled={not game.history.can_redo()}
-      on.click={game.redo_change()}
+      aria-disabled={not game.history.can_redo()}
+      on.click={if game.history.can_redo() { game.redo_change() }}
     />
     <IconButton label="Start over" icon={icons.eraser} on.click={await start_over()}/>
   </div>

@@ -19,12 +19,14 @@ pub view FitPanel() {
     for dial in Dial.all { <Stepper dial={dial}/> }
     if game.is_mirror { <Flipper/> }
   </div>
-  <p class="report" role="status">{report(colors.hue(game.group).letter, fitting.fit)}</p>
-  if not fitting.fit.strays.is_empty() {
-    <button on.click={fitting.collect_strays()}>
-      "Collect {fitting.fit.strays.size.with_noun("loose arrow", "loose arrows")} that it fits"
-    </button>
-  }
+  <div class="findings">
+    <p class="report" role="status">{report(colors.hue(game.group).letter, fitting.fit)}</p>
+    if not fitting.fit.strays.is_empty() {
+      <button on.click={fitting.collect_strays()}>
+        "Collect {fitting.fit.strays.size.with_noun("loose arrow", "loose arrows")} that it fits"
+      </button>
+    }
+  </div>
   if game.is_mirror {
     <p class="tip">
       "If two rings fit and one from a third spot won't, flip the frame and drag two again."
