@@ -1,7 +1,10 @@
 // Steps for the page tests. They work out the board's geometry for themselves.
 import json
 import test_tabs { BrowserTab, css, open_blank_tab }
+import ./rules/acts { Act }
 import ./rules/attempts { Progress }
+import ./rules/moves { Spot }
+import ./rules/notebooks { Notebook }
 
 pub const pencil = "#5f5348"
 pub const red = "#cf3a2b"
@@ -127,4 +130,27 @@ pub fn sort_into(tab: BrowserTab, key: Str, hops: [Str]) {
   tab.click("Sort")
   tab.press(key)
   for hop in hops { tab.click(css(".arrows [data-tip='{hop}']")) }
+}
+
+// The right frames, and ten arrows of each move from spots in a line. One of each move's is loose,
+// so a single change can bring another report, a longer count, or the Collect button.
+pub fn nearly_solved(act: Act) -> Progress {
+  secret = act.secret()
+  var progress = Progress(), notebook = Notebook(secret.moves.size)
+  for spot in 0..10 {
+    for _ in secret.moves { progress.probe(act.name, secret, Spot { x: 10 * spot }, 0) }
+  }
+
+  arrows = notebook.arrows(attempts.replay(secret, progress.attempt(act.name, secret).probes).hops)
+  for group, move in secret.moves {
+    notebook.place(group, move)
+    for arrow in arrows {
+      if move.explains(arrow.hop) and arrow.hop.from != Spot {} {
+        notebook.sort(arrow.index, group)
+      }
+    }
+  }
+
+  progress.set_notebook(act.name, secret, notebook)
+  progress
 }

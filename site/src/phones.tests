@@ -1,6 +1,8 @@
 // The page on a screen that's too narrow or too short to show all of it at once.
 import test_tabs { BrowserTab, css }
-import ./helpers { open_game, phone }
+import ./helpers { Screen, nearly_solved, open_game, open_saved, phone }
+import ./rules/acts { Act }
+import ./rules/tools { Tool }
 
 with test_tabs
 
@@ -22,4 +24,42 @@ test "on a narrow touch screen, the stars and each tool's buttons are within its
   }
 
   expect tab.count(css(".star")) == 3 and tab.count(css(".dial button")) == 8
+}
+
+fn expect_all_in_sight(act: Act, screen: Screen) {
+  tab = open_saved("/?puzzle={act.name}", nearly_solved(act), screen: screen)
+  for tool in Tool.all {
+    tab.click(tool.label)
+    expect is_within_width(tab, css("h1, #board, .desk, p, svg, button"), screen.width)
+    expect not tab.overflows_horizontally(css("html, main, .desk, .tools div, .desk button"))
+  }
+
+  // A finger needs room, and Fit's longest report mustn't push Collect out of its box.
+  buttons = tab.bounding_boxes(css(".desk button"))
+  expect buttons.all(button => buttons.count(other => other.overlaps(button)) == 1)
+  if screen.is_touch {
+    expect buttons.all(button => min(button.width, button.height) >= 36.0)
+  }
+
+  (box, collect) = (tab.bounding_box(css(".findings")), tab.bounding_box(css(".findings button")))
+  expect collect.y + collect.height <= box.y + box.height
+}
+
+test "nothing is cut off in the narrowest window of each layout, or in a short one" {
+  set_time_limit(3m)
+  (width, height) = each((320, 568), (320, 256), (401, 400), (568, 320), (833, 800))
+  expect_all_in_sight(:flutter, Screen { width, height, is_touch: each(true, false) })
+}
+
+type Width = Int where 320 <= it <= 1000
+type Height = Int where 240 <= it <= 1000
+
+test "nothing is cut off in any act, in any window from 320 wide up" (
+  act: Act,
+  width: Width,
+  height: Height,
+  is_touch: Bool,
+) {
+  set_time_limit(3m)
+  expect_all_in_sight(act, Screen { width, height, is_touch })
 }

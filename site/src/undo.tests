@@ -2,12 +2,9 @@
 import random
 import test_tabs { BoundingBox, BrowserTab, css, role, wait }
 import ./helpers {
-  Screen, dials, drag_through, open_game, open_saved, phone, probe_spots, scroll_to, sort_into,
+  Screen, dials, drag_through, nearly_solved, open_game, open_saved, phone, probe_spots, scroll_to, sort_into,
 }
 import ./rules/acts { Act }
-import ./rules/attempts { Progress }
-import ./rules/moves { Spot }
-import ./rules/notebooks { Notebook }
 import ./rules/tools { Tool }
 
 with test_tabs
@@ -97,29 +94,6 @@ test "an Undo or a Redo that has run out saves nothing" {
   tab = open_game()
   for label in ["Undo", "Redo"] { press_at(tab, tab.bounding_box(role(:button, label))) }
   expect tab.stored(:local, "progress") is none
-}
-
-// The right frames, and ten arrows of each move from spots in a line. One of each move's is loose,
-// so a single change can bring another report, a longer count, or the Collect button.
-fn nearly_solved(act: Act) -> Progress {
-  secret = act.secret()
-  var progress = Progress(), notebook = Notebook(secret.moves.size)
-  for spot in 0..10 {
-    for _ in secret.moves { progress.probe(act.name, secret, Spot { x: 10 * spot }, 0) }
-  }
-
-  arrows = notebook.arrows(attempts.replay(secret, progress.attempt(act.name, secret).probes).hops)
-  for group, move in secret.moves {
-    notebook.place(group, move)
-    for arrow in arrows {
-      if move.explains(arrow.hop) and arrow.hop.from != Spot {} {
-        notebook.sort(arrow.index, group)
-      }
-    }
-  }
-
-  progress.set_notebook(act.name, secret, notebook)
-  progress
 }
 
 // Makes a change of every kind, in an order that the seed picks, and returns how many.
