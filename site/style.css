@@ -64,7 +64,7 @@ main {
 
 /* The desk */
 
-.desk { display: grid; gap: 0.9rem; }
+.desk { display: grid; grid-template-columns: minmax(0, 1fr); gap: 0.9rem; }
 .desk p { margin: 0; }
 .desk > header h2 { margin: 0; font: 700 1.9rem/1.2 var(--font-heading); }
 .desk > header { display: grid; grid-template-columns: 1fr auto; align-items: center; gap: 0.2rem 0.5rem; }
@@ -77,7 +77,7 @@ main {
 .tools [role="tablist"] { gap: 0; margin: 0; counter-reset: tool; }
 .tools [role="tab"] { flex: 1; justify-content: center; gap: 0.5rem; height: 3rem; font-size: 1.05rem; }
 .tools [role="tab"]::before { counter-increment: tool; content: counter(tool) / ""; color: var(--gold); }
-.tools [role="tabpanel"] { display: grid; align-content: start; gap: 0.8rem; min-height: min(21.5rem, 100dvh - 25rem); padding: 1rem; }
+.tools [role="tabpanel"] { display: grid; grid-template-columns: minmax(0, 1fr); align-content: start; gap: 0.8rem; min-height: min(21.5rem, 100dvh - 25rem); padding: 1rem; }
 
 .report { color: var(--gold); font-variant-numeric: tabular-nums; }
 .tip { padding-left: 0.75rem; border-left: 2px solid var(--seam); color: var(--quiet); font-size: 0.85rem; }
@@ -255,7 +255,18 @@ dialog.welcome[open] { display: grid; grid-template-columns: 1fr 1fr; align-item
   .example { max-width: 26dvh; margin-inline: auto; }
   .tools [role="tabpanel"] { min-height: 0; }
   .playbill ol { grid-template-columns: 1fr 1fr; }
-  main { grid-template-columns: minmax(0, min(36rem, 75dvh)); gap: 0.5rem; padding-inline: 0.5rem; }
+  main { grid-template-columns: minmax(0, clamp(25rem, 75dvh, 36rem)); gap: 0.5rem; padding-inline: 0.5rem; }
+  #board { max-width: 75dvh; margin-inline: auto; }
+}
+
+/* A narrow phone has no room for a dial's name beside its buttons, so it goes between them. */
+@media (max-width: 25rem) {
+  .dials { grid-template-columns: repeat(auto-fit, minmax(7.5rem, 1fr)); gap: 0.4rem 1rem; }
+  .dial { display: grid; grid-template-columns: auto 1fr auto; line-height: 1.15; text-align: center; }
+  .dial span { grid-area: 1 / 2; font-size: 0.85rem; }
+  .dial output { grid-area: 2 / 2; }
+  .dial button { grid-row: 1 / 3; }
+  .findings button { padding-inline: 0; }
 }
 
 /* A short window has no room under the easels, so the verdict goes beside them. */

@@ -1,5 +1,6 @@
 // Steps for the page tests. They work out the board's geometry for themselves.
 import json
+import random
 import test_tabs { BrowserTab, css, open_blank_tab }
 import ./rules/acts { Act }
 import ./rules/attempts { Progress }
@@ -13,6 +14,16 @@ pub const blue = "#1769c4"
 pub data Screen { width: Int = 1280, height: Int = 800, is_touch: Bool = false }
 
 pub fn phone(width: Int, height: Int) -> Screen { Screen { width, height, is_touch: true } }
+
+// Half of these are near the least width, where the layout is tightest.
+pub fn any_screen(edit dice: random.Rng, least_width: Int) -> Screen {
+  spread = if dice.below(2) == 0 { 160 } else { 1200 }
+  Screen {
+    width: least_width + dice.below(spread),
+    height: 240 + dice.below(700),
+    is_touch: dice.below(2) == 0,
+  }
+}
 
 // The game without its animations, so that a hop lands at once.
 pub fn open_game(address: Str = "/", screen: Screen = Screen {}) -> BrowserTab {

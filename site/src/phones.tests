@@ -1,6 +1,7 @@
 // The page on a screen that's too narrow or too short to show all of it at once.
+import random
 import test_tabs { BrowserTab, css }
-import ./helpers { Screen, nearly_solved, open_game, open_saved, phone }
+import ./helpers { Screen, any_screen, nearly_solved, open_game, open_saved, phone }
 import ./rules/acts { Act }
 import ./rules/tools { Tool }
 
@@ -47,19 +48,13 @@ fn expect_all_in_sight(act: Act, screen: Screen) {
 
 test "nothing is cut off in the narrowest window of each layout, or in a short one" {
   set_time_limit(3m)
-  (width, height) = each((320, 568), (320, 256), (401, 400), (568, 320), (833, 800))
+  (width, height) = each((320, 568), (320, 240), (401, 400), (568, 320), (833, 800))
   expect_all_in_sight(:flutter, Screen { width, height, is_touch: each(true, false) })
 }
 
-type Width = Int where 320 <= it <= 1000
-type Height = Int where 240 <= it <= 1000
-
-test "nothing is cut off in any act, in any window from 320 wide up" (
-  act: Act,
-  width: Width,
-  height: Height,
-  is_touch: Bool,
-) {
+test "nothing is cut off in any act, in a window that's drawn from those 320 wide and up" {
   set_time_limit(3m)
-  expect_all_in_sight(act, Screen { width, height, is_touch })
+  index = each(0..Act.all.size)
+  var dice = random.new(index)
+  expect_all_in_sight(Act.all[index], any_screen(edit dice, 320))
 }

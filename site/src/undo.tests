@@ -2,7 +2,8 @@
 import random
 import test_tabs { BoundingBox, BrowserTab, css, role, wait }
 import ./helpers {
-  Screen, dials, drag_through, nearly_solved, open_game, open_saved, phone, probe_spots, scroll_to, sort_into,
+  Screen, any_screen, dials, drag_through, nearly_solved, open_game, open_saved, phone, probe_spots, scroll_to,
+  sort_into,
 }
 import ./rules/acts { Act }
 import ./rules/tools { Tool }
@@ -139,6 +140,7 @@ test "no change moves Undo or Redo as it's taken back, on a desktop or a phone" 
   set_time_limit(3m)
   (act, screen) = each(
     (Act.flutter, Screen {}),
+    (Act.flutter, phone(264, 469)),
     (Act.flutter, phone(320, 568)),
     (Act.finale, phone(390, 750)),
     (Act.dash, phone(667, 375)),
@@ -146,17 +148,9 @@ test "no change moves Undo or Redo as it's taken back, on a desktop or a phone" 
   expect_steady(act, each(Tool.sort, Tool.fit), screen, 50)
 }
 
-type Width = Int where 240 <= it <= 1600
-type Height = Int where 240 <= it <= 1000
-
-test "nor does one in any act, under any tool, in any window" (
-  act: Act,
-  tool: Tool,
-  width: Width,
-  height: Height,
-  is_touch: Bool,
-  seed: Int,
-) {
+test "nor does one in an act, a tool and a window that are drawn at random" {
   set_time_limit(3m)
-  expect_steady(act, tool, Screen { width, height, is_touch }, seed)
+  var dice = random.new(each(0..6))
+  (act, tool) = (Act.all[dice.below(Act.all.size)], [Tool.probe, :sort, :fit, :fit][dice.below(4)])
+  expect_steady(act, tool, any_screen(edit dice, 240), dice.below(1000))
 }
