@@ -1,0 +1,66 @@
+// Frames that are the same as each other, of which only one can be a secret move.
+import test_tabs { BrowserTab, css }
+import ./helpers { dials, drag_through, open_game, probe_spots, report, sort_into, summaries }
+
+with test_tabs
+
+const in_a: List<Str> = ["from (0, 0) to (−6, 1)", "from (6, 0) to (−3, 4)"]
+const in_b: List<Str> = ["from (0, 12) to (−12, 7)", "from (−12, 0) to (−12, −5)"]
+
+// The Double Tumble, with one move's four arrows shared between A and B, and both frames on it.
+fn open_twins() -> BrowserTab {
+  tab = open_game("/?puzzle=tumble")
+  probe_spots(tab, 2, [(0.0, 0.0), (6.0, 0.0), (0.0, 12.0), (-12.0, 0.0)])
+  tab.click("Fit")
+  for (key, start) in [("a", (-11.0, 15.0)), ("b", (11.0, -15.0))] {
+    tab.press(key)
+    drag_through(tab, [start, (-6.0, 1.0)])
+    drag_through(tab, [(-6.0, 6.0), (-18.0, 13.0)])
+    expect dials(tab) == ["−6", "1", "17/24", "45°"]
+  }
+
+  sort_into(tab, "a", in_a)
+  sort_into(tab, "b", in_b)
+  tab.click("Fit")
+  tab
+}
+
+fn expect_ready(tab: BrowserTab, count: Int) {
+  expect tab.texts(css(".readiness")) == ["Frames that fit their arrows: {count} of 2"]
+  expect tab.count(css(".curtain.primary")) == Int(count == 2)
+}
+
+test "of two frames that are the same, only the first is settled, and a show finds one move" {
+  set_time_limit(2m)
+  tab = open_twins()
+  expect summaries(tab) == ["✓ 2 fit", "2 arrows"]
+  expect_ready(tab, 1)
+  expect report(tab) == "Frame B is the same as frame A. No two secret moves are alike."
+  tab.press("a")
+  expect report(tab) == "Frame A fits its 2 arrows exactly."
+  tab.click("Start the show")
+  expect tab.texts(css(".verdict h2, .marks li"))
+    == ["You've found 1 of the 2 moves.", "A ✓ found", "B not yet"]
+}
+
+test "the second is settled whenever the first isn't, and the right frames both are" {
+  set_time_limit(2m)
+  tab = open_twins()
+  tab.press("a")
+  tab.click("Move right")
+  expect summaries(tab) == ["2 arrows", "✓ 2 fit"]
+  expect_ready(tab, 1)
+  tab.click("Undo")
+  expect summaries(tab) == ["✓ 2 fit", "2 arrows"]
+  sort_into(tab, "a", in_a)
+  expect summaries(tab) == ["0 arrows", "✓ 2 fit"]
+  expect_ready(tab, 1)
+
+  sort_into(tab, "a", in_a + in_b)
+  for label in ["Fit", "Group B 0 arrows"] { tab.click(label) }
+  drag_through(tab, [(-6.0, 1.0), (6.0, 1.0)])
+  drag_through(tab, [(-6.0, 13.0), (-6.0, -11.0)])
+  tab.click("Collect 4 loose arrows that it fits")
+  expect dials(tab) == ["6", "1", "17/24", "135°"] and summaries(tab) == ["✓ 4 fit", "✓ 4 fit"]
+  expect_ready(tab, 2)
+}
