@@ -57,6 +57,7 @@ pub live par = attempts.par(@puzzle.secret)
 pub live hops = @flea.hops
 pub live notebook = @draft else @kept
 pub live arrows = @notebook.arrows(@hops)
+pub live settled = @notebook.settled(@arrows, @is_mirror)
 pub live next_act = puzzles.next_act(@progress)
 
 task report_damage {

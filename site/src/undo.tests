@@ -2,8 +2,8 @@
 import random
 import test_tabs { BoundingBox, BrowserTab, css, role, wait }
 import ./helpers {
-  Screen, any_screen, dials, drag_through, nearly_solved, open_game, open_saved, phone, probe_spots, scroll_to,
-  sort_into,
+  Screen, any_screen, dials, drag_through, nearly_solved, open_game, open_saved, phone, probe_spots,
+  scroll_to, sort_into,
 }
 import ./rules/acts { Act }
 import ./rules/tools { Tool }

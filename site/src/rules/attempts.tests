@@ -46,7 +46,7 @@ test "a mirror act's par is enough to settle every frame" (rolls: List<Roll>) {
     notebook.sort(arrow.index, secret.moves.find_where(move => move.explains(arrow.hop)))
   }
 
-  expect notebook.count_settled(notebook.arrows(hops), true) == secret.moves.size
+  expect notebook.settled(notebook.arrows(hops), true).size == secret.moves.size
 }
 
 test "par is four probes a move and two more, or in a mirror puzzle six and three more" {

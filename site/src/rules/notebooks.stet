@@ -174,10 +174,30 @@ fn start_in_line(arrows: [Arrow]) -> Bool {
   true
 }
 
-pub fn Notebook.count_settled(self, arrows: [Arrow], is_mirror: Bool) -> Int {
-  List
-    .filled_by(@frames.size, group => fit_of(arrows, group, @frames[group]))
-    .count(fit => fit.is_settled(is_mirror))
+// The groups that have a ✓, and that the desk counts.
+pub fn Notebook.settled(self, arrows: [Arrow], is_mirror: Bool) -> List<Int> {
+  claim every group in result {
+    0 <= group < @frames.size and fit_of(arrows, group, @frames[group]).is_settled(is_mirror)
+  }
+
+  // The same frame is never counted twice.
+  claim every later in 0..result.size {
+    every earlier in 0..later { @frames[result[earlier]] != @frames[result[later]] }
+  }
+
+  // A frame that would be settled is only left out for an earlier one that's the same.
+  claim every group, frame in @frames {
+    if fit_of(arrows, group, frame).is_settled(is_mirror) {
+      any first in result { first <= group and @frames[first] == frame }
+    }
+  }
+
+  var groups = List<Int>()
+  for group, frame in @frames {
+    if fit_of(arrows, group, frame).is_settled(is_mirror) { groups.push(group) }
+  }
+
+  groups
 }
 
 // One arrow isn't enough, since many frames can fit it. In a mirror puzzle, nor are any that start

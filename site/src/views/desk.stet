@@ -15,8 +15,6 @@ import ./stars { StarRow }
 pub view Desk() {
   var billing: Billing? = none
 
-  live settled_count = game.notebook.count_settled(game.arrows, game.is_mirror)
-
   fn start_show() {
     hand.let_go()
     @billing = game.judge()
@@ -54,12 +52,14 @@ pub view Desk() {
     <Toolbar/>
     <button
       class="curtain"
-      class.primary={@settled_count == game.move_count}
+      class.primary={game.settled.size == game.move_count}
       on.click={start_show()}
     >
       <Icon name={icons.sparkles}/>"Start the show"
     </button>
-    <p class="readiness">"Frames that fit their arrows: {@settled_count} of {game.move_count}"</p>
+    <p class="readiness">
+      "Frames that fit their arrows: {game.settled.size} of {game.move_count}"
+    </p>
     if @billing is some(billing) { <Show billing={billing} on.close={@billing = none}/> }
   </section>
 }

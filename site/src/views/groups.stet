@@ -23,10 +23,6 @@ pub view Groups() {
 }
 
 fn summary(group: Int) -> Text {
-  fit = notebooks.fit_of(game.arrows, group, game.notebook.frames[group])
-  if fit.is_settled(game.is_mirror) {
-    "✓ {fit.arrow_count} fit"
-  } else {
-    fit.arrow_count.with_noun("arrow", "arrows")
-  }
+  count = notebooks.in_group(game.arrows, group).size
+  if game.settled.has(group) { "✓ {count} fit" } else { count.with_noun("arrow", "arrows") }
 }
