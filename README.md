@@ -82,6 +82,9 @@ It's written in Stet, whose pages are experimental. It has only been tried in Ch
   any size of window. One that's covered is sorted by its button, which also lifts it to the top. A
   disc that the pointer itself has highlighted gives way as soon as the pointer reaches a later one.
 - From 320 pixels wide up, every tool of every puzzle fits the width, with nothing cut off.
+- Where frames have the same middle, size, turn and flip, and several of them would be settled, only
+  the first of those is. The others have no ✓ and aren't counted, and Fit names that first one. The
+  show can still be started.
 - A frame's first ring can always be dragged to its number. Near the edge, the frame may turn too.
 - Solving a puzzle earns a star. So does having no wrong show first, and so does keeping to par,
   which outside mirror puzzles is four probes for each move and two more.

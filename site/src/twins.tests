@@ -1,6 +1,8 @@
 // Frames that are the same as each other, of which only one can be a secret move.
 import test_tabs { BrowserTab, css }
-import ./helpers { dials, drag_through, open_game, probe_spots, report, sort_into, summaries }
+import ./helpers {
+  dials, drag_through, open_game, place_frames, probe_spots, report, sort_into, summaries,
+}
 
 with test_tabs
 
@@ -63,4 +65,23 @@ test "the second is settled whenever the first isn't, and the right frames both 
   tab.click("Collect 4 loose arrows that it fits")
   expect dials(tab) == ["6", "1", "17/24", "135°"] and summaries(tab) == ["✓ 4 fit", "✓ 4 fit"]
   expect_ready(tab, 2)
+}
+
+test "Fit names the first of the same frames that's settled, and only to one that would be" {
+  set_time_limit(2m)
+  tab = open_game()
+  probe_spots(tab, 3, [0.0, 4.0, 8.0, 12.0, 16.0, 20.0].map(x => (x, 0.0)))
+  place_frames(tab, [(0.0, 12.0), (0.0, 12.0), (0.0, 12.0)])
+  hops = [0, 4, 8, 12, 16, 20].map(x => "from ({x}, 0) to ({x / 2}, 12)")
+  for (key, first, second, expected) in [
+    ("b", 0, 1, "Frame C has no rings yet. Sort some arrows into its group."),
+    ("c", 2, 3, "Frame C is the same as frame B. No two secret moves are alike."),
+    ("a", 4, 5, "Frame C is the same as frame A. No two secret moves are alike."),
+  ] {
+    sort_into(tab, key, [hops[first], hops[second]])
+    for pressed in ["3", "c"] { tab.press(pressed) }
+    expect report(tab) == expected
+  }
+
+  expect summaries(tab) == ["✓ 2 fit", "2 arrows", "2 arrows"]
 }

@@ -157,13 +157,14 @@ pub proof fn mirror_par_is_enough(
 
   require every arrow in arrows { (arrow.group == group) == frame.explains(arrow.hop) }
 
-  claim notebooks.fit_of(arrows, group, frame).is_settled(true)
+  claim notebook.settled(arrows, true).has(group)
 
   spec third = fleas.patience(flea.secret) + 1
   sees_every_move(flea, frame, 0, a)
   sees_every_move(flea, frame, third, b)
   sees_every_move(flea, frame, 2 * third, c)
   notebooks.three_spots_settle(arrows, group, frame, a, b, c)
+  notebooks.right_sorting_counts(notebook, arrows, group, true)
 }
 
 proof fn sees_every_move(flea: Flea, move: Move, start: Int, from: Spot) {

@@ -177,7 +177,7 @@ fn start_in_line(arrows: [Arrow]) -> Bool {
 // The groups that have a ✓, and that the desk counts.
 pub fn Notebook.settled(self, arrows: [Arrow], is_mirror: Bool) -> List<Int> {
   claim every group in result {
-    0 <= group < @frames.size and fit_of(arrows, group, @frames[group]).is_settled(is_mirror)
+    0 <= group < @frames.size and fit_of(arrows, group, @frames[group]).would_settle(is_mirror)
   }
 
   // The same frame is never counted twice.
@@ -187,28 +187,47 @@ pub fn Notebook.settled(self, arrows: [Arrow], is_mirror: Bool) -> List<Int> {
 
   // A frame that would be settled is only left out for an earlier one that's the same.
   claim every group, frame in @frames {
-    if fit_of(arrows, group, frame).is_settled(is_mirror) {
+    if fit_of(arrows, group, frame).would_settle(is_mirror) {
       any first in result { first <= group and @frames[first] == frame }
     }
   }
 
   var groups = List<Int>()
   for group, frame in @frames {
-    if fit_of(arrows, group, frame).is_settled(is_mirror) { groups.push(group) }
+    if groups.any(earlier => @frames[earlier] == frame) { continue }
+    if fit_of(arrows, group, frame).would_settle(is_mirror) { groups.push(group) }
   }
 
   groups
 }
 
-// One arrow isn't enough, since many frames can fit it. In a mirror puzzle, nor are any that start
-// in line, since the frame's mirror image could fit those too.
-pub fn Fit.is_settled(self, is_mirror: Bool) -> Bool {
+// No other frame can take the ✓ from one whose group has all the arrows that it fits.
+pub proof fn right_sorting_counts(
+  notebook: Notebook,
+  arrows: [Arrow],
+  group: Int,
+  is_mirror: Bool,
+) {
+  require 0 <= group < notebook.frames.size
+
+  spec frame = notebook.frames[group]
+
+  require every arrow in arrows { (arrow.group == group) == frame.explains(arrow.hop) }
+  require fit_of(arrows, group, frame).would_settle(is_mirror)
+
+  claim notebook.settled(arrows, is_mirror).has(group)
+}
+
+// Whether the frame is settled, unless an earlier one that's the same is. One arrow isn't enough,
+// since many frames can fit it. In a mirror puzzle, nor are any that start in line, since the
+// frame's mirror image could fit those too.
+pub fn Fit.would_settle(self, is_mirror: Bool) -> Bool {
   @arrow_count >= 2 and @fitted_count == @arrow_count and not (is_mirror and @is_in_line)
 }
 
 // In a mirror puzzle, a settled frame fits its arrows, and no other frame does, flipped or not.
 pub proof fn no_other_frame_fits(arrows: [Arrow], group: Int, frame: Move, other: Move) {
-  require fit_of(arrows, group, frame).is_settled(true)
+  require fit_of(arrows, group, frame).would_settle(true)
   claim (other == frame) == every arrow in arrows {
     arrow.group != group or other.land(arrow.hop.from) == arrow.hop.to
   }
@@ -236,7 +255,7 @@ proof fn spread_arrows_fix_a_frame(arrows: [Arrow], frame: Move, other: Move) {
   }
 }
 
-// A frame is settled once it fits its whole group, and that has arrows from three such spots.
+// A frame would settle once it fits its whole group, and that has arrows from three such spots.
 pub proof fn three_spots_settle(
   arrows: [Arrow],
   group: Int,
@@ -250,7 +269,7 @@ pub proof fn three_spots_settle(
   require any arrow in arrows { arrow.group == group and arrow.hop.from == a }
   require any arrow in arrows { arrow.group == group and arrow.hop.from == b }
   require any arrow in arrows { arrow.group == group and arrow.hop.from == c }
-  claim fit_of(arrows, group, frame).is_settled(true)
+  claim fit_of(arrows, group, frame).would_settle(true)
 
   spec own = in_group(arrows, group)
 

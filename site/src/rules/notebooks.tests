@@ -30,7 +30,7 @@ test "a fit counts the group's own arrows, and finds loose ones that the frame e
   notebook.sort(3, 0)
   fit = fit_of(notebook.arrows(hops + [hop_to(3 * moves.grains_per_step)]), 0, frame)
   expect fit.arrow_count == 2 and fit.fitted_count == 1 and fit.widest_gap.is_near(3.0, 1e-9)
-  expect fit.strays.map(arrow => arrow.index) == [1] and not fit.is_settled(false)
+  expect fit.strays.map(arrow => arrow.index) == [1] and not fit.would_settle(false)
 }
 
 // A group of the frame's own hops from these spots.
@@ -45,10 +45,10 @@ test "spots on any one line don't settle a mirror puzzle's frame, and one a tick
 ) {
   (across, up) = each((10, 0), (0, 10), (7, -3))
   line = [2, -1, 0, 5].map(n => Spot { x: 30 + n * across, y: -20 + n * up })
-  expect fit_from(frame, line).is_settled(false) and not fit_from(frame, line).is_settled(true)
+  expect fit_from(frame, line).would_settle(false) and not fit_from(frame, line).would_settle(true)
   for at in 0..=line.size {
     spots = line[..at] + [Spot { x: 31, y: -19 }] + line[at..]
-    expect fit_from(frame, spots).is_settled(true)
+    expect fit_from(frame, spots).would_settle(true)
   }
 }
 
@@ -76,4 +76,25 @@ test "flipping a starting frame is enough to make a dare" {
   var notebook = Notebook(each(2..=7))
   notebook.place(0, Move { ..notebook.frames[0], is_flipped: true })
   expect notebook.dare()?.moves == notebook.frames and not notebook.is_unmoved()
+}
+
+test "frames that differ in any one way are all settled, and one that's the same isn't" {
+  frame = Move { x: 0, y: 0, radius: 12, turn: 0 }
+  other = each(
+    Move { ..frame, x: 1 },
+    Move { ..frame, y: 1 },
+    Move { ..frame, radius: 11 },
+    Move { ..frame, turn: 1 },
+    Move { ..frame, is_flipped: true },
+  )
+  var notebook = Notebook(4), hops = List<Hop>()
+  for group, placed in [other, frame, frame, other] {
+    notebook.place(group, placed)
+    for from in [Spot { x: 10 + group }, Spot { x: 20 + group }, Spot { x: 30 + group, y: 9 }] {
+      notebook.sort(hops.size, group)
+      hops.push(Hop { from, to: placed.land(from) })
+    }
+  }
+
+  expect notebook.settled(notebook.arrows(hops), each(false, true)) == [0, 1]
 }

@@ -79,8 +79,12 @@ fn report(letter: Str, fit: Fit) -> Text {
     return "Frame {letter} has no rings yet. Sort some arrows into its group."
   }
 
-  if fit.is_settled(game.is_mirror) {
-    return "Frame {letter} fits its {fit.arrow_count} arrows exactly."
+  if fit.would_settle(game.is_mirror) {
+    first = game.settled.first_where(group => game.notebook.frames[group] == fitting.frame)
+      else panic("it's settled, or one that's the same is")
+    if first == game.group { return "Frame {letter} fits its {fit.arrow_count} arrows exactly." }
+    return "Frame {letter} is the same as frame {colors.hue(first).letter}. "
+      + "No two secret moves are alike."
   }
 
   if fit.fitted_count == fit.arrow_count and fit.arrow_count >= 2 {
