@@ -4,7 +4,7 @@ import random
 import test_tabs { BrowserTab, css, open_blank_tab }
 import ./rules/acts { Act }
 import ./rules/attempts { Progress }
-import ./rules/moves { Spot }
+import ./rules/moves { Move, Spot }
 import ./rules/notebooks { Notebook }
 
 pub const pencil = "#5f5348"
@@ -41,6 +41,12 @@ pub fn open_saved(address: Str, progress: Progress, screen: Screen = Screen {}) 
   tab.store(:local, "progress", json.encode(progress))
   tab.reload()
   tab
+}
+
+pub fn set_frames(edit progress: Progress, act: Act, frames: [Move]) {
+  var notebook = progress.attempt(act.name, act.secret()).notebook
+  for group, frame in frames { notebook.place(group, frame) }
+  progress.set_notebook(act.name, act.secret(), notebook)
 }
 
 // Turns the wheel until the page is this many pixels down, or at its end.

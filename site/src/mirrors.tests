@@ -2,7 +2,7 @@
 import test_tabs { BrowserTab, css }
 import ./helpers {
   blue, click_at, color_at, dials, drag_through, summaries, hold_through, open_game, open_saved,
-  point_at, red, report,
+  point_at, red, report, set_frames,
 }
 import ./rules/acts { Act }
 import ./rules/attempts { Probe, Progress }
@@ -14,12 +14,6 @@ with test_tabs
 // The Looking Glass's moves, which are turned by -150° and 150°.
 const left = Move { x: -9, y: 3, radius: 14, turn: 42, is_flipped: true }
 const right = Move { x: 9, y: 3, radius: 14, turn: 30, is_flipped: true }
-
-fn set_frames(edit progress: Progress, act: Act, frames: [Move]) {
-  var notebook = progress.attempt(act.name, act.secret()).notebook
-  for group, frame in frames { notebook.place(group, frame) }
-  progress.set_notebook(act.name, act.secret(), notebook)
-}
 
 fn open_glass(frames: [Move], probe_count: Int = 0) -> BrowserTab {
   var progress = Progress()

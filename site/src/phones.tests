@@ -1,8 +1,11 @@
 // The page on a screen that's too narrow or too short to show all of it at once.
 import random
-import test_tabs { BrowserTab, css }
-import ./helpers { Screen, any_screen, nearly_solved, open_game, open_saved, phone }
+import test_tabs { BrowserTab, css, wait }
+import ./helpers {
+  Screen, any_screen, nearly_solved, open_game, open_saved, phone, scroll_to, set_frames,
+}
 import ./rules/acts { Act }
+import ./rules/attempts { Progress }
 import ./rules/tools { Tool }
 
 with test_tabs
@@ -57,4 +60,36 @@ test "nothing is cut off in any act, in a window that's drawn from those 320 wid
   index = each(0..Act.all.size)
   var dice = random.new(index)
   expect_all_in_sight(Act.all[index], any_screen(edit dice, 320))
+}
+
+// The Debut with the right frames, scrolled to its end.
+fn open_answer(screen: Screen) -> BrowserTab {
+  var progress = Progress()
+  set_frames(edit progress, :debut, Act.debut.secret().moves)
+  tab = open_saved("/?puzzle=debut", progress, screen: screen)
+  scroll_to(tab, 9999.0)
+  tab
+}
+
+// Without the pause, a tap near the last one would be dropped as the second half of a double tap.
+fn tap_each(tab: BrowserTab, labels: [Str]) {
+  for label in labels {
+    tab.tap(label)
+    wait(1s)
+  }
+}
+
+fn is_within_height(tab: BrowserTab, target: Str, height: Int) -> Bool {
+  tab.bounding_boxes(target).all(box => box.y >= 0.0 and box.y + box.height <= F64(height))
+}
+
+test "Next opens its act with the title and the board in sight, and going back doesn't scroll" {
+  set_time_limit(2m)
+  screen = each(phone(375, 553), phone(390, 664), phone(667, 375))
+  tab = open_answer(screen)
+  tap_each(tab, ["Start the show", "Back to the page"])
+  expect is_within_height(tab, "Start the show", screen.height)
+  tap_each(tab, ["Start the show", "Next: The Double Tumble"])
+  expect tab.texts(css(".desk h2")) == ["The Double Tumble"]
+  expect is_within_height(tab, css("h1, #board"), screen.height)
 }
