@@ -93,3 +93,23 @@ test "Next opens its act with the title and the board in sight, and going back d
   expect tab.texts(css(".desk h2")) == ["The Double Tumble"]
   expect is_within_height(tab, css("h1, #board"), screen.height)
 }
+
+test "however a puzzle is chosen, and however far the page was scrolled, it opens at its top" {
+  set_time_limit(2m)
+  (opener, choice) = each(
+    (css(".curtain"), css("a", text: "Next: The Double Tumble")),
+    (css("button", text: "Acts"), css(".hall li:last-child a")),
+    (css("button", text: "Acts"), css("button", text: "Catch a wild flea")),
+    (css("button", text: "Acts"), css("button", text: "Catch a mirror flea")),
+  )
+  tab = open_answer(phone(375, 553))
+
+  // The keyboard can press a button that has been scrolled out of sight.
+  tab.focus(opener)
+  scroll_to(tab, each(20.0, 9999.0))
+  tab.press("enter")
+  expect tab.bounding_box(css("html")).y < 0.0
+  tab.click(choice)
+  wait(1s)
+  expect tab.address() != "/?puzzle=debut" and tab.bounding_box(css("html")).y == 0.0
+}
