@@ -81,6 +81,8 @@ It's written in Stet, whose pages are experimental. It has only been tried in Ch
 - Where numbers overlap, a tap, a click, a sweep and the highlight take the one whose disc shows, at
   any size of window. One that's covered is sorted by its button, which also lifts it to the top. A
   disc that the pointer itself has highlighted gives way as soon as the pointer reaches a later one.
+- A puzzle that's opened by Next, or chosen under Acts, starts at its top. "Back to the page" leaves
+  the page where it was.
 - From 320 pixels wide up, every tool of every puzzle fits the width, with nothing cut off.
 - Where frames have the same middle, size, turn and flip, and several of them would be settled, only
   the first of those is. The others have no ✓ and aren't counted, and Fit names that first one. The

@@ -15,6 +15,10 @@ task follow {
   if game.open(@wanted else "") {
     hand.let_go()
     probing.reset()
+
+    // The router has scrolled to the top, but a dialog puts the scroll back as it closes.
+    await next_draw()
+    if router.arrival == :pushed { Window.scroll("html", 0, 0) }
     return
   }
 
