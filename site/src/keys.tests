@@ -90,3 +90,30 @@ test "Help lists the keys, however narrow or zoomed in the window is" {
   expect tab.has_text(css("dialog"), "Space hops") and tab.has_text(css("dialog"), "Grow the frame")
   expect not tab.overflows_horizontally(css("dialog"))
 }
+
+fn strike_with(tab: BrowserTab, held: [Str], key: Str) {
+  for modifier in held { tab.key_down(modifier) }
+  strike(tab, key)
+  for modifier in held { tab.key_up(modifier) }
+}
+
+test "+ works with Shift and the brackets with Option, each as one step of Undo" {
+  tab = open_game()
+  tab.press("3")
+  strike_with(tab, ["shift"], "+")
+  expect dials(tab)[2..] == ["6/24", "0°"]
+  strike(tab, "+")
+  strike_with(tab, ["alt"], "[")
+  expect dials(tab)[2..] == ["7/24", "5°"]
+  strike_with(tab, ["alt"], "]")
+  strike_with(tab, ["ctrl"], "+")
+  strike_with(tab, ["ctrl", "shift"], "+")
+  strike_with(tab, ["ctrl"], "-")
+  strike_with(tab, ["meta"], "[")
+  for (size, turn) in [("7/24", "0°"), ("7/24", "5°"), ("7/24", "0°"), ("6/24", "0°")] {
+    expect dials(tab)[2..] == [size, turn]
+    tab.click("Undo")
+  }
+
+  expect dials(tab)[2..] == ["5/24", "0°"] and tab.is_disabled(css("[aria-label=Undo]"))
+}
