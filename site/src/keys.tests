@@ -117,3 +117,39 @@ test "+ works with Shift and the brackets with Option, each as one step of Undo"
 
   expect dials(tab)[2..] == ["5/24", "0°"] and tab.is_disabled(css("[aria-label=Undo]"))
 }
+
+test "each sign works with any keys that could have typed it, and never with Ctrl or Command" {
+  set_time_limit(2m)
+  (sign, size, turn) =
+    each(("+", "6/24", "0°"), ("-", "4/24", "0°"), ("[", "5/24", "5°"), ("]", "5/24", "−5°"))
+  tab = open_game()
+  tab.press("3")
+
+  // Windows may report AltGr as Ctrl and Alt.
+  typing: List<List<Str>> = [[], ["alt"], ["ctrl", "alt"]]
+  commanding: List<List<Str>> = [
+    ["ctrl"],
+    ["meta"],
+    ["meta", "alt"],
+    ["meta", "ctrl"],
+    ["meta", "ctrl", "alt"],
+  ]
+  for held in typing + commanding {
+    for with_shift in [held, held + ["shift"]] {
+      strike_with(tab, with_shift, sign)
+      expect dials(tab)[2..] == if typing.has(held) { [size, turn] } else { ["5/24", "0°"] }
+      tab.press("ctrl+z")
+      expect dials(tab)[2..] == ["5/24", "0°"]
+    }
+  }
+}
+
+test "Option and AltGr work with no key but the signs" {
+  tab = open_game("/?puzzle=glass")
+  for key in ["3", "up"] { tab.press(key) }
+  for held in [["alt"][..], ["ctrl", "alt"][..]] {
+    for key in ["1", "b", "m", "z", "up", "="] { strike_with(tab, held, key) }
+  }
+
+  expect dials(tab) == ["−11", "16", "5/24", "0°"] and tab.is_visible("It isn't flipped.")
+}
