@@ -83,6 +83,8 @@ It's written in Stet, whose pages are experimental. It has only been tried in Ch
   disc that the pointer itself has highlighted gives way as soon as the pointer reaches a later one.
 - A puzzle that's opened by Next, or chosen under Acts, starts at its top. "Back to the page" leaves
   the page where it was.
+- The signs +, -, [ and ] work whether they're typed alone or with Shift, Option or AltGr. With Ctrl
+  or Command they're the browser's. Ctrl and Alt together count as AltGr, as they do on Windows.
 - From 320 pixels wide up, every tool of every puzzle fits the width, with nothing cut off.
 - Where frames have the same middle, size, turn and flip, and several of them would be settled, only
   the first of those is. The others have no ✓ and aren't counted, and Fit names that first one. The

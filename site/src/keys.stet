@@ -56,10 +56,17 @@ live for_groups = List.filled_by(game.move_count, group => {
 var listener = shortcuts.Listener()
 
 pub fn press_anywhere(event: KeyEvent) {
-  action = @listener.press(event, anywhere + @for_groups) else return
+  action = @listener.press(as_typed(event), anywhere + @for_groups) else return
 
   // A key that's held down would flip the frame back and forth.
   if action != :flip or not event.repeat { run(action) }
+}
+
+// Many keyboards need Shift, Option or AltGr to type a sign, so those aren't part of its shortcut.
+// Windows may report AltGr as Ctrl and Alt.
+fn as_typed(event: KeyEvent) -> KeyEvent {
+  if event.key is not ("+" | "-" | "[" | "]") { return event }
+  KeyEvent { ..event, shift: false, alt: false, ctrl: event.ctrl and not event.alt }
 }
 
 pub fn press_on_board(event: KeyEvent) {
