@@ -49,7 +49,7 @@ It's written in Stet, whose pages are experimental. It has only been tried in Ch
   One Undo then takes back both. Holding M down flips just once.
 - In a mirror puzzle, a frame is settled when it fits its whole group, and those arrows don't all
   start on one straight line. The line is exact, so a spot a tenth of a step off it will do.
-  Elsewhere, any two arrows are enough.
+  Elsewhere, any two arrows are enough. Of frames that are the same, only one is settled (below).
 - A mirror flea has at least one flipped move, and a wild flea has none. The large move that winds a
   spiral or a rosette is never flipped, since the picture would be a few bare sticks.
 - A dare carries its frames' flips, so it's a mirror puzzle exactly when one is flipped. Flipping a
@@ -121,8 +121,10 @@ It's written in Stet, whose pages are experimental. It has only been tried in Ch
 - Work is kept in local storage, so a browser that's killed may lose its last minute.
 - Wild fleas and dares aren't listed. Their work is saved, but only a link or the browser's history
   leads back to it.
-- A release from before flips, in a stale tab or after a rollback, unflips every frame when it
-  saves.
+- Going back to a release from before flips isn't supported. It unflips every frame when it saves.
+- Two arrows can read alike to a tenth of a step.
+- A frame's second ring can be off the board until the frame is moved.
+- A ring that lies under a frame's star takes the drag.
 - The secrets are in the page, and a dare's is in its link, so a determined player can read them.
 
 ## What's proved
@@ -164,7 +166,10 @@ after a reload or in another tab.
   move. The sorting is up to you: a frame can fit a group that mixes two moves' arrows, get its ✓,
   and be no secret move.
 - In a mirror puzzle, a settled frame (one with a ✓) fits all of its group's arrows, and no other
-  frame does, flipped or not. When a frame is settled in other puzzles is only tested.
+  frame does, flipped or not. What it takes to settle one in other puzzles is only tested.
+- In any puzzle, no two settled frames are the same, so the desk never counts a frame twice. A frame
+  that would be settled goes without its ✓ only if an earlier one that's the same has it, and never
+  if its group has all the arrows that it fits. Which frame Fit names is only tested.
 - Par is enough. Spend half of it on one spot and then half on another, and you see every move from
   both. In a mirror puzzle, spend a third on each of three spots that aren't in line, one spot after
   another. The right sorting and the right frames then settle every frame.
@@ -227,6 +232,12 @@ giving more away, or a view from decoding a dare's address by hand. So secrecy i
   gets at least 100, and that the same moves draw the same dots in any order.
 - Dragging, sweeping, Undo's steps, and which act comes next. That a press takes the disc that shows
   is checked against the canvas's pixels, in five sizes of window.
+- That Undo and Redo stay where they are, for each kind of change, at three depths of scroll, in
+  five chosen windows and six drawn ones. (undo.tests)
+- That each tool of each act fits the width, in windows from 320 wide up, and that a puzzle opens at
+  its top however it's chosen. (phones.tests)
+- That the four signs work with every mix of Shift, Option and AltGr, and never with Ctrl or
+  Command. Keyboards and touch screens are emulated. (keys.tests)
 - All that the page shows and saves. The page tests read back its figures and pixels, win an act
   from its hops alone, and try 400 probes, interrupted drags, double clicks, two fingers, two tabs
   and a small phone, upright and sideways.
