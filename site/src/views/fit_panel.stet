@@ -82,7 +82,10 @@ fn report(letter: Str, fit: Fit) -> Text {
   if fit.would_settle(game.is_mirror) {
     first = game.settled.first_where(group => game.notebook.frames[group] == fitting.frame)
       else panic("it's settled, or one that's the same is")
-    if first == game.group { return "Frame {letter} fits its {fit.arrow_count} arrows exactly." }
+    if first == game.group {
+      return "Frame {letter} fits its {fit.arrow_count} arrows exactly."
+    }
+
     return "Frame {letter} is the same as frame {colors.hue(first).letter}. "
       + "No two secret moves are alike."
   }
