@@ -3,39 +3,28 @@ import json
 import test_tabs { BrowserTab, css }
 import ./helpers { click_at, dials, open_game }
 import ./rules/acts { Act }
-import ./rules/attempts { Attempt, Probe, Progress }
-import ./rules/moves { Spot }
-import ./rules/notebooks { Notebook }
+import ./rules/attempts { Progress }
+import ./rules/fixtures { answered }
 
 with test_tabs
 
 const notice = "Some of your saved work couldn't be read, and was set aside."
 
-// The saved text of an act's work, in which the frames are the answer.
-fn work(act: Act, probe_count: Size) -> Text {
-  var notebook = Notebook(act.move_count())
-  for group, move in act.secret().moves { notebook.place(group, move) }
-  probes = List.filled_by(probe_count, roll => Probe { from: Spot {}, roll })
-  json.encode(Attempt { notebook, probes })
+// One act's part of a save, as text that can be damaged.
+fn text_of(act: Act, probe_count: Size) -> Text {
+  json.encode(answered(act, probe_count: probe_count).attempt())
 }
 
-fn save_with(tumble_work: Str = work(:tumble, 3), tumble_stars: Str = "2") -> Text {
+fn save_with(tumble_work: Str = text_of(:tumble, 3), tumble_stars: Str = "2") -> Text {
   `{"attempts":{"debut":DEBUT,"tumble":TUMBLE,"stroll":STROLL},"stars":{"debut":3,"tumble":STARS,"plunge":1}}`
-    .replace("DEBUT", work(:debut, 14))
+    .replace("DEBUT", text_of(:debut, 14))
     .replace("TUMBLE", tumble_work)
-    .replace("STROLL", work(:stroll, 10))
+    .replace("STROLL", text_of(:stroll, 10))
     .replace("STARS", tumble_stars)
 }
 
 fn tumble_with(sound: Str, broken: Str) -> Text {
-  save_with(tumble_work: work(:tumble, 3).replace(sound, broken))
-}
-
-fn open_save(text: Str, address: Str) -> BrowserTab {
-  tab = open_game(address)
-  tab.store(:local, "progress", text, is_heard: false)
-  tab.reload()
-  tab
+  save_with(tumble_work: text_of(:tumble, 3).replace(sound, broken))
 }
 
 fn tally(tab: BrowserTab) -> Text { tab.texts(css(".tally")).join(" ") }
@@ -50,7 +39,7 @@ fn playbill_stars(tab: BrowserTab) -> List<Int> {
 
 test "an act whose work is damaged starts afresh, and all else is kept" {
   damaged = tumble_with(`"radius":17`, `"radius":30`)
-  tab = open_save(damaged, "/?puzzle=stroll")
+  tab = open_game("/?puzzle=stroll", save: damaged)
   expect tally(tab) == "10 probes" and playbill_stars(tab) == [3, 2, 1]
   expect tab.is_visible(notice)
   tab.visit("/?puzzle=tumble")
@@ -65,7 +54,7 @@ test "an act whose work is damaged starts afresh, and all else is kept" {
 }
 
 test "an act whose stars are damaged has none, and keeps its work" {
-  tab = open_save(save_with().replace(`"debut":3`, `"debut":4`), "/?puzzle=debut")
+  tab = open_game("/?puzzle=debut", save: save_with().replace(`"debut":3`, `"debut":4`))
   tab.click("Fit")
   expect tally(tab) == "14 probes" and dials(tab) == ["0", "12", "12/24", "0°"]
   expect tab.is_visible(notice) and playbill_stars(tab) == [0, 2, 1]
@@ -76,9 +65,9 @@ test "an act whose stars are damaged has none, and keeps its work" {
 
 test "a flipped frame is damage to the Debut's work, but not to the Looking Glass's" {
   damaged = `{"attempts":{"debut":DEBUT,"glass":GLASS},"stars":{"debut":3}}`
-    .replace("DEBUT", work(:debut, 14).replace(`false}]`, `true}]`))
-    .replace("GLASS", work(:glass, 4))
-  tab = open_save(damaged, "/?puzzle=debut")
+    .replace("DEBUT", text_of(:debut, 14).replace(`false}]`, `true}]`))
+    .replace("GLASS", text_of(:glass, 4))
+  tab = open_game("/?puzzle=debut", save: damaged)
   tab.click("Fit")
   expect tally(tab) == "0 probes" and dials(tab) == ["−11", "15", "5/24", "0°"]
   expect tab.is_visible(notice) and playbill_stars(tab) == [3, 0, 0]
@@ -88,7 +77,7 @@ test "a flipped frame is damage to the Debut's work, but not to the Looking Glas
 }
 
 test "a save that can't be read at all starts the game afresh, and says so" {
-  tab = open_save(`{"attempts":`, "/")
+  tab = open_game(save: `{"attempts":`)
   expect tab.is_visible(notice)
   expect tally(tab) == "0 probes" and playbill_stars(tab) == [0, 0, 0]
   click_at(tab, 3.0, 3.0)
@@ -98,10 +87,8 @@ test "a save that can't be read at all starts the game afresh, and says so" {
 }
 
 test "a sound save, or none, brings no notice" {
-  tab = open_game()
-  expect not tab.is_visible(notice)
-  tab.store(:local, "progress", save_with())
-  tab.reload()
+  expect not open_game().is_visible(notice)
+  tab = open_game("/?puzzle=debut", save: save_with())
   expect tally(tab) == "14 probes" and not tab.is_visible(notice)
 }
 
@@ -144,7 +131,7 @@ fn damaged_by(damage: Damage) -> (Text, List<Act>, List<Act>) {
     :missing_field => (tumble_with(`"frames"`, `"frame"`), [:tumble], [])
     :repeated_field => (tumble_with(`"y":1`, `"y":1,"y":2`), [:tumble], [])
     :false_win => (tumble_with(`"has_missed"`, `"first_win":{},"has_missed"`), [:tumble], [])
-    :frame_count => (save_with(tumble_work: work(:debut, 3)), [:tumble], [])
+    :frame_count => (save_with(tumble_work: text_of(:debut, 3)), [:tumble], [])
     :flip => (tumble_with(`"is_flipped":false`, `"is_flipped":true`), [:tumble], [])
     :null_work => (save_with(tumble_work: "null"), [:tumble], [])
     :deep_work => (save_with(tumble_work: "[".repeat(300) + "]".repeat(300)), [:tumble], [])
@@ -158,7 +145,7 @@ fn damaged_by(damage: Damage) -> (Text, List<Act>, List<Act>) {
 test "any damage is announced and set aside, and costs only the part that it's in" {
   set_time_limit(3m)
   (text, lost_work, lost_stars) = damaged_by(each(Damage.all))
-  tab = open_save(text, "/?puzzle=finale")
+  tab = open_game("/?puzzle=finale", save: text)
   expect tab.is_visible(notice)
   click_at(tab, 3.0, 3.0)
   expect_all_saved_but(tab, lost_work, lost_stars)
@@ -178,8 +165,8 @@ test "every way to save keeps what's readable, even if the tab hasn't heard of t
   )
 
   // The tab knows only of the Finale's work, which gives Start over something to wipe.
-  finale = `"attempts":{"finale":` + work(:finale, 1)
-  tab = open_save("\{{finale}\}\}", "/?puzzle=finale")
+  finale = `"attempts":{"finale":` + text_of(:finale, 1)
+  tab = open_game("/?puzzle=finale", save: "\{{finale}\}\}")
   damaged = tumble_with(`"radius":17`, `"radius":30`).replace(`"attempts":{`, "{finale},")
   tab.store(:local, "progress", damaged, is_heard: is_heard)
   for label in clicks { tab.click(label) }
@@ -189,7 +176,7 @@ test "every way to save keeps what's readable, even if the tab hasn't heard of t
 
 test "two tabs that open a damaged save both add to what's left of it" {
   damaged = tumble_with(`"radius":17`, `"radius":30`)
-  first = open_save(damaged, "/?puzzle=finale")
+  first = open_game("/?puzzle=finale", save: damaged)
 
   // The acts that have stars are passed over.
   second = open_game("/")
@@ -203,7 +190,7 @@ test "two tabs that open a damaged save both add to what's left of it" {
 
 test "a damaged save stays whole while there's no room to set it aside" {
   damaged = tumble_with(`"radius":17`, `"radius":30`)
-  tab = open_save(damaged, "/?puzzle=stroll")
+  tab = open_game("/?puzzle=stroll", save: damaged)
   tab.set_storage_full(true)
   for _ in 0..2 { click_at(tab, 3.0, 3.0) }
   expect tally(tab) == "12 probes" and tab.stored(:local, "progress") == damaged
@@ -215,7 +202,7 @@ test "a damaged save stays whole while there's no room to set it aside" {
 }
 
 test "an open tab that hears of damage shows what's left, and Undo can't go back past it" {
-  tab = open_save(save_with(), "/?puzzle=tumble")
+  tab = open_game("/?puzzle=tumble", save: save_with())
   tab.click("Fit")
   tab.click("Grow")
   expect tally(tab) == "3 probes" and not tab.is_disabled("Undo")
@@ -224,8 +211,8 @@ test "an open tab that hears of damage shows what's left, and Undo can't go back
 }
 
 test "Start over is saved even if it wipes all that was left" {
-  damaged = `{"attempts":{"tumble":7,"stroll":` + work(:stroll, 10) + "\}\}"
-  tab = open_save(damaged, "/?puzzle=stroll")
+  damaged = `{"attempts":{"tumble":7,"stroll":` + text_of(:stroll, 10) + "\}\}"
+  tab = open_game("/?puzzle=stroll", save: damaged)
   for label in ["Start over", "Wipe the page"] { tab.click(label) }
   expect tally(tab) == "0 probes"
   tab.reload()

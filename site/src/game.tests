@@ -1,11 +1,9 @@
-import json
 import test_tabs { BrowserTab, css }
 import ./helpers {
   blue, click_at, dials, disc_color, drag_through, open_game, probe_fully, solve_debut, summaries,
 }
-import ./rules/acts { Act }
-import ./rules/attempts { Probe, Progress }
-import ./rules/moves { Spot }
+import ./rules/attempts { Probe }
+import ./rules/fixtures { Work, save_of }
 
 with test_tabs
 
@@ -166,13 +164,6 @@ test "a change can't erase another tab's work, even if it hasn't heard of it" {
 // Never edit this file, since players have its like in their browsers.
 const first_release_save: Str = embed "golden/first_release.json"
 
-fn open_first_release_save(address: Str) -> BrowserTab {
-  tab = open_game(address)
-  tab.store(:local, "progress", first_release_save)
-  tab.reload()
-  tab
-}
-
 fn expect_saved_stroll(tab: BrowserTab) {
   tab.click("Sort")
 
@@ -195,7 +186,7 @@ fn expect_saved_stroll(tab: BrowserTab) {
 }
 
 test "work that the first release saved comes back with the same arrows, groups and stars" {
-  tab = open_first_release_save("/?puzzle=stroll")
+  tab = open_game("/?puzzle=stroll", save: first_release_save)
   expect_saved_stroll(tab)
   tab.click("Fit")
   expect dials(tab) == ["0", "3", "20/24", "−5°"] and tab.texts(css(".par")) == ["· par 18"]
@@ -204,7 +195,7 @@ test "work that the first release saved comes back with the same arrows, groups 
 
 test "the first release's work has nothing settled, so its next win is judged and then stands" {
   set_time_limit(2m)
-  tab = open_first_release_save("/?puzzle=stroll")
+  tab = open_game("/?puzzle=stroll", save: first_release_save)
   expect tab.count(css("[data-kind=warning]")) == 0
   tab.click("Fit")
 
@@ -227,7 +218,7 @@ test "the first release's work has nothing settled, so its next win is judged an
 }
 
 test "probing, missing, winning and starting over leave another puzzle's work and stars alone" {
-  tab = open_first_release_save("/?puzzle=debut")
+  tab = open_game("/?puzzle=debut", save: first_release_save)
   click_at(tab, 0.0, 0.0)
   expect honors(tab).is_empty()
   solve_debut(tab)
@@ -295,16 +286,8 @@ test "the game goes on when the browser can't save" {
 }
 
 test "after four hundred probes, one more adds an arrow and changes no other" {
-  var long_session = Progress()
-  for roll in 0..400 {
-    long_session.add_probe("debut", Act.debut.secret(), Probe {
-      from: Spot { x: roll - 200 },
-      roll,
-    })
-  }
-
-  tab = open_game()
-  tab.store(:local, "progress", json.encode(long_session))
+  probes = List.filled_by(400, roll => Probe { from: Spot { x: roll - 200 }, roll })
+  tab = open_game(save: save_of([Work { id: "debut", probes }]))
   click_at(tab, 0.0, 5.0)
   tab.reload()
   tab.click("Sort")

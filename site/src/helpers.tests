@@ -1,11 +1,6 @@
 // Steps for the page tests. They work out the board's geometry for themselves.
-import json
 import random
 import test_tabs { BrowserTab, css, open_blank_tab }
-import ./rules/acts { Act }
-import ./rules/attempts { Progress }
-import ./rules/moves { Move, Spot }
-import ./rules/notebooks { Notebook }
 
 pub const pencil = "#5f5348"
 pub const red = "#cf3a2b"
@@ -25,28 +20,22 @@ pub fn any_screen(edit dice: random.Rng, least_width: Int) -> Screen {
   }
 }
 
-// The game without its animations, so that a hop lands at once.
-pub fn open_game(address: Str = "/", screen: Screen = Screen {}) -> BrowserTab {
+// The game without its animations, so that a hop lands at once. `save` is the text that it finds in
+// the browser, as from `fixtures.save_of`.
+pub fn open_game(address: Str = "/", screen: Screen = Screen {}, save: Str? = none) -> BrowserTab {
   tab = open_blank_tab()
   if screen.is_touch { tab.add_touch_screen() }
   tab.resize(screen.width, screen.height)
   tab.set_reduced_motion(true)
+  if save is not none {
+    // A player who has a save has seen the poster too.
+    tab.store(:local, "welcomed", "true")
+    tab.store(:local, "progress", save)
+  }
+
   tab.visit(address)
   if tab.is_visible("Step inside") { tab.click("Step inside") }
   tab
-}
-
-pub fn open_saved(address: Str, progress: Progress, screen: Screen = Screen {}) -> BrowserTab {
-  tab = open_game(address, screen: screen)
-  tab.store(:local, "progress", json.encode(progress))
-  tab.reload()
-  tab
-}
-
-pub fn set_frames(edit progress: Progress, act: Act, frames: [Move]) {
-  var notebook = progress.attempt(act.name, act.secret()).notebook
-  for group, frame in frames { notebook.place(group, frame) }
-  progress.set_notebook(act.name, act.secret(), notebook)
 }
 
 // Turns the wheel until the page is this many pixels down, or at its end.
@@ -147,27 +136,4 @@ pub fn sort_into(tab: BrowserTab, key: Str, hops: [Str]) {
   tab.click("Sort")
   tab.press(key)
   for hop in hops { tab.click(css(".arrows [data-tip='{hop}']")) }
-}
-
-// The right frames, and ten arrows of each move from spots in a line. One of each move's is loose,
-// so a single change can bring another report, a longer count, or the Collect button.
-pub fn nearly_solved(act: Act) -> Progress {
-  secret = act.secret()
-  var progress = Progress(), notebook = Notebook(secret.moves.size)
-  for spot in 0..10 {
-    for _ in secret.moves { progress.probe(act.name, secret, Spot { x: 10 * spot }, 0) }
-  }
-
-  arrows = notebook.arrows(attempts.replay(secret, progress.attempt(act.name, secret).probes).hops)
-  for group, move in secret.moves {
-    notebook.place(group, move)
-    for arrow in arrows {
-      if move.explains(arrow.hop) and arrow.hop.from != Spot {} {
-        notebook.sort(arrow.index, group)
-      }
-    }
-  }
-
-  progress.set_notebook(act.name, secret, notebook)
-  progress
 }

@@ -1,13 +1,13 @@
 // The Hall of Mirrors, and the other puzzles that have flipped moves.
 import test_tabs { BrowserTab, css }
 import ./helpers {
-  blue, click_at, color_at, dials, drag_through, summaries, hold_through, open_game, open_saved,
-  point_at, red, report, set_frames,
+  blue, click_at, color_at, dials, drag_through, hold_through, open_game, point_at, red, report,
+  summaries,
 }
 import ./rules/acts { Act }
-import ./rules/attempts { Probe, Progress }
+import ./rules/attempts { Probe }
+import ./rules/fixtures { Work, answered, save_of }
 import ./rules/moves { Move, Offset, Radius, Spot }
-import ./rules/notebooks { Notebook }
 
 with test_tabs
 
@@ -15,32 +15,17 @@ with test_tabs
 const left = Move { x: -9, y: 3, radius: 14, turn: 42, is_flipped: true }
 const right = Move { x: 9, y: 3, radius: 14, turn: 30, is_flipped: true }
 
-fn open_glass(frames: [Move], probe_count: Int = 0) -> BrowserTab {
-  var progress = Progress()
-  set_frames(edit progress, :glass, frames)
-  for roll in 0..probe_count {
-    progress.add_probe("glass", Act.glass.secret(), Probe { from: Spot {}, roll })
-  }
-
-  open_saved("/?puzzle=glass", progress)
+fn open_glass(frames: [Move], probe_count: Size = 0) -> BrowserTab {
+  work = Work { ..answered(:glass, probe_count: probe_count), frames }
+  open_game("/?puzzle=glass", save: save_of([work]))
 }
 
 // The Looking Glass under Fit, with the left move's arrows from these spots in group A.
 fn fit_glass(spots: [Spot], frames: [Move] = []) -> BrowserTab {
-  var progress = Progress(), notebook = Notebook(2)
-
   // Each spot has a loose arrow of the right move too, so that the move never falls due.
-  for at, from in spots {
-    for roll in [0, 1] {
-      progress.add_probe("glass", Act.glass.secret(), Probe { from, roll })
-    }
-
-    notebook.sort(2 * at, 0)
-  }
-
-  progress.set_notebook("glass", Act.glass.secret(), notebook)
-  set_frames(edit progress, :glass, frames)
-  tab = open_saved("/?puzzle=glass", progress)
+  probes = spots.flat_map(from => [Probe { from, roll: 0 }, Probe { from, roll: 1 }])
+  groups = List.filled_by(spots.size, at => (2 * at, 0))
+  tab = open_game("/?puzzle=glass", save: save_of([Work { id: "glass", frames, probes, groups }]))
   tab.click("Fit")
   tab
 }
@@ -96,13 +81,8 @@ test "the right frames win the Looking Glass in either order, and par is 15" {
 }
 
 test "the Winter Finale leads to the Hall of Mirrors, whose acts are veiled but open" {
-  var progress = Progress()
-  for act in Act.all[..8] {
-    set_frames(edit progress, act, act.secret().moves)
-    if act != :finale { _ = progress.judge(act.name, act.secret()) }
-  }
-
-  tab = open_saved("/?puzzle=finale", progress)
+  works = Act.all[..8].map(act => answered(act, is_shown: act != :finale))
+  tab = open_game("/?puzzle=finale", save: save_of(works))
   tab.click("Start the show")
   tab.click("Next: The Looking Glass")
   expect tab.address() == "/?puzzle=glass"

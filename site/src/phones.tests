@@ -1,11 +1,9 @@
 // The page on a screen that's too narrow or too short to show all of it at once.
 import random
 import test_tabs { BrowserTab, css, wait }
-import ./helpers {
-  Screen, any_screen, nearly_solved, open_game, open_saved, phone, scroll_to, set_frames,
-}
+import ./helpers { Screen, any_screen, open_game, phone, scroll_to }
 import ./rules/acts { Act }
-import ./rules/attempts { Progress }
+import ./rules/fixtures { answered, nearly_solved, save_of }
 import ./rules/tools { Tool }
 
 with test_tabs
@@ -31,7 +29,7 @@ test "on a narrow touch screen, the stars and each tool's buttons are within its
 }
 
 fn expect_all_in_sight(act: Act, screen: Screen) {
-  tab = open_saved("/?puzzle={act.name}", nearly_solved(act), screen: screen)
+  tab = open_game("/?puzzle={act.name}", screen: screen, save: save_of([nearly_solved(act)]))
   for tool in Tool.all {
     tab.click(tool.label)
     expect is_within_width(tab, css("h1, #board, .desk, p, svg, button"), screen.width)
@@ -64,9 +62,7 @@ test "nothing is cut off in any act, in a window that's drawn from those 320 wid
 
 // The Debut with the right frames, scrolled to its end.
 fn open_answer(screen: Screen) -> BrowserTab {
-  var progress = Progress()
-  set_frames(edit progress, :debut, Act.debut.secret().moves)
-  tab = open_saved("/?puzzle=debut", progress, screen: screen)
+  tab = open_game("/?puzzle=debut", screen: screen, save: save_of([answered(:debut)]))
   scroll_to(tab, 9999.0)
   tab
 }

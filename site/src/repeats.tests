@@ -97,20 +97,21 @@ test "a wild flea and a mirror flea pass over their moves too" {
 const save_with_a_repeat: Str = embed "golden/with_a_repeat.json"
 
 test "an older save keeps its repeat, and the next probe makes the move that it lacks" {
-  tab = open_game()
+  set_time_limit(2m)
+
+  // A flea that didn't pass over its moves would seldom make the right one eight times.
   for _ in 0..8 {
-    tab.store(:local, "progress", save_with_a_repeat)
-    tab.reload()
+    tab = open_game(save: save_with_a_repeat)
     expect tab.count(css("[data-kind=warning]")) == 0 and tally(tab) == "3 probes"
     expect arrows(tab) == debut_from_middle()[..2]
     tab.click("Hop from (0, 0)")
     expect report(tab) == "Arrow 3: from (0, 0) to (10, −6)"
+    tab.reload()
+    expect arrows(tab) == debut_from_middle() and tally(tab) == "4 probes"
+    tab.click("Sort")
+    expect tab.texts(css(".arrows button")) == ["1", "2 B", "3"]
+    tab.close()
   }
-
-  tab.reload()
-  expect arrows(tab) == debut_from_middle() and tally(tab) == "4 probes"
-  tab.click("Sort")
-  expect tab.texts(css(".arrows button")) == ["1", "2 B", "3"]
 }
 
 test "a probe passes over another tab's moves, even if this one hasn't heard of them" {

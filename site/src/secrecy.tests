@@ -1,12 +1,12 @@
 // Two different fleas that have made the same hops must look alike, until a show.
 import test_tabs { BrowserTab, css }
-import ./helpers { color_at, open_game, open_saved, solve_debut }
+import ./helpers { color_at, open_game, solve_debut }
 import ./rules/acts { Act }
-import ./rules/attempts { Probe, Progress }
+import ./rules/attempts { Probe }
 import ./rules/codes
+import ./rules/fixtures { Work, save_of }
 import ./rules/fleas { Roll }
 import ./rules/moves { Move, Spot }
-import ./rules/notebooks { Notebook }
 import ./rules/secrets { Secret }
 
 with test_tabs
@@ -43,17 +43,11 @@ fn mirror_world(is_top_flipped: Bool) -> World {
 
 // The player's work is the same in both of a pair, and it's the answer to one of them.
 fn open_world(world: World, frames: [Move]) -> BrowserTab {
-  secret = Secret.of(world.moves) else panic("both worlds are fair")
-  id = codes.write(secret)
-  var notebook = Notebook(2), progress = Progress()
-  for group, frame in frames { notebook.place(group, frame) }
-  for (arrow, group) in [(0, 0), (2, 0), (1, 1)] { notebook.sort(arrow, group) }
-  progress.set_notebook(id, secret, notebook)
-  for at, roll in world.rolls {
-    progress.add_probe(id, secret, Probe { from: world.spots[at], roll })
-  }
-
-  open_saved("/?puzzle={id}", progress)
+  id = codes.write(Secret.of(world.moves) else panic("both worlds are fair"))
+  probes =
+    List.filled_by(world.rolls.size, at => Probe { from: world.spots[at], roll: world.rolls[at] })
+  work = Work { id, frames, probes, groups: [(0, 0), (2, 0), (1, 1)] }
+  open_game("/?puzzle={id}", save: save_of([work]))
 }
 
 const attribute_names = [

@@ -1,11 +1,10 @@
-import json
 import test_tabs { BrowserTab, css, wait }
 import ./helpers {
-  blue, click_at, color_at, disc_color, drag_through, hold_through, open_game, pencil, point_at,
-  probe_fully, red, summaries, touch_through,
+  Screen, blue, click_at, color_at, disc_color, drag_through, hold_through, open_game, pencil,
+  point_at, probe_fully, red, summaries, touch_through,
 }
-import ./rules/acts { Act }
-import ./rules/attempts { Probe, Progress }
+import ./rules/attempts { Probe }
+import ./rules/fixtures { Work, save_of }
 import ./rules/moves { Spot }
 
 with test_tabs
@@ -91,38 +90,32 @@ test "where two arrows land on one point, a click sorts the one whose number sho
 }
 
 // Arrow 1 lands at (0, -6), and arrow 2 lands `gap` tenths of a step to the right of it.
-fn open_overlapping(width: Int, height: Int, gap: Int = 5) -> BrowserTab {
-  var progress = Progress()
-  for (x, roll) in [(200, 1), (2 * gap - 200, 2)] {
-    progress.add_probe("debut", Act.debut.secret(), Probe { from: Spot { x }, roll })
-  }
-
-  tab = open_game()
-  tab.resize(width, height)
-  tab.store(:local, "progress", json.encode(progress))
-  tab.click("Sort")
-  tab
+fn overlapping(gap: Int) -> Work {
+  probes = [(200, 1), (2 * gap - 200, 2)].map(((x, roll)) => Probe { from: Spot { x }, roll })
+  Work { id: "debut", probes }
 }
 
 fn arrow_buttons(tab: BrowserTab) -> List<Text> { tab.texts(css(".arrows button")) }
 
 test "a phone's larger disc takes a tap at a point where a desktop shows the disc beneath" {
-  phone = open_overlapping(375, 667)
+  save = save_of([overlapping(5)])
+  phone = open_game(screen: Screen { width: 375, height: 667 }, save: save)
+  phone.click("Sort")
   expect phone.attribute("Arrow 1", "data-tip") == "from (20, 0) to (0, −6)"
   expect phone.attribute("Arrow 2", "data-tip") == "from (−19, 0) to (0.5, −6)"
   touch_through(phone, [(-0.45, -6.0)])
   expect arrow_buttons(phone) == ["1", "2 A"]
-  desktop = open_overlapping(1280, 800)
+  desktop = open_game(save: save)
+  desktop.click("Sort")
   click_at(desktop, -0.45, -6.0)
   expect arrow_buttons(desktop) == ["1 A", "2"]
 }
 
 // Arrow 1 is red and arrow 2 is blue, so the canvas says which shows. A press gives one to group C.
 fn open_colored(width: Int, height: Int) -> BrowserTab {
-  tab = open_overlapping(width, height, gap: 8)
-  tab.click("Arrow 1")
-  tab.click("Group B 0 arrows")
-  tab.click("Arrow 2")
+  work = Work { ..overlapping(8), groups: [(0, 0), (1, 1)] }
+  tab = open_game(screen: Screen { width, height }, save: save_of([work]))
+  tab.click("Sort")
   tab.click("Group C 0 arrows")
   tab
 }
@@ -179,13 +172,8 @@ test "a mouse that crosses a lower disc still gets the number that it was going 
 
 test "a disc that's still to be painted, while the flea is in the air, doesn't hide another" {
   // After four hops by the left move, the right one is due.
-  var progress = Progress()
-  for _ in 0..4 {
-    progress.add_probe("debut", Act.debut.secret(), Probe { from: Spot { x: 200 }, roll: 1 })
-  }
-
-  tab = open_game()
-  tab.store(:local, "progress", json.encode(progress))
+  probes = List.filled(4, Probe { from: Spot { x: 200 }, roll: 1 })
+  tab = open_game(save: save_of([Work { id: "debut", probes }]))
   tab.set_reduced_motion(false)
   click_at(tab, -19.0, 0.0)
   expect tab.has_text(css(".report"), "Arrow 2: from (−19, 0) to (0.5, −6)")

@@ -2,10 +2,10 @@
 import random
 import test_tabs { BoundingBox, BrowserTab, css, role, wait }
 import ./helpers {
-  Screen, any_screen, dials, drag_through, nearly_solved, open_game, open_saved, phone, probe_spots,
-  scroll_to, sort_into,
+  Screen, any_screen, dials, drag_through, open_game, phone, probe_spots, scroll_to, sort_into,
 }
 import ./rules/acts { Act }
+import ./rules/fixtures { nearly_solved, save_of }
 import ./rules/tools { Tool }
 
 with test_tabs
@@ -114,7 +114,7 @@ fn make_changes(tab: BrowserTab, act: Act, seed: Int) -> Int {
 
 // Goes all the way back and forward, with the page scrolled a little further each time.
 fn expect_steady(act: Act, tool: Tool, screen: Screen, seed: Int) {
-  tab = open_saved("/?puzzle={act.name}", nearly_solved(act), screen: screen)
+  tab = open_game("/?puzzle={act.name}", screen: screen, save: save_of([nearly_solved(act)]))
   tab.set_frame_rate(4)
   count = make_changes(tab, act, seed)
   tab.click(tool.label)

@@ -1,21 +1,9 @@
 import ./acts { Act }
-
-// Progress in which the first act has the right frames, after this many probes.
-fn solved_after(probe_count: Size) -> Progress {
-  var notebook = Notebook(3)
-  for group, move in Act.debut.secret().moves { notebook.place(group, move) }
-  var progress = Progress {}
-  progress.attempts["debut"] = Attempt {
-    notebook,
-    probes: List.filled(probe_count, Probe { from: Spot {}, roll: 0 }),
-  }
-
-  progress
-}
+import ./fixtures { answered, progress_of }
 
 test "three moves earn the star for par with 14 probes, and not with 15" {
   (probe_count, stars) = each((0, 3), (14, 3), (15, 2))
-  var progress = solved_after(probe_count)
+  var progress = progress_of([answered(:debut, probe_count: probe_count)])
   expect progress.judge("debut", Act.debut.secret()).stars() == stars
   expect progress.stars_for("debut") == stars and progress.stars_for("tumble") == 0
 }
@@ -33,15 +21,15 @@ test "par is enough to see every move from two spots" (rolls: List<Roll>) {
 }
 
 test "a mirror act's par is enough to settle every frame" (rolls: List<Roll>) {
-  secret = each(Act.glass, Act.climb, Act.dash, Act.flutter).secret()
+  act = each(Act.glass, Act.climb, Act.dash, Act.flutter)
+  secret = act.secret()
   spots = [Spot {}, Spot { x: 50 }, Spot { y: 50 }]
   probes = List.filled_by(par(secret), index => {
     Probe { from: spots[3 * index / par(secret)], roll: rolls.get(index) else 0 }
   })
 
   hops = replay(secret, probes).hops
-  var notebook = Notebook(secret.moves.size)
-  for group, move in secret.moves { notebook.place(group, move) }
+  var notebook = answered(act).attempt().notebook
   for arrow in notebook.arrows(hops) {
     notebook.sort(arrow.index, secret.moves.find_where(move => move.explains(arrow.hop)))
   }
@@ -54,7 +42,8 @@ test "par is four probes a move and two more, or in a mirror puzzle six and thre
 }
 
 test "work with the wrong count of frames is set aside" {
-  expect solved_after(5).attempt("debut", Act.finale.secret()).probes.is_empty()
+  progress = progress_of([answered(:debut, probe_count: 5)])
+  expect progress.attempt("debut", Act.finale.secret()).probes.is_empty()
 }
 
 type Step = probe | five_probes | wrong_show | right_show | start_over | reload
@@ -65,16 +54,6 @@ data Diary {
   has_missed: Bool = false,
   first_win: Award? = none,
   stars: Int = 0,
-}
-
-fn show_with(edit progress: Progress, act: Act, is_right: Bool) -> Award {
-  var notebook = Notebook(act.move_count())
-  if is_right {
-    for group, move in act.secret().moves { notebook.place(group, move) }
-  }
-
-  progress.set_notebook(act.name, act.secret(), notebook)
-  progress.judge(act.name, act.secret())
 }
 
 test "every win gives the first win's honors, until that puzzle is started over" (
@@ -90,7 +69,8 @@ test "every win gives the first win's honors, until that puzzle is started over"
         diary.probe_count += 1
       }
       :wrong_show => {
-        expect show_with(edit progress, act, false) == Award {}
+        progress.set_notebook(act.name, act.secret(), Notebook(act.move_count()))
+        expect progress.judge(act.name, act.secret()) == Award {}
         diary.has_missed = true
       }
       :right_show => {
@@ -100,7 +80,8 @@ test "every win gives the first win's honors, until that puzzle is started over"
           is_within_par: diary.probe_count <= par_probes,
         }
 
-        expect show_with(edit progress, act, true) == honors
+        progress.set_notebook(act.name, act.secret(), answered(act).attempt().notebook)
+        expect progress.judge(act.name, act.secret()) == honors
         diary.stars = max(diary.stars, 1 + Int(honors.is_first_show) + Int(honors.is_within_par))
         diary.first_win = honors
       }

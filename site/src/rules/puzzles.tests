@@ -1,26 +1,18 @@
 import json
 import ./attempts { Probe }
+import ./fixtures { Work, answered, progress_of }
 import ./fleas { Roll }
 import ./moves { Spot }
 import ./notebooks { Notebook }
 
-fn solved(acts: [Act]) -> Progress {
-  var progress = Progress()
-  for act in acts {
-    var notebook = Notebook(act.secret().moves.size)
-    for group, move in act.secret().moves { notebook.place(group, move) }
-    progress.set_notebook(act.name, act.secret(), notebook)
-    _ = progress.judge(act.name, act.secret())
-  }
-
-  progress
-}
-
 test "the next act is the first that's unsolved, whatever order they're played in" {
-  expect next_act(solved([])) == Act.debut
-  expect next_act(solved([:finale, :debut, :plunge])) == Act.tumble
-  expect next_act(solved(Act.all[..8])) == Act.glass
-  expect next_act(solved(Act.all)) is none
+  (won, next) = each<(List<Act>, Act?)>(
+    ([], Act.debut),
+    ([:finale, :debut, :plunge], Act.tumble),
+    (Act.all[..8], Act.glass),
+    (Act.all, none),
+  )
+  expect next_act(progress_of(won.map(act => answered(act, is_shown: true)))) == next
 }
 
 test "an act's name can't be mistaken for a dare's code" {
@@ -37,23 +29,20 @@ test "a dare with an act's moves is a puzzle of its own" {
   }
 }
 
-// Each step is a probe, and the act has been won too if the roll is even.
-fn played(steps: [(Act, Roll)]) -> Progress {
-  var progress = solved(steps.filter(((_, roll)) => roll % 2 == 0).map(((act, _)) => act))
-  for (act, roll) in steps {
-    progress.add_probe(act.name, act.secret(), Probe { from: Spot {}, roll })
-  }
+data Play { act: Act, rolls: List<Roll>, is_won: Bool }
 
-  progress
+fn Play.work(self) -> Work {
+  work = if @is_won { answered(@act, is_shown: true) } else { Work { id: @act.name } }
+  Work { ..work, probes: @rolls.map(roll => Probe { from: Spot {}, roll }) }
 }
 
 test "whatever takes the place of one act's work or stars, the rest is salvaged" (
-  steps: List<(Act, Roll)>,
+  plays: List<Play>,
   victim: Act,
   is_work: Bool,
   junk: json.Sample,
 ) {
-  progress = played(steps)
+  progress = progress_of(plays.map(play => play.work()))
   expect read_save(json.encode(progress)) == progress
   var save = json.parse(json.encode(progress)).tree()
   expect save.put_at([if is_work { "attempts" } else { "stars" }, victim.name], junk.tree())
