@@ -1,9 +1,9 @@
-import test_tabs { BrowserTab, css }
-import ./helpers { click_at, dials, hold_through, open_game, solve_debut }
+import test_tabs { css }
+import ./helpers {
+  click_at, dials, heading, hold_through, open_game, solve_debut, starting_dials, tally,
+}
 
 with test_tabs
-
-fn heading(tab: BrowserTab) -> List<Text> { tab.texts(css(".desk header h2, .tally, .par")) }
 
 test "each act keeps its own work, and Back returns to it" {
   tab = open_game()
@@ -21,7 +21,7 @@ test "each act keeps its own work, and Back returns to it" {
   tab.back()
   expect heading(tab) == ["The Debut", "1 probe", "· par 14"] and tab.is_disabled("Undo")
   tab.click("Fit")
-  expect dials(tab) == ["−11", "15", "5/24", "0°"]
+  expect dials(tab) == starting_dials
 }
 
 test "a solved act is unveiled on the playbill, and leads to the next" {
@@ -53,7 +53,7 @@ test "leaving an act while it asks to start over wipes neither" {
   tab.click("Start over")
   tab.back()
   if tab.is_visible("Wipe the page") { tab.click("Wipe the page") }
-  expect tab.texts(css(".tally")) == ["1 probe"]
+  expect tally(tab) == "1 probe"
 }
 
 test "a press that began on one act spends no probe of the act that Back opens" {

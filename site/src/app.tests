@@ -1,5 +1,6 @@
 import test_tabs { css, open_tab }
-import ./helpers { click_at, dials, drag_through, open_game, probe_fully }
+import ./helpers { click_at, dials, drag_through, open_game, probe_spots, readiness, verdict }
+import ./rules/acts { Act }
 
 with test_tabs
 
@@ -14,8 +15,9 @@ test "the poster greets a first visit only, and Help brings it back" {
 
 test "an act with turned moves is won from its hops alone" {
   tab = open_game("/?puzzle=tumble")
-  for _ in 0..5 { click_at(tab, 0.0, 0.0) }
-  for _ in 0..5 { click_at(tab, 0.0, 12.0) }
+
+  // This spends the whole of par.
+  probe_spots(tab, 5, [(0.0, 0.0), (0.0, 12.0)])
 
   // Each row has where a frame starts, and where its move lands the flea from those two spots.
   groups = [
@@ -23,7 +25,7 @@ test "an act with turned moves is won from its hops alone" {
     ("b", (11.0, -15.0), (-6.0, 1.0), (-12.0, 7.0)),
   ]
   for index, (key, start, first, second) in groups {
-    expect tab.texts(css(".readiness")) == ["Frames that fit their arrows: {index} of 2"]
+    expect readiness(tab) == "Frames that fit their arrows: {index} of 2"
     expect tab.count(css(".desk .primary")) == 0
     tab.press(key)
     tab.click("Sort")
@@ -35,13 +37,14 @@ test "an act with turned moves is won from its hops alone" {
 
   expect dials(tab) == ["−6", "1", "17/24", "45°"]
   tab.click(css(".desk .primary"))
-  expect tab.texts(css(".verdict h2")) == ["Bravo! It's a dragon."]
+  expect verdict(tab) == "Bravo! It's a dragon."
   expect tab.count(css(".honor.earned")) == 3
 }
 
 test "every screen fits a small phone" {
-  tab = open_game(each("/?puzzle=finale", "/?puzzle=flutter"))
-  probe_fully(tab, 3.0, 3.0)
+  act = each(Act.finale, Act.flutter)
+  tab = open_game("/?puzzle={act.name}")
+  probe_spots(tab, act.move_count(), [(3.0, 3.0)])
   tab.resize(340, 640)
   for name in ["Probe", "Sort", "Fit"] {
     tab.click(name)

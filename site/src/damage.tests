@@ -1,7 +1,9 @@
 // What the player finds when part of the save can't be read.
 import json
 import test_tabs { BrowserTab, css }
-import ./helpers { click_at, dials, open_game }
+import ./helpers {
+  click_at, confirm_start_over, dials, is_flipped, open_game, playbill_stars, starting_dials, tally,
+}
 import ./rules/acts { Act }
 import ./rules/attempts { Progress }
 import ./rules/fixtures { answered }
@@ -27,16 +29,6 @@ fn tumble_with(sound: Str, broken: Str) -> Text {
   save_with(tumble_work: text_of(:tumble, 3).replace(sound, broken))
 }
 
-fn tally(tab: BrowserTab) -> Text { tab.texts(css(".tally")).join(" ") }
-
-// The lit stars of the first three acts.
-fn playbill_stars(tab: BrowserTab) -> List<Int> {
-  tab.click("Acts")
-  counts = [1, 2, 3].map(card => tab.count(css(".playbill > ol > li:nth-child({card}) .star.lit")))
-  tab.click("Close")
-  counts
-}
-
 test "an act whose work is damaged starts afresh, and all else is kept" {
   damaged = tumble_with(`"radius":17`, `"radius":30`)
   tab = open_game("/?puzzle=stroll", save: damaged)
@@ -44,7 +36,7 @@ test "an act whose work is damaged starts afresh, and all else is kept" {
   expect tab.is_visible(notice)
   tab.visit("/?puzzle=tumble")
   tab.click("Fit")
-  expect tally(tab) == "0 probes" and dials(tab) == ["−11", "15", "5/24", "0°"]
+  expect tally(tab) == "0 probes" and dials(tab) == starting_dials
   tab.visit("/?puzzle=stroll")
   expect tab.is_visible(notice)
   click_at(tab, 3.0, 3.0)
@@ -69,11 +61,11 @@ test "a flipped frame is damage to the Debut's work, but not to the Looking Glas
     .replace("GLASS", text_of(:glass, 4))
   tab = open_game("/?puzzle=debut", save: damaged)
   tab.click("Fit")
-  expect tally(tab) == "0 probes" and dials(tab) == ["−11", "15", "5/24", "0°"]
+  expect tally(tab) == "0 probes" and dials(tab) == starting_dials
   expect tab.is_visible(notice) and playbill_stars(tab) == [3, 0, 0]
   tab.visit("/?puzzle=glass")
   tab.click("Fit")
-  expect tally(tab) == "4 probes" and tab.attribute("Flip", "aria-pressed") == "true"
+  expect tally(tab) == "4 probes" and is_flipped(tab)
 }
 
 test "a save that can't be read at all starts the game afresh, and says so" {
@@ -213,7 +205,7 @@ test "an open tab that hears of damage shows what's left, and Undo can't go back
 test "Start over is saved even if it wipes all that was left" {
   damaged = `{"attempts":{"tumble":7,"stroll":` + text_of(:stroll, 10) + "\}\}"
   tab = open_game("/?puzzle=stroll", save: damaged)
-  for label in ["Start over", "Wipe the page"] { tab.click(label) }
+  confirm_start_over(tab)
   expect tally(tab) == "0 probes"
   tab.reload()
   expect tally(tab) == "0 probes" and not tab.is_visible(notice)

@@ -1,13 +1,10 @@
 import test_tabs { BrowserTab, css }
 import ./helpers {
-  blue, click_at, color_at, dials, drag_through, hold_through, open_game, probe_fully, red, report,
-  summaries,
+  blue, click_at, color_at, dials, drag_through, hold_through, open_game, probe_spots, readiness,
+  red, report, starting_dials, summaries,
 }
 
 with test_tabs
-
-// Frame A starts at (-11, 15), with a radius of 5.
-const start: List<Text> = ["−11", "15", "5/24", "0°"]
 
 fn open_fit() -> BrowserTab {
   tab = open_game()
@@ -18,7 +15,7 @@ fn open_fit() -> BrowserTab {
 // Group A gets the top move's arrows from (0, 0) and from (12, 0), and its third is left loose.
 fn with_top_arrows() -> BrowserTab {
   tab = open_game()
-  for x in [0.0, 12.0, -12.0] { probe_fully(tab, x, 0.0) }
+  probe_spots(tab, 3, [(0.0, 0.0), (12.0, 0.0), (-12.0, 0.0)])
   tab.click("Sort")
   drag_through(tab, [(0.0, 12.0), (6.0, 12.0)])
   tab.click("Fit")
@@ -36,7 +33,7 @@ test "dragging two rings onto their numbers fits the frame, which then finds the
   drag_through(tab, [(2.5, 12.0), (6.4, 11.5)])
   expect dials(tab) == ["0", "12", "12/24", "0°"]
   expect report(tab) == "Frame A fits its 2 arrows exactly."
-  expect tab.texts(css(".readiness")) == ["Frames that fit their arrows: 1 of 3"]
+  expect readiness(tab) == "Frames that fit their arrows: 1 of 3"
   tab.click("Collect 1 loose arrow that it fits")
   expect summaries(tab) == ["✓ 3 fit", "0 arrows", "0 arrows"]
 }
@@ -44,7 +41,7 @@ test "dragging two rings onto their numbers fits the frame, which then finds the
 test "a ring can be dragged onto a number at the far edge of the page" {
   // One of the galaxy's moves takes the page's right edge to its left.
   tab = open_game("/?puzzle=whirl")
-  probe_fully(tab, 24.0, 0.0)
+  probe_spots(tab, 3, [(24.0, 0.0)])
   tab.click("Sort")
   click_at(tab, -24.0, 0.0)
   tab.click("Fit")
@@ -54,7 +51,7 @@ test "a ring can be dragged onto a number at the far edge of the page" {
 
 test "a frame is moved by its body, sized and turned by its star, and drawn where it's put" {
   tab = open_fit()
-  expect dials(tab) == start
+  expect dials(tab) == starting_dials
   drag_through(tab, [(-10.0, 14.0), (5.0, -3.0)])
   drag_through(tab, [(4.0, 3.0), (-6.0, -2.0)])
   expect dials(tab) == ["4", "−2", "10/24", "90°"]
@@ -80,7 +77,7 @@ test "pressing another frame chooses its group, and moves only that frame" {
   expect tab.texts(css(".groups [aria-pressed=true] b")) == ["B"]
   expect dials(tab) == ["10", "2", "5/24", "0°"]
   tab.click("Group A 0 arrows")
-  expect dials(tab) == start
+  expect dials(tab) == starting_dials
 }
 
 test "one arrow doesn't settle a frame" {
@@ -103,7 +100,7 @@ test "a second finger can't take over a drag, and a canceled touch puts the fram
   tab.finger_up(finger: 2)
   expect dials(tab) == ["0", "0", "5/24", "0°"]
   tab.cancel_touch()
-  expect dials(tab) == start and tab.is_disabled("Undo")
+  expect dials(tab) == starting_dials and tab.is_disabled("Undo")
 }
 
 test "Undo in the middle of a drag ends the drag" {
@@ -113,12 +110,12 @@ test "Undo in the middle of a drag ends the drag" {
   tab.press_in("Undo", "enter")
   helpers.point_at(tab, 5.0, 5.0)
   tab.pointer_up()
-  expect dials(tab) == start
+  expect dials(tab) == starting_dials
 }
 
 test "a ring is drawn where the chosen frame would land its hop" {
   tab = open_game()
-  probe_fully(tab, 0.0, -12.0)
+  probe_spots(tab, 3, [(0.0, -12.0)])
   tab.click("Sort")
   tab.press("b")
   click_at(tab, 10.0, -12.0)

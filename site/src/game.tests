@@ -1,31 +1,24 @@
 import test_tabs { BrowserTab, css }
 import ./helpers {
-  blue, click_at, dials, disc_color, drag_through, open_game, probe_fully, solve_debut, summaries,
+  arrow_buttons, arrow_hops, blue, click_at, confirm_start_over, dials, disc_color, drag_through,
+  heading, honors, marks, open_game, playbill_stars, probe_spots, probe_times, solve_debut, stars,
+  starting_dials, summaries, tally, verdict,
 }
 import ./rules/attempts { Probe }
 import ./rules/fixtures { Work, save_of }
 
 with test_tabs
 
-fn stars(tab: BrowserTab) -> Text? { tab.attribute(css(".desk .stars"), "aria-label") }
-
-fn honors(tab: BrowserTab) -> List<Text> {
-  tab.click("Start the show")
-  earned = tab.texts(css(".honor.earned"))
-  tab.click("Back to the page")
-  earned
-}
-
 test "the arrows, their groups and the frames are all there after a reload" {
   tab = open_game()
-  probe_fully(tab, 0.0, 0.0)
+  probe_spots(tab, 3, [(0.0, 0.0)])
   tab.click("Sort")
   tab.click("Group B 0 arrows")
   click_at(tab, 10.0, -6.0)
   tab.click("Fit")
   tab.click("Grow")
   tab.reload()
-  expect tab.texts(css(".tally")) == ["7 probes"] and disc_color(tab, 10.0, -6.0) == blue
+  expect tally(tab) == "3 probes" and disc_color(tab, 10.0, -6.0) == blue
   tab.click("Fit")
   tab.click("Group B 1 arrow")
   expect dials(tab) == ["18", "2", "6/24", "0°"]
@@ -44,11 +37,6 @@ test "a miss costs a star even if the page is reloaded, and so does going over p
   expect honors(tab) == earned and stars(tab) == "{earned.size} of 3 stars"
 }
 
-fn probe_times(tab: BrowserTab, count: Int) {
-  tab.click("Probe")
-  for _ in 0..count { tab.click("Hop from (0, 0)") }
-}
-
 test "playing on after a win doesn't spoil it, after a reload or in another tab" {
   set_time_limit(2m)
   tab = open_game("/?puzzle=debut")
@@ -58,21 +46,14 @@ test "playing on after a win doesn't spoil it, after a reload or in another tab"
   expect honors(tab) == all_three
   tab.click("Move left")
   tab.click("Start the show")
-  expect tab.texts(css(".verdict h2")) == ["You've found 2 of the 3 moves."]
-  expect tab.texts(css(".marks li")) == ["A ✓ found", "B ✓ found", "C not yet"]
+  expect verdict(tab) == "You've found 2 of the 3 moves."
+  expect marks(tab) == ["A ✓ found", "B ✓ found", "C not yet"]
   tab.click("Back to the page")
   tab.click("Undo")
   probe_times(tab, 1)
   tab.reload()
-  expect honors(tab) == all_three and tab.texts(css(".tally")) == ["15 probes"]
+  expect honors(tab) == all_three and tally(tab) == "15 probes"
   expect honors(open_game("/?puzzle=debut")) == all_three
-}
-
-fn debut_stars_on_playbill(tab: BrowserTab) -> Int {
-  tab.click("Acts")
-  count = tab.count(css(".playbill > ol > li:first-child .star.lit"))
-  tab.click("Close")
-  count
 }
 
 test "a first win's honors stand until Start over, and the next win settles them afresh" {
@@ -83,17 +64,16 @@ test "a first win's honors stand until Start over, and the next win settles them
   solve_debut(tab)
   for _ in 0..2 {
     expect honors(tab) == ["Every move found", "14 probes or fewer"]
-    expect debut_stars_on_playbill(tab) == 2
+    expect playbill_stars(tab) == [2, 0, 0]
     probe_times(tab, 1)
   }
 
-  tab.click("Start over")
-  tab.click("Wipe the page")
-  expect debut_stars_on_playbill(tab) == 2
+  confirm_start_over(tab)
+  expect playbill_stars(tab) == [2, 0, 0]
   probe_times(tab, 15)
   solve_debut(tab)
   expect honors(tab) == ["Every move found", "Right at the first show"]
-  expect debut_stars_on_playbill(tab) == 2
+  expect playbill_stars(tab) == [2, 0, 0]
 }
 
 test "starting over asks first, then wipes the work and keeps the stars" {
@@ -103,20 +83,19 @@ test "starting over asks first, then wipes the work and keeps the stars" {
   expect honors(tab).size == 3
   tab.click("Start over")
   tab.press("escape")
-  expect tab.texts(css(".tally")) == ["1 probe"]
-  tab.click("Start over")
-  tab.click("Wipe the page")
-  expect tab.texts(css(".tally")) == ["0 probes"] and tab.is_disabled("Undo")
+  expect tally(tab) == "1 probe"
+  confirm_start_over(tab)
+  expect tally(tab) == "0 probes" and tab.is_disabled("Undo")
   expect stars(tab) == "3 of 3 stars"
   tab.click("Fit")
-  expect dials(tab) == ["−11", "15", "5/24", "0°"]
+  expect dials(tab) == starting_dials
 }
 
 test "two tabs share one flea, and Undo in one can't erase the other's work" {
   (first, second) = (open_game(), open_game())
   click_at(first, 0.0, 0.0)
   click_at(second, 5.0, 5.0)
-  expect first.texts(css(".tally")) == ["2 probes"]
+  expect tally(first) == "2 probes"
   for tab in [first, second] {
     tab.click("Fit")
     tab.click("Grow")
@@ -132,10 +111,9 @@ test "two tabs can play different puzzles at once" {
   solve_debut(first)
   click_at(second, 5.0, 5.0)
   expect honors(first).size == 3
-  expect second.texts(css(".tally")) == ["2 probes"] and stars(second) == "0 of 3 stars"
-  second.click("Start over")
-  second.click("Wipe the page")
-  expect first.texts(css(".tally")) == ["1 probe"] and honors(first).size == 3
+  expect tally(second) == "2 probes" and stars(second) == "0 of 3 stars"
+  confirm_start_over(second)
+  expect tally(first) == "1 probe" and honors(first).size == 3
 }
 
 test "a show draws the frames that it judges, even if it hasn't heard that another tab moved one" {
@@ -144,7 +122,7 @@ test "a show draws the frames that it judges, even if it hasn't heard that anoth
   text = tab.stored(:local, "progress") else panic("the frames were saved")
   tab.store(:local, "progress", text.replace(`"x":10`, `"x":9`), is_heard: false)
   tab.click("Start the show")
-  expect tab.texts(css(".marks li")) == ["A not yet", "B ✓ found", "C ✓ found"]
+  expect marks(tab) == ["A not yet", "B ✓ found", "C ✓ found"]
 }
 
 test "a change can't erase another tab's work, even if it hasn't heard of it" {
@@ -165,14 +143,8 @@ test "a change can't erase another tab's work, even if it hasn't heard of it" {
 const first_release_save: Str = embed "golden/first_release.json"
 
 fn expect_saved_stroll(tab: BrowserTab) {
-  tab.click("Sort")
-
   // The last roll asks for the first move again, but the stem's has fallen due.
-  tips = List.filled_by(
-    6,
-    i => tab.attribute(css(".arrows button:nth-child({i + 1})"), "data-tip") else "",
-  )
-  expect tips == [
+  expect arrow_hops(tab) == [
     "from (12, 6) to (1, −15)",
     "from (12, 6) to (10.4, 7.1)",
     "from (12, 6) to (7.4, −15.9)",
@@ -180,16 +152,17 @@ fn expect_saved_stroll(tab: BrowserTab) {
     "from (−3.5, 0) to (−2.9, 3.3)",
     "from (−3.5, 0) to (−1.6, −16)",
   ]
-  expect tab.texts(css(".arrows button")) == ["1", "2 A", "3 D", "4", "5 A", "6"]
+  expect arrow_buttons(tab) == ["1", "2 A", "3 D", "4", "5 A", "6"]
   expect summaries(tab) == ["✓ 2 fit", "0 arrows", "0 arrows", "1 arrow"]
-  expect tab.texts(css(".tally")) == ["10 probes"] and stars(tab) == "1 of 3 stars"
+  expect tally(tab) == "10 probes" and stars(tab) == "1 of 3 stars"
 }
 
 test "work that the first release saved comes back with the same arrows, groups and stars" {
   tab = open_game("/?puzzle=stroll", save: first_release_save)
   expect_saved_stroll(tab)
   tab.click("Fit")
-  expect dials(tab) == ["0", "3", "20/24", "−5°"] and tab.texts(css(".par")) == ["· par 18"]
+  expect dials(tab) == ["0", "3", "20/24", "−5°"]
+  expect heading(tab) == ["The Woodland Stroll", "10 probes", "· par 18"]
   expect tab.count(css("[data-kind=warning]")) == 0
 }
 
@@ -225,19 +198,17 @@ test "probing, missing, winning and starting over leave another puzzle's work an
   tab.click("Undo")
   tab.click("Redo")
   expect honors(tab).size == 2
-  tab.click("Start over")
-  tab.click("Wipe the page")
-  expect tab.texts(css(".tally")) == ["0 probes"] and stars(tab) == "3 of 3 stars"
+  confirm_start_over(tab)
+  expect tally(tab) == "0 probes" and stars(tab) == "3 of 3 stars"
   tab.visit("/?puzzle=stroll")
   expect_saved_stroll(tab)
 }
 
 test "starting over forgets wrong shows and probes, so all three stars can still be won" {
   tab = open_game()
-  for _ in 0..15 { tab.click("Hop from (0, 0)") }
+  probe_times(tab, 15)
   expect honors(tab).is_empty()
-  tab.click("Start over")
-  tab.click("Wipe the page")
+  confirm_start_over(tab)
   solve_debut(tab)
   expect honors(tab).size == 3 and stars(tab) == "3 of 3 stars"
 }
@@ -252,7 +223,7 @@ test "Undo takes back a sort, but not the probe or the wrong show that came afte
   expect honors(tab).is_empty()
   tab.click("Undo")
   tab.click("Sort")
-  expect tab.texts(css(".arrows button")) == ["1", "2"] and tab.is_disabled("Undo")
+  expect arrow_buttons(tab) == ["1", "2"] and tab.is_disabled("Undo")
   solve_debut(tab)
   expect honors(tab) == ["Every move found", "14 probes or fewer"]
 }
@@ -261,7 +232,7 @@ test "saved work that breaks a rule is set aside" {
   tab = open_game()
   click_at(tab, 0.0, 0.0)
   text = tab.stored(:local, "progress") else panic("the probe was saved")
-  (sound, broken, tally) = each(
+  (sound, broken, count) = each(
     (`"radius":5`, `"radius":30`, "0 probes"),
     (`"groups":[]`, `"groups":[[0,3]]`, "0 probes"),
     (`"from":{"x":0,"y":0}`, `"from":{"x":200,"y":200}`, "0 probes"),
@@ -271,7 +242,7 @@ test "saved work that breaks a rule is set aside" {
   damaged = text.replace(sound, broken)
   tab.store(:local, "progress", damaged)
   tab.reload()
-  expect tab.texts(css(".tally")) == [tally] and stars(tab) == "0 of 3 stars"
+  expect tally(tab) == count and stars(tab) == "0 of 3 stars"
   solve_debut(tab)
   expect honors(tab).size == 3 and tab.stored(:local, "progress.unread") == damaged
 }
@@ -279,8 +250,8 @@ test "saved work that breaks a rule is set aside" {
 test "the game goes on when the browser can't save" {
   tab = open_game()
   tab.set_storage_full(true)
-  for _ in 0..2 { tab.click("Hop from (0, 0)") }
-  expect tab.texts(css(".tally")) == ["2 probes"]
+  probe_times(tab, 2)
+  expect tally(tab) == "2 probes"
   solve_debut(tab)
   expect honors(tab).size == 3
 }
@@ -290,9 +261,8 @@ test "after four hundred probes, one more adds an arrow and changes no other" {
   tab = open_game(save: save_of([Work { id: "debut", probes }]))
   click_at(tab, 0.0, 5.0)
   tab.reload()
-  tab.click("Sort")
-  expect tab.texts(css(".tally")) == ["401 probes"] and tab.count(css(".arrows button")) == 401
-  expect tab.attribute("Arrow 1", "data-tip") == "from (−20, 0) to (−10, 12)"
-  expect tab.attribute("Arrow 399", "data-tip") == "from (19.8, 0) to (19.9, −6)"
-  expect (tab.attribute("Arrow 401", "data-tip") else "").starts_with("from (0, 5) to ")
+  shown = arrow_hops(tab)
+  expect tally(tab) == "401 probes" and shown.size == 401
+  expect shown[0] == "from (−20, 0) to (−10, 12)" and shown[398] == "from (19.8, 0) to (19.9, −6)"
+  expect shown[400].starts_with("from (0, 5) to ")
 }

@@ -1,5 +1,5 @@
-import test_tabs { BrowserTab, css, wait }
-import ./helpers { click_at, hold_through, open_game, point_at }
+import test_tabs { css, wait }
+import ./helpers { click_at, heading, hold_through, open_game, point_at, press_at, tally }
 
 with test_tabs
 
@@ -40,20 +40,7 @@ test "a double click on an act's card opens it, and spends no probe" {
   tab = open_game()
   tab.click("Acts")
   tab.double_click(css(".playbill > ol > li:nth-child(2) a"))
-  expect tab.texts(css(".desk h2, .tally")) == ["The Double Tumble", "0 probes"]
-}
-
-// `x` and `y` are from the window's corner.
-fn press_on(tab: BrowserTab, target: Str, x: F64, y: F64, is_finger: Bool) {
-  box = tab.bounding_box(target)
-  if is_finger {
-    tab.finger_down(target, x - box.x, y - box.y)
-    tab.finger_up()
-  } else {
-    tab.point_at(target, x - box.x, y - box.y)
-    tab.pointer_down()
-    tab.pointer_up()
-  }
+  expect heading(tab) == ["The Double Tumble", "0 probes", "· par 10"]
 }
 
 test "a double press that closes a dialog never reaches the board, but one on the board does" {
@@ -63,17 +50,17 @@ test "a double press that closes a dialog never reaches the board, but one on th
     ("Start the show", "Back to the page"),
     ("Start over", "Cancel"),
   )
-  is_finger = each(false, true)
+  is_touch = each(false, true)
   tab = open_game()
   tab.click(opener)
   wait(1s)
   box = tab.bounding_box(closer)
   (x, y) = (box.x + 10.0, box.y + 10.0)
-  press_on(tab, closer, x, y, is_finger)
+  press_at(tab, closer, x, y, is_touch)
   wait(200ms)
-  press_on(tab, css("#board"), x + 3.0, y, is_finger)
-  expect tab.texts(css(".tally")) == ["0 probes"]
+  press_at(tab, css("#board"), x + 3.0, y, is_touch)
+  expect tally(tab) == "0 probes"
   wait(400ms)
-  for _ in 0..2 { press_on(tab, css("#board"), x, y, is_finger) }
-  expect tab.texts(css(".tally")) == ["2 probes"]
+  for _ in 0..2 { press_at(tab, css("#board"), x, y, is_touch) }
+  expect tally(tab) == "2 probes"
 }

@@ -1,4 +1,5 @@
-// Steps for the page tests. They work out the board's geometry for themselves.
+// The steps and readings that the page tests share. They work out the board's geometry for
+// themselves.
 import random
 import test_tabs { BrowserTab, css, open_blank_tab }
 
@@ -41,6 +42,19 @@ pub fn open_game(address: Str = "/", screen: Screen = Screen {}, save: Str? = no
 // Turns the wheel until the page is this many pixels down, or at its end.
 pub fn scroll_to(tab: BrowserTab, top: F64) {
   tab.scroll_by(css("html"), 0.0, top + tab.bounding_box(css("html")).y)
+}
+
+// Presses a point within the target. `x` and `y` are pixels from the window's corner.
+pub fn press_at(tab: BrowserTab, target: Str, x: F64, y: F64, is_touch: Bool) {
+  box = tab.bounding_box(target)
+  if is_touch {
+    tab.finger_down(target, x - box.x, y - box.y)
+    tab.finger_up()
+  } else {
+    tab.point_at(target, x - box.x, y - box.y)
+    tab.pointer_down()
+    tab.pointer_up()
+  }
 }
 
 // The board is 52.4 steps wide, and y points up from its middle.
@@ -96,17 +110,25 @@ pub fn drag_through(tab: BrowserTab, path: [(F64, F64)]) {
   tab.pointer_up()
 }
 
-// Seven probes from one spot are sure to show all three of the first act's moves.
-pub fn probe_fully(tab: BrowserTab, x: F64, y: F64) {
-  for _ in 0..7 { click_at(tab, x, y) }
+// Probes each spot this many times in a row. As many as the flea has moves will show them all.
+pub fn probe_spots(tab: BrowserTab, count: Int, spots: [(F64, F64)]) {
+  for (x, y) in spots {
+    for _ in 0..count { click_at(tab, x, y) }
+  }
 }
 
-pub fn summaries(tab: BrowserTab) -> List<Text> { tab.texts(css(".groups small")) }
+// Goes to Probe and presses its button, for a flea that's still in the middle of the page.
+pub fn probe_times(tab: BrowserTab, count: Int) {
+  tab.click("Probe")
+  for _ in 0..count { tab.click("Hop from (0, 0)") }
+}
 
-// The chosen frame's across, up, size and turn.
-pub fn dials(tab: BrowserTab) -> List<Text> { tab.texts(css(".dial output")) }
-
-pub fn report(tab: BrowserTab) -> Text { tab.texts(css(".report")).join(" ") }
+// Clicks the buttons of these arrows, such as "from (0, 0) to (0, 12)", with this group chosen.
+pub fn sort_into(tab: BrowserTab, key: Str, hops: [Str]) {
+  tab.click("Sort")
+  tab.press(key)
+  for hop in hops { tab.click(css(".arrows [data-tip='{hop}']")) }
+}
 
 // Gives the first act's frames A, B and C these middles and a radius of 12, by dragging each body
 // and then its star.
@@ -124,16 +146,65 @@ pub fn solve_debut(tab: BrowserTab) {
   place_frames(tab, [(10.0, -6.0), (0.0, 12.0), (-10.0, -6.0)])
 }
 
-// Probes each spot as many times as the flea has moves, and so sees every move from it.
-pub fn probe_spots(tab: BrowserTab, move_count: Int, spots: [(F64, F64)]) {
-  for (x, y) in spots {
-    for _ in 0..move_count { click_at(tab, x, y) }
-  }
+pub fn confirm_start_over(tab: BrowserTab) {
+  tab.click("Start over")
+  tab.click("Wipe the page")
 }
 
-// Clicks the buttons of these arrows, such as "from (0, 0) to (0, 12)", with this group chosen.
-pub fn sort_into(tab: BrowserTab, key: Str, hops: [Str]) {
+// These read what the page shows, and leave it as it is.
+
+fn text_in(tab: BrowserTab, selector: Str) -> Text { tab.texts(css(selector)).join(" ") }
+
+pub fn tally(tab: BrowserTab) -> Text { text_in(tab, ".tally") }
+pub fn report(tab: BrowserTab) -> Text { text_in(tab, ".report") }
+pub fn readiness(tab: BrowserTab) -> Text { text_in(tab, ".readiness") }
+pub fn verdict(tab: BrowserTab) -> Text { text_in(tab, ".verdict h2") }
+pub fn marks(tab: BrowserTab) -> List<Text> { tab.texts(css(".marks li")) }
+pub fn summaries(tab: BrowserTab) -> List<Text> { tab.texts(css(".groups small")) }
+pub fn arrow_buttons(tab: BrowserTab) -> List<Text> { tab.texts(css(".arrows button")) }
+pub fn stars(tab: BrowserTab) -> Text? { tab.attribute(css(".desk .stars"), "aria-label") }
+pub fn is_flipped(tab: BrowserTab) -> Bool { tab.attribute("Flip", "aria-pressed") == "true" }
+
+// The open puzzle's title, its count of probes and its par.
+pub fn heading(tab: BrowserTab) -> List<Text> {
+  [text_in(tab, ".desk > header h2"), tally(tab), text_in(tab, ".par")]
+}
+
+// The chosen frame's across, up, size and turn.
+pub fn dials(tab: BrowserTab) -> List<Text> { tab.texts(css(".dial output")) }
+
+// Frame A starts like this in every puzzle.
+pub const starting_dials: List<Text> = ["−11", "15", "5/24", "0°"]
+
+// These have to click for what they read.
+
+// Each arrow's hop, in the order of their numbers. This leaves the page under Sort.
+pub fn arrow_hops(tab: BrowserTab) -> List<Text> {
   tab.click("Sort")
-  tab.press(key)
-  for hop in hops { tab.click(css(".arrows [data-tip='{hop}']")) }
+  List.filled_by(tab.count(css(".arrows button")), at => {
+    tab.attribute(css(".arrows button:nth-child({at + 1})"), "data-tip") else panic("it has a tip")
+  })
+}
+
+// Starts a show, and gives the honors that it earns.
+pub fn honors(tab: BrowserTab) -> List<Text> {
+  tab.click("Start the show")
+  earned = tab.texts(css(".honor.earned"))
+  tab.click("Back to the page")
+  earned
+}
+
+// The lit stars of the first three acts.
+pub fn playbill_stars(tab: BrowserTab) -> List<Int> {
+  tab.click("Acts")
+  counts = [1, 2, 3].map(card => tab.count(css(".playbill > ol > li:nth-child({card}) .star.lit")))
+  tab.click("Close")
+  counts
+}
+
+// Copies a dare, and gives its link without the site's name.
+pub fn dare_address(tab: BrowserTab) -> Text {
+  for label in ["Acts", "Copy a dare", "Close"] { tab.click(label) }
+  (_, query) = (tab.copied() else panic("the link was copied")).cut('?')
+  "/?{query else panic("the link has a query")}"
 }

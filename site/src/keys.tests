@@ -1,5 +1,5 @@
 import test_tabs { BrowserTab, css }
-import ./helpers { dials, hold_through, open_game, point_at, report }
+import ./helpers { dials, hold_through, open_game, point_at, report, starting_dials, tally }
 
 with test_tabs
 
@@ -16,7 +16,7 @@ test "the keys walk the flea and make it hop, once for each press" {
   tab.key_repeat("space")
   tab.key_up("space")
   expect report(tab).starts_with("Arrow 1: from (2, −1) to ")
-  expect tab.texts(css(".tally")) == ["1 probe"]
+  expect tally(tab) == "1 probe"
 }
 
 test "Space makes the flea hop from where it's drawn, which is under the pointer" {
@@ -38,7 +38,7 @@ test "the keys choose a frame and move it, and ignore a group that the act doesn
 test "the frames' keys do nothing while the frames are hidden" {
   tab = open_game()
   for key in ["2", "left", "+", "]", "space"] { strike(tab, key) }
-  expect tab.is_disabled("Undo") and tab.texts(css(".tally")) == ["0 probes"]
+  expect tab.is_disabled("Undo") and tally(tab) == "0 probes"
 }
 
 test "Escape puts a dragged frame back" {
@@ -49,7 +49,7 @@ test "Escape puts a dragged frame back" {
   tab.press("escape")
   point_at(tab, 3.0, 3.0)
   tab.pointer_up()
-  expect dials(tab) == ["−11", "15", "5/24", "0°"]
+  expect dials(tab) == starting_dials
 }
 
 test "the keys can set the flea down between steps, as the pointer can" {

@@ -1,8 +1,9 @@
 // The Hall of Mirrors, and the other puzzles that have flipped moves.
 import test_tabs { BrowserTab, css }
 import ./helpers {
-  blue, click_at, color_at, dials, drag_through, hold_through, open_game, point_at, red, report,
-  summaries,
+  arrow_hops, blue, color_at, confirm_start_over, dare_address, dials, drag_through, heading,
+  hold_through, is_flipped, open_game, point_at, probe_spots, readiness, red, report,
+  starting_dials, summaries, verdict,
 }
 import ./rules/acts { Act }
 import ./rules/attempts { Probe }
@@ -30,11 +31,6 @@ fn fit_glass(spots: [Spot], frames: [Move] = []) -> BrowserTab {
   tab
 }
 
-fn is_flipped(tab: BrowserTab) -> Bool { tab.attribute("Flip", "aria-pressed") == "true" }
-
-// Frame A starts at (-11, 15), with a radius of 5.
-const start: List<Text> = ["−11", "15", "5/24", "0°"]
-
 test "the Looking Glass says that a move is flipped, and par shows both moves from three spots" {
   tab = open_game("/?puzzle=glass")
   expect tab.texts(css(".desk h2, .facts, .par")) == [
@@ -42,14 +38,8 @@ test "the Looking Glass says that a move is flipped, and par shows both moves fr
     "This flea knows 2 secret moves. At least one is flipped. None goes unused for more than 4 probes in a row.",
     "· par 15",
   ]
-  for (x, y) in [(0.0, 0.0), (12.0, 0.0), (0.0, 12.0)] {
-    for _ in 0..5 { click_at(tab, x, y) }
-  }
-
-  tab.click("Sort")
-  expect tab.count(css(".arrows button")) == 6
-  tips = List.filled_by(6, index => tab.attribute("Arrow {index + 1}", "data-tip") else "")
-  expect tips.sorted() == [
+  probe_spots(tab, 5, [(0.0, 0.0), (12.0, 0.0), (0.0, 12.0)])
+  expect arrow_hops(tab).sorted() == [
     "from (0, 0) to (9, 3)",
     "from (0, 0) to (−9, 3)",
     "from (0, 12) to (5.5, −3.1)",
@@ -66,7 +56,7 @@ test "unflipped frames find neither move of the Looking Glass" {
     Move { ..right, turn: right_turn, is_flipped: false },
   ])
   tab.click("Start the show")
-  expect tab.texts(css(".verdict h2")) == ["You've found 0 of the 2 moves."]
+  expect verdict(tab) == "You've found 0 of the 2 moves."
 }
 
 test "the right frames win the Looking Glass in either order, and par is 15" {
@@ -76,7 +66,7 @@ test "the right frames win the Looking Glass in either order, and par is 15" {
   )
   tab = open_glass(frames, probe_count: probe_count)
   tab.click("Start the show")
-  expect tab.texts(css(".verdict h2")) == ["Bravo! It's Koch's curve."]
+  expect verdict(tab) == "Bravo! It's Koch's curve."
   expect tab.texts(css(".honor:not(.earned)")) == missed and tab.count(css(".honor")) == 3
 }
 
@@ -96,7 +86,7 @@ test "the Winter Finale leads to the Hall of Mirrors, whose acts are veiled but 
   ]
   expect tab.count(css(".hall .veiled")) == 4 and tab.count(css(".veiled")) == 4
   tab.click(css(".hall li:last-child a"))
-  expect tab.texts(css(".desk h2, .par")) == ["The Last Flutter", "· par 33"]
+  expect heading(tab) == ["The Last Flutter", "0 probes", "· par 33"]
 }
 
 test "a win in the Hall of Mirrors unveils its picture" {
@@ -128,7 +118,9 @@ test "M flips a frame's rings and nothing else, as one step of Undo that's saved
   expect color_at(tab, -8.5, 15.0) == red and not is_flipped(tab)
   tab.press("m")
   expect color_at(tab, -13.5, 15.0) == red and color_at(tab, -8.5, 15.0) != red
-  expect is_flipped(tab) and dials(tab) == start and color_at(tab, -11.0, 20.65) == "#f2c14e"
+  expect is_flipped(tab)
+    and dials(tab) == starting_dials
+    and color_at(tab, -11.0, 20.65) == "#f2c14e"
   tab.click("Undo")
   expect not is_flipped(tab) and tab.is_disabled("Undo")
   tab.click("Redo")
@@ -137,8 +129,9 @@ test "M flips a frame's rings and nothing else, as one step of Undo that's saved
   expect is_flipped(tab)
   tab.press("b")
   expect not is_flipped(tab)
-  for label in ["Start over", "Wipe the page", "Fit"] { tab.click(label) }
-  expect not is_flipped(tab) and dials(tab) == start
+  confirm_start_over(tab)
+  tab.click("Fit")
+  expect not is_flipped(tab) and dials(tab) == starting_dials
 }
 
 test "M flips once however long it's held, and only under Fit" {
@@ -171,7 +164,7 @@ test "the Debut's frames can't be flipped" {
 
   tab.press("m")
   expect not tab.is_visible("Flip") and tab.is_disabled("Undo")
-  expect tab.texts(css(".par")) == ["· par 14"]
+  expect heading(tab) == ["The Debut", "0 probes", "· par 14"]
 }
 
 test "a flipped frame has an arrow under its star, whether or not it's chosen" {
@@ -202,8 +195,6 @@ test "a flipped frame finds the loose arrows that it fits" {
 
 // The left move's mirror image, which makes the same hops from all along the page's level axis.
 const impostor = Move { ..left, turn: 6, is_flipped: false }
-
-fn readiness(tab: BrowserTab) -> Text { tab.texts(css(".readiness")).join(" ") }
 
 test "arrows from spots in a line don't settle a mirror puzzle's frame, even the right one" {
   (count, frame) = (each(2, 3), each(impostor, left))
@@ -245,12 +236,6 @@ test "a dare is offered only if a flipped frame and an unflipped one never make 
   expect tab.has_text(css(".sideshows"), "no two can make") != is_offered
 }
 
-fn dare_address(tab: BrowserTab) -> Text {
-  for label in ["Acts", "Copy a dare", "Close"] { tab.click(label) }
-  (_, query) = (tab.copied() else panic("the link was copied")).cut('?')
-  "/?{query else panic("the link has a query")}"
-}
-
 test "a dare carries its flips, and without any it's the link and the puzzle that it always was" {
   set_time_limit(2m)
   tab = open_glass([level(-4, 0, 12), level(4, 1, 12, is_flipped: true)])
@@ -259,17 +244,15 @@ test "a dare carries its flips, and without any it's the link and the puzzle tha
   expect dare_address(tab) == "/?puzzle=awnmdusyve"
 
   tab.visit(mirror_dare)
-  for _ in 0..5 { click_at(tab, 10.0, 6.0) }
-  tab.click("Sort")
-  expect [1, 2].map(arrow => tab.attribute("Arrow {arrow}", "data-tip") else "").sorted()
-    == ["from (10, 6) to (1, 3)", "from (10, 6) to (−1, 4)"]
+  probe_spots(tab, 2, [(10.0, 6.0)])
+  expect arrow_hops(tab).sorted() == ["from (10, 6) to (1, 3)", "from (10, 6) to (−1, 4)"]
   tab.click("Fit")
-  expect tab.texts(css(".tally, .par")) == ["5 probes", "· par 15"]
-  expect dials(tab) == start and not is_flipped(tab)
+  expect heading(tab) == ["A Wild Flea", "2 probes", "· par 15"]
+  expect dials(tab) == starting_dials and not is_flipped(tab)
 
   tab.visit("/?puzzle=awnmdusyve")
   tab.click("Fit")
-  expect tab.texts(css(".tally, .par")) == ["0 probes", "· par 10"] and not tab.is_visible("Flip")
+  expect heading(tab) == ["A Wild Flea", "0 probes", "· par 10"] and not tab.is_visible("Flip")
 }
 
 test "a mirror puzzle's tips, its marks and Help all explain flips" {

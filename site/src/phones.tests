@@ -1,7 +1,7 @@
 // The page on a screen that's too narrow or too short to show all of it at once.
 import random
 import test_tabs { BrowserTab, css, wait }
-import ./helpers { Screen, any_screen, open_game, phone, scroll_to }
+import ./helpers { Screen, any_screen, heading, open_game, phone, scroll_to }
 import ./rules/acts { Act }
 import ./rules/fixtures { answered, nearly_solved, save_of }
 import ./rules/tools { Tool }
@@ -86,7 +86,7 @@ test "Next opens its act with the title and the board in sight, and going back d
   tap_each(tab, ["Start the show", "Back to the page"])
   expect is_within_height(tab, "Start the show", screen.height)
   tap_each(tab, ["Start the show", "Next: The Double Tumble"])
-  expect tab.texts(css(".desk h2")) == ["The Double Tumble"]
+  expect heading(tab)[0] == "The Double Tumble"
   expect is_within_height(tab, css("h1, #board"), screen.height)
 }
 

@@ -1,7 +1,8 @@
 import json
 import test_tabs { css, wait }
 import ./helpers {
-  click_at, color_at, disc_color, open_game, pencil, point_at, probe_fully, report,
+  click_at, color_at, disc_color, open_game, pencil, point_at, probe_spots, probe_times, report,
+  tally,
 }
 import ./rules/acts { Act }
 import ./rules/attempts { Progress }
@@ -13,22 +14,22 @@ test "the page states the count of moves, and how long one can go unused" {
     == ["This flea knows 3 secret moves. None goes unused for more than 6 probes in a row."]
 }
 
-test "a probe lands in just one place, and seven from a spot show all three moves" {
+test "a probe lands in just one place, and three from a spot show all three moves" {
   tab = open_game()
 
   // The first act halves the page toward three corners, which takes (4, 8) to one of these.
   landings = [(2.0, 16.0), (-8.0, -2.0), (12.0, -2.0)]
   click_at(tab, 4.0, 8.0)
   expect landings.count(((x, y)) => disc_color(tab, x, y) == pencil) == 1
-  for _ in 0..6 { tab.click("Hop from (4, 8)") }
+  for _ in 0..2 { tab.click("Hop from (4, 8)") }
   expect landings.all(((x, y)) => disc_color(tab, x, y) == pencil)
-  expect tab.texts(css(".tally")) == ["7 probes"]
+  expect tally(tab) == "3 probes"
 }
 
 test "a hop that's cut short by the next is still recorded" {
   tab = open_game()
   tab.set_reduced_motion(false)
-  for _ in 0..7 { tab.click("Hop from (0, 0)") }
+  probe_times(tab, 3)
   wait(1s)
   expect [(0.0, 12.0), (-10.0, -6.0), (10.0, -6.0)].all(((x, y)) => disc_color(tab, x, y) == pencil)
 }
@@ -39,7 +40,7 @@ test "the report says where the flea landed, and when it has done that before" {
   expect ["(2, 16)", "(−8, −2)", "(12, −2)"].any(
     to => report(tab) == "Arrow 1: from (4, 8) to {to}"
   )
-  for _ in 0..7 { click_at(tab, 4.0, 8.0) }
+  probe_spots(tab, 3, [(4.0, 8.0)])
   expect tab.has_text(css(".report"), " again: from (4, 8) to ")
 }
 
@@ -50,7 +51,7 @@ test "a flea that's carried off the board isn't set down" {
   point_at(tab, 30.0, 0.0)
   tab.pointer_up()
   tab.right_click(css("#board"))
-  expect tab.texts(css(".tally")) == ["0 probes"]
+  expect tally(tab) == "0 probes"
 }
 
 test "a click on the curb sets the flea down at the page's edge" {
@@ -63,7 +64,7 @@ test "a tap sets the flea down, but a touch that turns into a scroll doesn't" {
   tab = open_game()
   tab.finger_down(css("#board"), 200.0, 200.0)
   tab.cancel_touch()
-  expect tab.texts(css(".tally")) == ["0 probes"]
+  expect tally(tab) == "0 probes"
   tab.tap(css("#board"))
   expect tab.has_text(css(".report"), "Arrow 1: from (0, 0) to ")
 }
@@ -71,7 +72,7 @@ test "a tap sets the flea down, but a touch that turns into a scroll doesn't" {
 test "an arrow arcs from where the flea was set down" {
   tab = open_game()
   paper = color_at(tab, 9.25, 4.0)
-  probe_fully(tab, 4.0, 8.0)
+  probe_spots(tab, 3, [(4.0, 8.0)])
 
   // This is the top of the arc from (4, 8) to (12, -2), and the second point is just beside it.
   expect color_at(tab, 9.25, 4.0) != paper and color_at(tab, 9.75, 4.5) == paper

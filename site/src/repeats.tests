@@ -1,23 +1,12 @@
 // Probing a spot again. The flea's odds are counted exactly in rules/, and these tests are for what
 // the page remembers and shows.
-import test_tabs { BrowserTab, css }
-import ./helpers { click_at, open_game, report }
+import test_tabs { css }
+import ./helpers {
+  arrow_buttons, arrow_hops, click_at, confirm_start_over, heading, open_game, probe_spots,
+  probe_times, report, tally,
+}
 
 with test_tabs
-
-fn tally(tab: BrowserTab) -> Text { tab.texts(css(".tally")).join(" ") }
-
-// Each arrow's hop, in the order of their numbers.
-fn arrows(tab: BrowserTab) -> List<Text> {
-  tab.click("Sort")
-  hops = List.filled_by(
-    tab.count(css(".arrows button")),
-    i => tab.attribute(css(".arrows button:nth-child({i + 1})"), "data-tip") else "",
-  )
-
-  tab.click("Probe")
-  hops
-}
 
 fn hops(from: Str, landings: [Str]) -> List<Text> { landings.map(to => "from {from} to {to}") }
 
@@ -40,12 +29,12 @@ test "seven probes from the middle of the Winter Finale leave seven arrows, and 
     expect report(tab).starts_with("Arrow {number}: from (0, 0) to ")
   }
 
-  seven = arrows(tab)
+  seven = arrow_hops(tab)
   landings = ["(0, 0)", "(0, 16)", "(14, 8)", "(14, −8)", "(0, −16)", "(−14, −8)", "(−14, 8)"]
   expect seven.sorted() == hops("(0, 0)", landings).sorted()
-  tab.click("Hop from (0, 0)")
-  expect report(tab).contains(" again: from (0, 0) to ") and arrows(tab) == seven
-  expect tally(tab) == "8 probes" and tab.texts(css(".par")) == ["· par 30"]
+  probe_times(tab, 1)
+  expect report(tab).contains(" again: from (0, 0) to ") and arrow_hops(tab) == seven
+  expect heading(tab) == ["The Winter Finale", "8 probes", "· par 30"]
 }
 
 type Break = no_break | reloads | another_tab
@@ -62,34 +51,29 @@ test "two spots probed by turns show every move from both, across reloads and ta
   }
 
   six = debut_from_middle() + hops("(12, 0)", ["(6, 12)", "(−4, −6)", "(16, −6)"])
-  expect arrows(first).sorted() == six.sorted() and arrows(second) == arrows(first)
+  expect arrow_hops(first).sorted() == six.sorted() and arrow_hops(second) == arrow_hops(first)
   expect tally(first) == "6 probes"
 }
 
 test "two probes from each of three spots leave six arrows in the Looking Glass" {
   tab = open_game("/?puzzle=glass")
-  for (x, y) in [(0.0, 0.0), (12.0, 0.0), (0.0, 12.0)] {
-    for _ in 0..2 { click_at(tab, x, y) }
-  }
-
+  probe_spots(tab, 2, [(0.0, 0.0), (12.0, 0.0), (0.0, 12.0)])
   six = hops("(0, 0)", ["(−9, 3)", "(9, 3)"])
     + hops("(12, 0)", ["(−2.9, 6.5)", "(15.1, −0.5)"])
     + hops("(0, 12)", ["(−5.5, −3.1)", "(5.5, −3.1)"])
-  expect arrows(tab).sorted() == six.sorted() and tab.texts(css(".par")) == ["· par 15"]
+  expect arrow_hops(tab).sorted() == six.sorted()
+  expect heading(tab) == ["The Looking Glass", "6 probes", "· par 15"]
 }
 
 test "a wild flea and a mirror flea pass over their moves too" {
   tab = open_game()
   tab.click("Acts")
   tab.click(each("Catch a wild flea", "Catch a mirror flea"))
-  expect tab.texts(css(".desk h2")) == ["A Wild Flea"]
+  expect heading(tab)[0] == "A Wild Flea"
   count = tab.texts(css(".facts strong"))[0].cut(' ').0.to_int() else panic("it gives a count")
   expect tab.has_text(css(".tip"), "Try one spot {count} times in a row, ")
-  for x in [0.0, 5.0, 10.0] {
-    for _ in 0..count { click_at(tab, x, 0.0) }
-  }
-
-  expect arrows(tab).size == 3 * count
+  probe_spots(tab, count, [(0.0, 0.0), (5.0, 0.0), (10.0, 0.0)])
+  expect arrow_hops(tab).size == 3 * count
 }
 
 // Never edit this file, since players have its like in their browsers. Its three probes from the
@@ -103,13 +87,12 @@ test "an older save keeps its repeat, and the next probe makes the move that it 
   for _ in 0..8 {
     tab = open_game(save: save_with_a_repeat)
     expect tab.count(css("[data-kind=warning]")) == 0 and tally(tab) == "3 probes"
-    expect arrows(tab) == debut_from_middle()[..2]
-    tab.click("Hop from (0, 0)")
+    expect arrow_hops(tab) == debut_from_middle()[..2]
+    probe_times(tab, 1)
     expect report(tab) == "Arrow 3: from (0, 0) to (10, −6)"
     tab.reload()
-    expect arrows(tab) == debut_from_middle() and tally(tab) == "4 probes"
-    tab.click("Sort")
-    expect tab.texts(css(".arrows button")) == ["1", "2 B", "3"]
+    expect arrow_hops(tab) == debut_from_middle() and tally(tab) == "4 probes"
+    expect arrow_buttons(tab) == ["1", "2 B", "3"]
     tab.close()
   }
 }
@@ -125,11 +108,6 @@ test "a probe passes over another tab's moves, even if this one hasn't heard of 
   }
 }
 
-fn start_over(tab: BrowserTab) {
-  tab.click("Start over")
-  tab.click("Wipe the page")
-}
-
 test "Start over makes the flea forget, so all six orders of three landings turn up" {
   set_time_limit(3m)
   tab = open_game()
@@ -143,7 +121,7 @@ test "Start over makes the flea forget, so all six orders of three landings turn
 
     expect order.sorted() == debut_from_middle().sorted()
     orders.get_or_insert(order, 0) += 1
-    start_over(tab)
+    confirm_start_over(tab)
   }
 
   // Each is due 10 times.
@@ -162,7 +140,7 @@ test "a wrong show, a sort, a fit and an Undo don't make the flea forget" {
       tab.click(button)
     }
 
-    expect arrows(tab).sorted() == debut_from_middle().sorted() and tally(tab) == "3 probes"
-    start_over(tab)
+    expect arrow_hops(tab).sorted() == debut_from_middle().sorted() and tally(tab) == "3 probes"
+    confirm_start_over(tab)
   }
 }

@@ -1,6 +1,6 @@
 // Two different fleas that have made the same hops must look alike, until a show.
 import test_tabs { BrowserTab, css }
-import ./helpers { color_at, open_game, solve_debut }
+import ./helpers { color_at, open_game, solve_debut, verdict }
 import ./rules/acts { Act }
 import ./rules/attempts { Probe }
 import ./rules/codes
@@ -124,11 +124,11 @@ test "nothing that's shown before a show tells which moves are flipped, or how m
 }
 
 test "a show does tell them apart" {
-  (world, verdict) =
+  (world, expected) =
     each((level, "Bravo! It's a perfect match."), (upright, "You've found 0 of the 2 moves."))
   tab = open_world(world, level.moves)
   tab.click("Start the show")
-  expect tab.texts(css(".verdict h2")) == [verdict]
+  expect verdict(tab) == expected
 }
 
 test "an act's picture isn't named until that act is solved" {

@@ -1,7 +1,7 @@
 import test_tabs { BrowserTab, css, wait }
 import ./helpers {
-  Screen, blue, click_at, color_at, disc_color, drag_through, hold_through, open_game, pencil,
-  point_at, probe_fully, red, summaries, touch_through,
+  Screen, arrow_buttons, arrow_hops, blue, click_at, color_at, disc_color, drag_through,
+  hold_through, open_game, pencil, point_at, probe_spots, red, summaries, tally, touch_through,
 }
 import ./rules/attempts { Probe }
 import ./rules/fixtures { Work, save_of }
@@ -12,7 +12,7 @@ with test_tabs
 // There are then three arrows, which land at (0, 12), (-10, -6) and (10, -6).
 fn ready_to_sort() -> BrowserTab {
   tab = open_game()
-  probe_fully(tab, 0.0, 0.0)
+  probe_spots(tab, 3, [(0.0, 0.0)])
   tab.click("Sort")
   tab
 }
@@ -28,7 +28,7 @@ test "a click puts an arrow in the chosen group, and a second takes it out" {
   expect summaries(tab) == ["1 arrow", "0 arrows", "0 arrows"]
   click_at(tab, 0.0, 12.0)
   expect colors(tab) == [pencil, pencil, pencil]
-  expect tab.texts(css(".tally")) == ["7 probes"]
+  expect tally(tab) == "3 probes"
 }
 
 test "an arrow that's given to another group leaves the first" {
@@ -37,7 +37,7 @@ test "an arrow that's given to another group leaves the first" {
   tab.click("Group B 0 arrows")
   tab.click("Arrow 2, in group A")
   expect summaries(tab) == ["0 arrows", "1 arrow", "0 arrows"]
-  expect tab.texts(css(".arrows button")) == ["1", "2 B", "3"]
+  expect arrow_buttons(tab) == ["1", "2 B", "3"]
   expect colors(tab).count(color => color == blue) == 1
 }
 
@@ -73,13 +73,13 @@ test "a sweep is dropped if the tool changes under it" {
   tab.press_in("Sort", "home")
   tab.pointer_up()
   expect colors(tab) == [pencil, pencil, pencil]
-  expect tab.texts(css(".tally")) == ["7 probes"]
+  expect tally(tab) == "3 probes"
 }
 
 test "where two arrows land on one point, a click sorts the one whose number shows" {
   // The left move takes (20, 0) to (0, -6), and the right move takes (-20, 0) there too.
   tab = open_game()
-  for x in [20.0, -20.0] { probe_fully(tab, x, 0.0) }
+  probe_spots(tab, 3, [(20.0, 0.0), (-20.0, 0.0)])
   tab.click("Sort")
   click_at(tab, 0.0, -6.0)
 
@@ -95,14 +95,11 @@ fn overlapping(gap: Int) -> Work {
   Work { id: "debut", probes }
 }
 
-fn arrow_buttons(tab: BrowserTab) -> List<Text> { tab.texts(css(".arrows button")) }
-
 test "a phone's larger disc takes a tap at a point where a desktop shows the disc beneath" {
   save = save_of([overlapping(5)])
   phone = open_game(screen: Screen { width: 375, height: 667 }, save: save)
   phone.click("Sort")
-  expect phone.attribute("Arrow 1", "data-tip") == "from (20, 0) to (0, −6)"
-  expect phone.attribute("Arrow 2", "data-tip") == "from (−19, 0) to (0.5, −6)"
+  expect arrow_hops(phone) == ["from (20, 0) to (0, −6)", "from (−19, 0) to (0.5, −6)"]
   touch_through(phone, [(-0.45, -6.0)])
   expect arrow_buttons(phone) == ["1", "2 A"]
   desktop = open_game(save: save)

@@ -1,7 +1,8 @@
 // Frames that are the same as each other, of which only one can be a secret move.
 import test_tabs { BrowserTab, css }
 import ./helpers {
-  dials, drag_through, open_game, place_frames, probe_spots, report, sort_into, summaries,
+  dials, drag_through, open_game, place_frames, probe_spots, readiness, report, sort_into,
+  summaries,
 }
 
 with test_tabs
@@ -28,7 +29,7 @@ fn open_twins() -> BrowserTab {
 }
 
 fn expect_ready(tab: BrowserTab, count: Int) {
-  expect tab.texts(css(".readiness")) == ["Frames that fit their arrows: {count} of 2"]
+  expect readiness(tab) == "Frames that fit their arrows: {count} of 2"
   expect tab.count(css(".curtain.primary")) == Int(count == 2)
 }
 

@@ -2,7 +2,8 @@
 import random
 import test_tabs { BoundingBox, BrowserTab, css, role, wait }
 import ./helpers {
-  Screen, any_screen, dials, drag_through, open_game, phone, probe_spots, scroll_to, sort_into,
+  Screen, any_screen, dials, drag_through, is_flipped, open_game, phone, press_at, probe_spots,
+  scroll_to, sort_into, starting_dials,
 }
 import ./rules/acts { Act }
 import ./rules/fixtures { nearly_solved, save_of }
@@ -11,18 +12,8 @@ import ./rules/tools { Tool }
 with test_tabs
 
 // Presses the middle of this part of the screen, whatever is there now, and waits a second.
-fn press_at(tab: BrowserTab, box: BoundingBox, is_touch: Bool = false) {
-  page = tab.bounding_box(css("html"))
-  (x, y) = (box.x + box.width / 2.0 - page.x, box.y + box.height / 2.0 - page.y)
-  if is_touch {
-    tab.finger_down(css("html"), x, y)
-    tab.finger_up()
-  } else {
-    tab.point_at(css("html"), x, y)
-    tab.pointer_down()
-    tab.pointer_up()
-  }
-
+fn press_slowly(tab: BrowserTab, box: BoundingBox, is_touch: Bool = false) {
+  press_at(tab, css("html"), box.x + box.width / 2.0, box.y + box.height / 2.0, is_touch)
   wait(1s)
 }
 
@@ -37,11 +28,10 @@ test "two clicks at one point of Undo take back two drags, and start no show" {
   expect dials(tab) == ["−9", "3", "14/24", "−150°"]
 
   (undo, redo) = (tab.bounding_box("Undo"), tab.bounding_box("Redo"))
-  for _ in 0..2 { press_at(tab, undo) }
+  for _ in 0..2 { press_slowly(tab, undo) }
   expect tab.count(css("dialog")) == 0
-  expect dials(tab) == ["−11", "15", "5/24", "0°"]
-    and tab.attribute("Flip", "aria-pressed") == "true"
-  for _ in 0..2 { press_at(tab, redo) }
+  expect dials(tab) == starting_dials and is_flipped(tab)
+  for _ in 0..2 { press_slowly(tab, redo) }
   expect dials(tab) == ["−9", "3", "14/24", "−150°"]
 
   sort_into(tab, "b", ["from (0, 0) to (9, 3)", "from (12, 0) to (15.1, −0.5)"])
@@ -68,7 +58,7 @@ test "two taps at one point of Undo take back two nudges, however far a phone is
   below = tab.bounding_box("Undo")
   scroll_to(tab, each(below.y + below.height - 750.0, 9999.0))
   undo = tab.bounding_box("Undo")
-  for _ in 0..2 { press_at(tab, undo, is_touch: true) }
+  for _ in 0..2 { press_slowly(tab, undo, is_touch: true) }
   expect tab.count(css("dialog")) == 0
   expect dials(tab) == ["0", "10", "12/24", "0°"] and tab.bounding_box("Undo") == undo
 }
@@ -93,7 +83,7 @@ test "Space on an Undo or a Redo that has run out doesn't scroll the page" {
 
 test "an Undo or a Redo that has run out saves nothing" {
   tab = open_game()
-  for label in ["Undo", "Redo"] { press_at(tab, tab.bounding_box(role(:button, label))) }
+  for label in ["Undo", "Redo"] { press_slowly(tab, tab.bounding_box(role(:button, label))) }
   expect tab.stored(:local, "progress") is none
 }
 
@@ -127,7 +117,7 @@ fn expect_steady(act: Act, tool: Tool, screen: Screen, seed: Int) {
     for at, label in ["Undo", "Redo"] {
       // The last press finds nothing left to do.
       for _ in 0..=count {
-        press_at(tab, boxes[at], is_touch: screen.is_touch)
+        press_slowly(tab, boxes[at], is_touch: screen.is_touch)
         expect tab.bounding_boxes(css(".toolbar button")) == boxes
       }
 

@@ -1,5 +1,5 @@
 import test_tabs { BrowserTab, css, wait }
-import ../helpers { open_game, place_frames, solve_debut }
+import ../helpers { marks, open_game, place_frames, solve_debut, verdict }
 
 with test_tabs
 
@@ -28,7 +28,7 @@ test "the right frames in another order draw the same triangle, and win" {
   tab = open_game()
   solve_debut(tab)
   tab.click("Start the show")
-  expect tab.texts(css(".verdict h2")) == ["Bravo! It's Sierpiński's triangle."]
+  expect verdict(tab) == "Bravo! It's Sierpiński's triangle."
   expect tints(tab, "The hidden fractal") == ["blue", "green", "red", "bare"]
   expect tints(tab, "Your fractal") == ["blue", "green", "red", "bare"]
 }
@@ -37,8 +37,8 @@ test "a move that's given twice is found once, and the missing one stays pale" {
   tab = open_game()
   place_frames(tab, [(0.0, 12.0), (0.0, 12.0), (-10.0, -6.0)])
   tab.click("Start the show")
-  expect tab.texts(css(".verdict h2")) == ["You've found 2 of the 3 moves."]
-  expect tab.texts(css(".marks li")) == ["A ✓ found", "B not yet", "C ✓ found"]
+  expect verdict(tab) == "You've found 2 of the 3 moves."
+  expect marks(tab) == ["A ✓ found", "B not yet", "C ✓ found"]
   expect tints(tab, "The hidden fractal") == ["red", "green", "pale", "bare"]
   expect tint(tab, "Your fractal", 10.0, -12.0) == "bare"
 }
@@ -52,7 +52,7 @@ test "the verdict waits for the fifty thousandth hop" {
   expect tab.count(css(".verdict h2")) == 0
   wait(4s)
   expect tab.texts(css(".hop-count")) == ["50,000 hops each"]
-  expect tab.texts(css(".verdict h2")) == ["You've found 0 of the 3 moves."]
+  expect verdict(tab) == "You've found 0 of the 3 moves."
 }
 
 test "a show that's closed early starts afresh, and can be skipped" {

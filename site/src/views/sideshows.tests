@@ -1,5 +1,7 @@
 import test_tabs { BrowserTab, css }
-import ../helpers { click_at, open_game, place_frames, report }
+import ../helpers {
+  click_at, dare_address, heading, open_game, place_frames, report, tally, verdict,
+}
 
 with test_tabs
 
@@ -10,10 +12,10 @@ test "a wild flea is a new puzzle, whose work outlasts a reload" {
   click_at(tab, 3.0, 3.0)
   first = report(tab)
   tab.reload()
-  expect tab.texts(css(".desk h2")) == ["A Wild Flea"] and report(tab) == first
+  expect heading(tab)[0] == "A Wild Flea" and report(tab) == first
   tab.click("Acts")
   tab.click("Catch a wild flea")
-  expect tab.texts(css(".tally")) == ["0 probes"]
+  expect tally(tab) == "0 probes"
 }
 
 test "a mirror flea is a mirror puzzle, and a wild flea isn't, wherever it's caught" {
@@ -29,13 +31,10 @@ test "a dare's link opens a puzzle whose answer is the frames that made it" {
   middles = [(0.0, 0.0), (8.0, 8.0), (-12.0, 0.0)]
   tab = open_game()
   place_frames(tab, middles)
-  tab.click("Acts")
-  tab.click("Copy a dare")
-  (_, query) = (tab.copied() else panic("the link was copied")).cut('?')
-  tab.visit("/?{query else panic("the link has a query")}")
+  tab.visit(dare_address(tab))
   place_frames(tab, middles.reversed())
   tab.click("Start the show")
-  expect tab.texts(css(".verdict h2")) == ["Bravo! It's a perfect match."]
+  expect verdict(tab) == "Bravo! It's a perfect match."
 }
 
 test "frames that don't make a fair puzzle can't be a dare" {
@@ -67,5 +66,5 @@ test "no dare is offered until a frame has moved" {
 test "a dare of the starting frames that was copied earlier keeps its meaning" {
   tab = open_game("/?puzzle=wnyicotvfheevxc")
   tab.click("Start the show")
-  expect tab.texts(css(".verdict h2")) == ["Bravo! It's a perfect match."]
+  expect verdict(tab) == "Bravo! It's a perfect match."
 }
