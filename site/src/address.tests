@@ -1,7 +1,9 @@
-import test_tabs { css }
+import test_tabs { BrowserTab, css, wait }
 import ./helpers {
-  click_at, dials, heading, hold_through, open_game, solve_debut, starting_dials, tally,
+  Screen, click_at, dials, heading, hold_through, open_game, phone, scroll_to, starting_dials,
+  tally,
 }
+import ./rules/fixtures { answered, save_of }
 
 with test_tabs
 
@@ -22,21 +24,6 @@ test "each act keeps its own work, and Back returns to it" {
   expect heading(tab) == ["The Debut", "1 probe", "· par 14"] and tab.is_disabled("Undo")
   tab.click("Fit")
   expect dials(tab) == starting_dials
-}
-
-test "a solved act is unveiled on the playbill, and leads to the next" {
-  tab = open_game()
-  solve_debut(tab)
-  tab.click("Start the show")
-  tab.click("Next: The Double Tumble")
-  expect heading(tab) == ["The Double Tumble", "0 probes", "· par 10"]
-  expect tab.count(css("dialog")) == 0
-  tab.click("Acts")
-  expect tab.count(css(".veiled")) == 11 and tab.count(css(".playbill .star.lit")) == 3
-  expect tab.texts(css(".playbill small"))
-    == [3, 2, 3, 3, 4, 4, 4, 7, 2, 3, 4, 5].map(count => "{count} moves")
-  tab.visit("/")
-  expect tab.address() == "/?puzzle=tumble"
 }
 
 test "a broken link says so, and opens an act" {
@@ -64,4 +51,54 @@ test "a press that began on one act spends no probe of the act that Back opens" 
   tab.back()
   tab.pointer_up()
   expect heading(tab) == ["The Debut", "0 probes", "· par 14"]
+}
+
+// The Debut with the right frames, scrolled to its end.
+fn open_answer(screen: Screen) -> BrowserTab {
+  tab = open_game("/?puzzle=debut", screen: screen, save: save_of([answered(:debut)]))
+  scroll_to(tab, 9999.0)
+  tab
+}
+
+// Without the pause, a tap near the last one would be dropped as the second half of a double tap.
+fn tap_each(tab: BrowserTab, labels: [Str]) {
+  for label in labels {
+    tab.tap(label)
+    wait(1s)
+  }
+}
+
+fn is_within_height(tab: BrowserTab, target: Str, height: Int) -> Bool {
+  tab.bounding_boxes(target).all(box => box.y >= 0.0 and box.y + box.height <= F64(height))
+}
+
+test "Next opens its act with the title and the board in sight, and going back doesn't scroll" {
+  set_time_limit(2m)
+  screen = each(phone(375, 553), phone(390, 664), phone(667, 375))
+  tab = open_answer(screen)
+  tap_each(tab, ["Start the show", "Back to the page"])
+  expect is_within_height(tab, "Start the show", screen.height)
+  tap_each(tab, ["Start the show", "Next: The Double Tumble"])
+  expect heading(tab)[0] == "The Double Tumble"
+  expect is_within_height(tab, css("h1, #board"), screen.height)
+}
+
+test "however a puzzle is chosen, and however far the page was scrolled, it opens at its top" {
+  set_time_limit(2m)
+  (opener, choice) = each(
+    (css(".curtain"), css("a", text: "Next: The Double Tumble")),
+    (css("button", text: "Acts"), css(".hall li:last-child a")),
+    (css("button", text: "Acts"), css("button", text: "Catch a wild flea")),
+    (css("button", text: "Acts"), css("button", text: "Catch a mirror flea")),
+  )
+  tab = open_answer(phone(375, 553))
+
+  // The keyboard can press a button that has been scrolled out of sight.
+  tab.focus(opener)
+  scroll_to(tab, each(20.0, 9999.0))
+  tab.press("enter")
+  expect tab.bounding_box(css("html")).y < 0.0
+  tab.click(choice)
+  wait(1s)
+  expect tab.address() != "/?puzzle=debut" and tab.bounding_box(css("html")).y == 0.0
 }

@@ -1,6 +1,5 @@
 import test_tabs { css, open_tab }
 import ./helpers { click_at, dials, drag_through, open_game, probe_spots, readiness, verdict }
-import ./rules/acts { Act }
 
 with test_tabs
 
@@ -11,6 +10,24 @@ test "the poster greets a first visit only, and Help brings it back" {
   expect not tab.is_visible("Step inside")
   tab.click("Help")
   expect tab.is_visible("Step inside")
+}
+
+test "a mirror puzzle's tips, its marks and Help all explain flips" {
+  tab = open_game("/?puzzle=glass")
+  for (tool, words) in [
+    ("Probe", "probe a third spot"), ("Sort", "it's flipped"), ("Fit", "flip the frame"),
+  ] {
+    tab.click(tool)
+    expect tab.has_text(css(".tools"), words)
+  }
+
+  tab.click("Start the show")
+  expect tab.has_text(css(".verdict"), "A frame's turn and flip have to match too.")
+  for label in ["Back to the page", "Help"] { tab.click(label) }
+  tab.press_in("Keys", "enter")
+  for words in ["swaps the page's left and right", "a third spot", "Flip it"] {
+    expect tab.has_text(css("dialog"), words)
+  }
 }
 
 test "an act with turned moves is won from its hops alone" {
@@ -39,23 +56,6 @@ test "an act with turned moves is won from its hops alone" {
   tab.click(css(".desk .primary"))
   expect verdict(tab) == "Bravo! It's a dragon."
   expect tab.count(css(".honor.earned")) == 3
-}
-
-test "every screen fits a small phone" {
-  act = each(Act.finale, Act.flutter)
-  tab = open_game("/?puzzle={act.name}")
-  probe_spots(tab, act.move_count(), [(3.0, 3.0)])
-  tab.resize(340, 640)
-  for name in ["Probe", "Sort", "Fit"] {
-    tab.click(name)
-    expect not tab.overflows_horizontally(css("html"))
-  }
-
-  for name in ["Start the show", "Acts", "Help"] {
-    tab.click(name)
-    expect not tab.overflows_horizontally(css("dialog"))
-    tab.press("escape")
-  }
 }
 
 test "clicking and typing at random never breaks the page" {

@@ -1,8 +1,10 @@
 import test_tabs { BrowserTab, css }
 import ./helpers {
-  blue, click_at, color_at, dials, drag_through, hold_through, open_game, probe_spots, readiness,
-  red, report, starting_dials, summaries,
+  blue, click_at, color_at, confirm_start_over, dials, drag_through, fit_glass, fit_top_arrows,
+  heading, hold_through, is_flipped, open_game, probe_spots, red, report, starting_dials, summaries,
 }
+import ./rules/fixtures { left_move, right_move }
+import ./rules/moves { Spot }
 
 with test_tabs
 
@@ -12,18 +14,8 @@ fn open_fit() -> BrowserTab {
   tab
 }
 
-// Group A gets the top move's arrows from (0, 0) and from (12, 0), and its third is left loose.
-fn with_top_arrows() -> BrowserTab {
-  tab = open_game()
-  probe_spots(tab, 3, [(0.0, 0.0), (12.0, 0.0), (-12.0, 0.0)])
-  tab.click("Sort")
-  drag_through(tab, [(0.0, 12.0), (6.0, 12.0)])
-  tab.click("Fit")
-  tab
-}
-
 test "dragging two rings onto their numbers fits the frame, which then finds the loose arrow" {
-  tab = with_top_arrows()
+  tab = fit_top_arrows()
 
   // The second ring starts at (-8.5, 15), and its hop landed at (6, 12).
   expect report(tab) == "Frame A fits 0 of 2 arrows. Its worst ring is 14.8 steps out."
@@ -33,9 +25,7 @@ test "dragging two rings onto their numbers fits the frame, which then finds the
   drag_through(tab, [(2.5, 12.0), (6.4, 11.5)])
   expect dials(tab) == ["0", "12", "12/24", "0°"]
   expect report(tab) == "Frame A fits its 2 arrows exactly."
-  expect readiness(tab) == "Frames that fit their arrows: 1 of 3"
-  tab.click("Collect 1 loose arrow that it fits")
-  expect summaries(tab) == ["✓ 3 fit", "0 arrows", "0 arrows"]
+  expect tab.is_visible("Collect 1 loose arrow that it fits")
 }
 
 test "a ring can be dragged onto a number at the far edge of the page" {
@@ -80,16 +70,6 @@ test "pressing another frame chooses its group, and moves only that frame" {
   expect dials(tab) == starting_dials
 }
 
-test "one arrow doesn't settle a frame" {
-  tab = with_top_arrows()
-  tab.click("Sort")
-  click_at(tab, 6.0, 12.0)
-  tab.click("Fit")
-  drag_through(tab, [(-11.0, 15.0), (0.0, 12.0)])
-  expect report(tab) == "Frame A fits its one arrow. It takes two to settle the size and the turn."
-  expect summaries(tab) == ["1 arrow", "0 arrows", "0 arrows"]
-}
-
 test "a second finger can't take over a drag, and a canceled touch puts the frame back" {
   tab = open_fit()
   step = tab.bounding_box(css("#board")).width / 52.4
@@ -131,4 +111,64 @@ test "the sketch shows the fractal of all the frames" {
   // Hundreds of dots gather at the point that frame B pulls toward, which is (18, 2) * 24 / 19.
   crowded = color_at(tab, 22.72, 2.51)
   expect crowded[1..3].parse_digits(16) is some(redness) and redness < 100
+}
+
+test "M flips a frame's rings and nothing else, as one step of Undo that's saved" {
+  set_time_limit(2m)
+  tab = fit_glass([Spot { x: 120 }])
+  expect color_at(tab, -8.5, 15.0) == red and not is_flipped(tab)
+  tab.press("m")
+  expect color_at(tab, -13.5, 15.0) == red and color_at(tab, -8.5, 15.0) != red
+  expect is_flipped(tab)
+    and dials(tab) == starting_dials
+    and color_at(tab, -11.0, 20.65) == "#f2c14e"
+  tab.click("Undo")
+  expect not is_flipped(tab) and tab.is_disabled("Undo")
+  tab.click("Redo")
+  tab.reload()
+  tab.click("Fit")
+  expect is_flipped(tab)
+  tab.press("b")
+  expect not is_flipped(tab)
+  confirm_start_over(tab)
+  tab.click("Fit")
+  expect not is_flipped(tab) and dials(tab) == starting_dials
+}
+
+test "the Debut's frames can't be flipped" {
+  tab = open_game()
+  for tool in ["Probe", "Sort", "Fit"] {
+    tab.click(tool)
+    expect not tab.has_text(css(".desk"), "flip")
+  }
+
+  tab.press("m")
+  expect not tab.is_visible("Flip") and tab.is_disabled("Undo")
+  expect heading(tab) == ["The Debut", "0 probes", "· par 14"]
+}
+
+test "a flipped frame has an arrow under its star, whether or not it's chosen" {
+  tab = fit_glass([])
+
+  // The arrow is 2.4 discs below the star, and a disc's radius is 0.8 steps.
+  for (key, x, y, ink) in [("a", -11.0, 18.08, red), ("b", 11.0, -11.92, blue)] {
+    tab.press(key)
+    expect color_at(tab, x + 0.3, y) != ink
+    tab.click("Flip")
+    expect color_at(tab, x + 0.3, y) == ink
+  }
+
+  expect color_at(tab, -10.7, 18.08) == red
+}
+
+test "a flipped frame finds the loose arrows that it fits" {
+  tab = fit_glass([Spot { x: 120 }, Spot { y: 120 }], frames: [
+    left_move,
+    Move { ..right_move, is_flipped: false },
+  ])
+  tab.press("b")
+  expect not tab.is_visible("Collect 2 loose arrows that it fits")
+  tab.click("Flip")
+  tab.click("Collect 2 loose arrows that it fits")
+  expect summaries(tab) == ["2 arrows", "2 arrows"]
 }

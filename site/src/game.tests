@@ -5,7 +5,7 @@ import ./helpers {
   starting_dials, summaries, tally, verdict,
 }
 import ./rules/attempts { Probe }
-import ./rules/fixtures { Work, save_of }
+import ./rules/fixtures { Work, answered, left_move, right_move, save_of }
 
 with test_tabs
 
@@ -35,6 +35,18 @@ test "a miss costs a star even if the page is reloaded, and so does going over p
   probe_times(tab, probe_count)
   solve_debut(tab)
   expect honors(tab) == earned and stars(tab) == "{earned.size} of 3 stars"
+}
+
+test "the right frames win the Looking Glass in either order, and par is 15" {
+  (frames, probe_count, missed) = each<(List<Move>, Size, List<Text>)>(
+    ([left_move, right_move], 15, []),
+    ([right_move, left_move], 16, ["Missed: 15 probes or fewer"]),
+  )
+  work = Work { ..answered(:glass, probe_count: probe_count), frames }
+  tab = open_game("/?puzzle=glass", save: save_of([work]))
+  tab.click("Start the show")
+  expect verdict(tab) == "Bravo! It's Koch's curve."
+  expect tab.texts(css(".honor:not(.earned)")) == missed and tab.count(css(".honor")) == 3
 }
 
 test "playing on after a win doesn't spoil it, after a reload or in another tab" {

@@ -2,6 +2,9 @@
 // themselves.
 import random
 import test_tabs { BrowserTab, css, open_blank_tab }
+import ./rules/attempts { Probe }
+import ./rules/fixtures { Work, save_of }
+import ./rules/moves { Move, Spot }
 
 pub const pencil = "#5f5348"
 pub const red = "#cf3a2b"
@@ -149,6 +152,27 @@ pub fn solve_debut(tab: BrowserTab) {
 pub fn confirm_start_over(tab: BrowserTab) {
   tab.click("Start over")
   tab.click("Wipe the page")
+}
+
+// The Debut under Fit, with the top move's arrows from (0, 0) and (12, 0) in group A. Its third is
+// left loose.
+pub fn fit_top_arrows() -> BrowserTab {
+  tab = open_game()
+  probe_spots(tab, 3, [(0.0, 0.0), (12.0, 0.0), (-12.0, 0.0)])
+  tab.click("Sort")
+  drag_through(tab, [(0.0, 12.0), (6.0, 12.0)])
+  tab.click("Fit")
+  tab
+}
+
+// The Looking Glass under Fit, with the left move's arrows from these spots in group A.
+pub fn fit_glass(spots: [Spot], frames: [Move] = []) -> BrowserTab {
+  // Each spot has a loose arrow of the right move too, so that the move never falls due.
+  probes = spots.flat_map(from => [Probe { from, roll: 0 }, Probe { from, roll: 1 }])
+  groups = List.filled_by(spots.size, at => (2 * at, 0))
+  tab = open_game("/?puzzle=glass", save: save_of([Work { id: "glass", frames, probes, groups }]))
+  tab.click("Fit")
+  tab
 }
 
 // These read what the page shows, and leave it as it is.

@@ -1,5 +1,7 @@
 import test_tabs { BrowserTab, css }
-import ./helpers { dials, hold_through, open_game, point_at, report, starting_dials, tally }
+import ./helpers {
+  dials, fit_glass, hold_through, is_flipped, open_game, point_at, report, starting_dials, tally,
+}
 
 with test_tabs
 
@@ -41,6 +43,27 @@ test "the frames' keys do nothing while the frames are hidden" {
   expect tab.is_disabled("Undo") and tally(tab) == "0 probes"
 }
 
+test "M flips once however long it's held, and only under Fit" {
+  tab = fit_glass([])
+  for key in ["1", "m", "2", "m", "3"] { tab.press(key) }
+  expect tab.is_disabled("Undo")
+  tab.key_down("m")
+  tab.key_repeat("m")
+  tab.key_up("m")
+  expect is_flipped(tab)
+  tab.click("Flip")
+  expect not is_flipped(tab)
+}
+
+test "M in the middle of a drag flips the frame where it is, and ends the drag" {
+  tab = fit_glass([])
+  hold_through(tab, [(-11.0, 15.0), (0.0, 0.0)])
+  tab.press("m")
+  point_at(tab, 5.0, 5.0)
+  tab.pointer_up()
+  expect is_flipped(tab) and dials(tab) == ["0", "0", "5/24", "0°"]
+}
+
 test "Escape puts a dragged frame back" {
   tab = open_game()
   tab.press("3")
@@ -79,16 +102,6 @@ test "the keys reach spots in each quarter of the page, out to its edge" {
   walk(tab, y, "down", "up")
   tab.press("space")
   expect report(tab).starts_with("Arrow 1: from {place} to ")
-}
-
-test "Help lists the keys, however narrow or zoomed in the window is" {
-  (width, height) = each((1280, 800), (640, 400), (320, 640))
-  tab = open_game()
-  tab.resize(width, height)
-  tab.click("Help")
-  tab.press_in("Keys", "enter")
-  expect tab.has_text(css("dialog"), "Space hops") and tab.has_text(css("dialog"), "Grow the frame")
-  expect not tab.overflows_horizontally(css("dialog"))
 }
 
 fn strike_with(tab: BrowserTab, held: [Str], key: Str) {

@@ -1,8 +1,8 @@
 import json
 import test_tabs { css, wait }
 import ./helpers {
-  click_at, color_at, disc_color, open_game, pencil, point_at, probe_spots, probe_times, report,
-  tally,
+  arrow_hops, click_at, color_at, disc_color, open_game, pencil, point_at, probe_spots, probe_times,
+  report, tally,
 }
 import ./rules/acts { Act }
 import ./rules/attempts { Progress }
@@ -12,6 +12,24 @@ with test_tabs
 test "the page states the count of moves, and how long one can go unused" {
   expect open_game().texts(css(".facts"))
     == ["This flea knows 3 secret moves. None goes unused for more than 6 probes in a row."]
+}
+
+test "the Looking Glass says that a move is flipped, and par shows both moves from three spots" {
+  tab = open_game("/?puzzle=glass")
+  expect tab.texts(css(".desk h2, .facts, .par")) == [
+    "The Looking Glass",
+    "This flea knows 2 secret moves. At least one is flipped. None goes unused for more than 4 probes in a row.",
+    "· par 15",
+  ]
+  probe_spots(tab, 5, [(0.0, 0.0), (12.0, 0.0), (0.0, 12.0)])
+  expect arrow_hops(tab).sorted() == [
+    "from (0, 0) to (9, 3)",
+    "from (0, 0) to (−9, 3)",
+    "from (0, 12) to (5.5, −3.1)",
+    "from (0, 12) to (−5.5, −3.1)",
+    "from (12, 0) to (15.1, −0.5)",
+    "from (12, 0) to (−2.9, 6.5)",
+  ]
 }
 
 test "a probe lands in just one place, and three from a spot show all three moves" {

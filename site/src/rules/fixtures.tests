@@ -57,3 +57,7 @@ pub fn progress_of(works: [Work]) -> Progress {
 }
 
 pub fn save_of(works: [Work]) -> Text { json.encode(progress_of(works)) }
+
+// The Looking Glass's moves, which are turned by -150° and 150°.
+pub const left_move = Move { x: -9, y: 3, radius: 14, turn: 42, is_flipped: true }
+pub const right_move = Move { x: 9, y: 3, radius: 14, turn: 30, is_flipped: true }

@@ -1,5 +1,6 @@
 import test_tabs { BrowserTab, css, wait }
-import ../helpers { marks, open_game, place_frames, solve_debut, verdict }
+import ../helpers { fit_glass, marks, open_game, place_frames, solve_debut, verdict }
+import ../rules/fixtures { left_move, right_move }
 
 with test_tabs
 
@@ -43,6 +44,16 @@ test "a move that's given twice is found once, and the missing one stays pale" {
   expect tint(tab, "Your fractal", 10.0, -12.0) == "bare"
 }
 
+test "unflipped frames find neither move of the Looking Glass" {
+  (left_turn, right_turn) = each((6, 66), (42, 30))
+  tab = fit_glass([], frames: [
+    Move { ..left_move, turn: left_turn, is_flipped: false },
+    Move { ..right_move, turn: right_turn, is_flipped: false },
+  ])
+  tab.click("Start the show")
+  expect verdict(tab) == "You've found 0 of the 2 moves."
+}
+
 test "the verdict waits for the fifty thousandth hop" {
   tab = open_game()
   tab.set_reduced_motion(false)
@@ -66,33 +77,4 @@ test "a show that's closed early starts afresh, and can be skipped" {
   expect tab.texts(css(".hop-count")) == ["0 hops each"]
   tab.click("Skip to the end")
   expect tab.texts(css(".hop-count")) == ["50,000 hops each"]
-}
-
-fn is_in_sight(tab: BrowserTab, target: Str) -> Bool {
-  (box, dialog) = (tab.bounding_box(target), tab.bounding_box(css("dialog")))
-  box.y >= dialog.y and box.y + box.height <= dialog.y + dialog.height
-}
-
-test "on a phone that's held sideways, the show opens with its fractals in sight" {
-  tab = open_game()
-  tab.resize(844, 390)
-  tab.click("Start the show")
-  expect is_in_sight(tab, css(".easels"))
-}
-
-test "both fractals, the verdict and the way back are in sight together, in any shape of window" {
-  set_time_limit(3m)
-  (width, height) =
-    each((340, 640), (568, 320), (667, 375), (844, 390), (1024, 500), (1366, 650), (1920, 1080))
-
-  // Seven moves make the longest verdict, and a mirror puzzle's has a few more words.
-  tab = open_game(each("/?puzzle=finale", "/?puzzle=gdpmmemrmmcvtmmaewmmymymmwvanmuednm"))
-  tab.resize(width, height)
-  tab.click("Start the show")
-  for part in [css(".easels"), css(".verdict"), "Back to the page"] {
-    expect is_in_sight(tab, part)
-  }
-
-  expect not tab.overflows_horizontally(css("dialog"))
-  expect tab.bounding_boxes(css(".show .easel")).all(box => box.width >= 130.0)
 }

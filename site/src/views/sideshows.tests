@@ -1,7 +1,9 @@
 import test_tabs { BrowserTab, css }
 import ../helpers {
-  click_at, dare_address, heading, open_game, place_frames, report, tally, verdict,
+  arrow_hops, click_at, dare_address, dials, fit_glass, heading, is_flipped, open_game,
+  place_frames, probe_spots, report, starting_dials, tally, verdict,
 }
+import ../rules/moves { Move, Offset, Radius }
 
 with test_tabs
 
@@ -67,4 +69,36 @@ test "a dare of the starting frames that was copied earlier keeps its meaning" {
   tab = open_game("/?puzzle=wnyicotvfheevxc")
   tab.click("Start the show")
   expect verdict(tab) == "Bravo! It's a perfect match."
+}
+
+fn level(x: Offset, y: Offset, radius: Radius, is_flipped: Bool = false) -> Move {
+  Move { x, y, radius, turn: 0, is_flipped }
+}
+
+test "a dare is offered only if a flipped frame and an unflipped one never make the same hop" {
+  (a_x, b_x, b_radius, is_offered) =
+    each((-4, 4, 12, false), (-12, 12, 12, false), (-4, 5, 6, false), (-4, 4, 6, true))
+  tab = fit_glass([], frames: [level(a_x, 0, 12), level(b_x, 0, b_radius, is_flipped: true)])
+  tab.click("Acts")
+  expect tab.is_visible("Copy a dare") == is_offered
+  expect tab.has_text(css(".sideshows"), "no two can make") != is_offered
+}
+
+test "a dare carries its flips, and without any it's the link and the puzzle that it always was" {
+  set_time_limit(2m)
+  tab = fit_glass([], frames: [level(-4, 0, 12), level(4, 1, 12, is_flipped: true)])
+  mirror_dare = dare_address(tab)
+  for key in ["3", "b", "m"] { tab.press(key) }
+  expect dare_address(tab) == "/?puzzle=awnmdusyve"
+
+  tab.visit(mirror_dare)
+  probe_spots(tab, 2, [(10.0, 6.0)])
+  expect arrow_hops(tab).sorted() == ["from (10, 6) to (1, 3)", "from (10, 6) to (−1, 4)"]
+  tab.click("Fit")
+  expect heading(tab) == ["A Wild Flea", "2 probes", "· par 15"]
+  expect dials(tab) == starting_dials and not is_flipped(tab)
+
+  tab.visit("/?puzzle=awnmdusyve")
+  tab.click("Fit")
+  expect heading(tab) == ["A Wild Flea", "0 probes", "· par 10"] and not tab.is_visible("Flip")
 }

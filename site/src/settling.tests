@@ -1,11 +1,62 @@
-// Frames that are the same as each other, of which only one can be a secret move.
+// When a frame is settled and gets its ✓, and what Fit says of one that isn't.
 import test_tabs { BrowserTab, css }
 import ./helpers {
-  dials, drag_through, open_game, place_frames, probe_spots, readiness, report, sort_into,
-  summaries,
+  click_at, dials, drag_through, fit_glass, fit_top_arrows, is_flipped, marks, open_game,
+  place_frames, probe_spots, readiness, report, sort_into, summaries, verdict,
 }
+import ./rules/fixtures { left_move }
+import ./rules/moves { Move, Spot }
 
 with test_tabs
+
+test "a frame that fits two arrows is settled, and stays so as it collects another" {
+  tab = fit_top_arrows()
+  drag_through(tab, [(-11.0, 15.0), (0.0, 12.0)])
+  drag_through(tab, [(2.5, 12.0), (6.0, 12.0)])
+  expect readiness(tab) == "Frames that fit their arrows: 1 of 3"
+  tab.click("Collect 1 loose arrow that it fits")
+  expect summaries(tab) == ["✓ 3 fit", "0 arrows", "0 arrows"]
+}
+
+test "one arrow doesn't settle a frame" {
+  tab = fit_top_arrows()
+  tab.click("Sort")
+  click_at(tab, 6.0, 12.0)
+  tab.click("Fit")
+  drag_through(tab, [(-11.0, 15.0), (0.0, 12.0)])
+  expect report(tab) == "Frame A fits its one arrow. It takes two to settle the size and the turn."
+  expect summaries(tab) == ["1 arrow", "0 arrows", "0 arrows"]
+}
+
+test "Fit asks for a second arrow in a mirror puzzle too, before it asks for one off their line" {
+  tab = fit_glass([Spot {}], frames: [left_move])
+  expect report(tab) == "Frame A fits its one arrow. It takes two to settle the size and the turn."
+}
+
+// The left move's mirror image, which makes the same hops from all along the page's level axis.
+const impostor = Move { ..left_move, turn: 6, is_flipped: false }
+
+test "arrows from spots in a line don't settle a mirror puzzle's frame, even the right one" {
+  (count, frame) = (each(2, 3), each(impostor, left_move))
+  tab = fit_glass([Spot {}, Spot { x: 120 }, Spot { x: 60 }][..count], frames: [frame])
+  expect report(tab)
+    == "Frame A fits its {count} arrows, but its mirror image might too. Try a spot off their line."
+  expect readiness(tab) == "Frames that fit their arrows: 0 of 2"
+  expect summaries(tab) == ["{count} arrows", "0 arrows"]
+}
+
+test "a spot off the line shows up the mirror image, and a flip and two drags then settle it" {
+  spots = [Spot {}, Spot { x: 120 }, Spot { x: 60 }, Spot { y: 120 }]
+  tab = fit_glass(spots, frames: [impostor])
+  expect report(tab) == "Frame A fits 3 of 4 arrows. Its worst ring is 14 steps out."
+  tab.click("Flip")
+  drag_through(tab, [(-9.0, 3.0), (-9.0, 3.1)])
+  drag_through(tab, [(-15.1, -0.5), (-2.9, 6.5)])
+  expect dials(tab) == ["−9", "3", "14/24", "−150°"] and is_flipped(tab)
+  expect report(tab) == "Frame A fits its 4 arrows exactly."
+  expect readiness(tab) == "Frames that fit their arrows: 1 of 2"
+  expect summaries(tab) == ["✓ 4 fit", "0 arrows"]
+}
 
 const in_a: List<Str> = ["from (0, 0) to (−6, 1)", "from (6, 0) to (−3, 4)"]
 const in_b: List<Str> = ["from (0, 12) to (−12, 7)", "from (−12, 0) to (−12, −5)"]
@@ -42,11 +93,11 @@ test "of two frames that are the same, only the first is settled, and a show fin
   tab.press("a")
   expect report(tab) == "Frame A fits its 2 arrows exactly."
   tab.click("Start the show")
-  expect tab.texts(css(".verdict h2, .marks li"))
-    == ["You've found 1 of the 2 moves.", "A ✓ found", "B not yet"]
+  expect verdict(tab) == "You've found 1 of the 2 moves."
+    and marks(tab) == ["A ✓ found", "B not yet"]
 }
 
-test "the second is settled whenever the first isn't, and the right frames both are" {
+test "the second of two twin frames is settled whenever the first isn't, and right frames both are" {
   set_time_limit(2m)
   tab = open_twins()
   tab.press("a")
