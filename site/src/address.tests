@@ -1,8 +1,5 @@
 import test_tabs { BrowserTab, css, wait }
-import ./helpers {
-  Screen, click_at, dials, heading, hold_through, open_game, phone, scroll_to, starting_dials,
-  tally,
-}
+import ./helpers { Screen, click_at, dials, heading, open_game, phone, scroll_to, starting_dials }
 import ./rules/fixtures { answered, save_of }
 
 with test_tabs
@@ -30,27 +27,6 @@ test "a broken link says so, and opens an act" {
   tab = open_game("/?puzzle=nonsense")
   expect tab.is_visible("That link doesn't hold a puzzle.")
   expect tab.address() == "/?puzzle=debut"
-}
-
-test "leaving an act while it asks to start over wipes neither" {
-  tab = open_game()
-  click_at(tab, 3.0, 3.0)
-  tab.click("Acts")
-  tab.click(css(".playbill > ol > li:last-child a"))
-  tab.click("Start over")
-  tab.back()
-  if tab.is_visible("Wipe the page") { tab.click("Wipe the page") }
-  expect tally(tab) == "1 probe"
-}
-
-test "a press that began on one act spends no probe of the act that Back opens" {
-  tab = open_game()
-  tab.click("Acts")
-  tab.click(css(".playbill > ol > li:last-child a"))
-  hold_through(tab, [(3.0, 3.0)])
-  tab.back()
-  tab.pointer_up()
-  expect heading(tab) == ["The Debut", "0 probes", "· par 14"]
 }
 
 // The Debut with the right frames, scrolled to its end.

@@ -2,11 +2,13 @@
 import json
 import test_tabs { BrowserTab, css }
 import ./helpers {
-  click_at, confirm_start_over, dials, is_flipped, open_game, playbill_stars, starting_dials, tally,
+  click_at, confirm_start_over, dials, honors, is_flipped, open_game, playbill_stars, solve_debut,
+  stars, starting_dials, tally,
 }
 import ./rules/acts { Act }
-import ./rules/attempts { Progress }
-import ./rules/fixtures { answered }
+import ./rules/attempts { Probe, Progress }
+import ./rules/fixtures { Work, answered, save_of }
+import ./rules/moves { Spot }
 
 with test_tabs
 
@@ -55,6 +57,17 @@ test "an act whose stars are damaged has none, and keeps its work" {
   expect tab.count(css(".veiled")) == 10
 }
 
+test "an act whose work or stars were damaged can still be won with all three honors" {
+  set_time_limit(2m)
+  (sound, broken) = each((`"radius":5`, `"radius":30`), (`"stars":{}`, `"stars":{"debut":4}`))
+  probes = [Probe { from: Spot {}, roll: 0 }]
+  damaged = save_of([Work { id: "debut", probes }]).replace(sound, broken)
+  tab = open_game("/?puzzle=debut", save: damaged)
+  expect stars(tab) == "0 of 3 stars"
+  solve_debut(tab)
+  expect honors(tab).size == 3 and tab.stored(:local, "progress.unread") == damaged
+}
+
 test "a flipped frame is damage to the Debut's work, but not to the Looking Glass's" {
   damaged = `{"attempts":{"debut":DEBUT,"glass":GLASS},"stars":{"debut":3}}`
     .replace("DEBUT", text_of(:debut, 14).replace(`false}]`, `true}]`))
@@ -100,7 +113,8 @@ type Damage =
   | frame
   | group
   | spot
-  | roll
+  | huge_roll
+  | negative_roll
   | missing_field
   | repeated_field
   | false_win
@@ -119,7 +133,8 @@ fn damaged_by(damage: Damage) -> (Text, List<Act>, List<Act>) {
     :frame => (tumble_with(`"turn":9`, `"turn":72`), [:tumble], [])
     :group => (tumble_with(`"groups":[]`, `"groups":[[0,2]]`), [:tumble], [])
     :spot => (tumble_with(`{"x":0,"y":0}`, `{"x":200,"y":200}`), [:tumble], [])
-    :roll => (tumble_with(`"roll":1`, `"roll":1e999`), [:tumble], [])
+    :huge_roll => (tumble_with(`"roll":1`, `"roll":1e999`), [:tumble], [])
+    :negative_roll => (tumble_with(`"roll":1`, `"roll":-1`), [:tumble], [])
     :missing_field => (tumble_with(`"frames"`, `"frame"`), [:tumble], [])
     :repeated_field => (tumble_with(`"y":1`, `"y":1,"y":2`), [:tumble], [])
     :false_win => (tumble_with(`"has_missed"`, `"first_win":{},"has_missed"`), [:tumble], [])
@@ -137,7 +152,10 @@ fn damaged_by(damage: Damage) -> (Text, List<Act>, List<Act>) {
 test "any damage is announced and set aside, and costs only the part that it's in" {
   set_time_limit(3m)
   (text, lost_work, lost_stars) = damaged_by(each(Damage.all))
-  tab = open_game("/?puzzle=finale", save: text)
+  tab = open_game("/?puzzle=tumble", save: text)
+  expect tally(tab) == if lost_work.has(:tumble) { "0 probes" } else { "3 probes" }
+  expect stars(tab) == if lost_stars.has(:tumble) { "0 of 3 stars" } else { "2 of 3 stars" }
+  tab.visit("/?puzzle=finale")
   expect tab.is_visible(notice)
   click_at(tab, 3.0, 3.0)
   expect_all_saved_but(tab, lost_work, lost_stars)

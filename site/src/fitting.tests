@@ -1,7 +1,7 @@
 import test_tabs { BrowserTab, css }
 import ./helpers {
   blue, click_at, color_at, confirm_start_over, dials, drag_through, fit_glass, fit_top_arrows,
-  heading, hold_through, is_flipped, open_game, probe_spots, red, report, starting_dials, summaries,
+  heading, is_flipped, open_game, probe_spots, red, report, starting_dials, summaries,
 }
 import ./rules/fixtures { left_move, right_move }
 import ./rules/moves { Spot }
@@ -67,29 +67,6 @@ test "pressing another frame chooses its group, and moves only that frame" {
   expect tab.texts(css(".groups [aria-pressed=true] b")) == ["B"]
   expect dials(tab) == ["10", "2", "5/24", "0°"]
   tab.click("Group A 0 arrows")
-  expect dials(tab) == starting_dials
-}
-
-test "a second finger can't take over a drag, and a canceled touch puts the frame back" {
-  tab = open_fit()
-  step = tab.bounding_box(css("#board")).width / 52.4
-  tab.finger_down(css("#board"), 15.2 * step, 11.2 * step)
-  tab.finger_move(css("#board"), 26.2 * step, 26.2 * step)
-  tab.finger_down(css("#board"), 44.2 * step, 24.2 * step, finger: 2)
-  tab.finger_move(css("#board"), 40.2 * step, 30.2 * step, finger: 2)
-  tab.finger_up(finger: 2)
-  expect dials(tab) == ["0", "0", "5/24", "0°"]
-  tab.cancel_touch()
-  expect dials(tab) == starting_dials and tab.is_disabled("Undo")
-}
-
-test "Undo in the middle of a drag ends the drag" {
-  tab = open_fit()
-  tab.click("Grow")
-  hold_through(tab, [(-11.0, 15.0), (0.0, 0.0)])
-  tab.press_in("Undo", "enter")
-  helpers.point_at(tab, 5.0, 5.0)
-  tab.pointer_up()
   expect dials(tab) == starting_dials
 }
 

@@ -1,5 +1,7 @@
 import test_tabs { css, wait }
-import ./helpers { click_at, heading, hold_through, open_game, point_at, press_at, tally }
+import ./helpers {
+  click_at, dials, heading, hold_through, open_game, point_at, press_at, starting_dials, tally,
+}
 
 with test_tabs
 
@@ -34,6 +36,30 @@ test "a press that's interrupted changes nothing when it ends, and the next one 
   tab.press("1")
   click_at(tab, 5.0, 5.0)
   expect tab.has_text(css(".report"), "from (5, 5) to ")
+}
+
+test "a second finger can't take over a drag, and a canceled touch puts the frame back" {
+  tab = open_game()
+  tab.click("Fit")
+  step = tab.bounding_box(css("#board")).width / 52.4
+  tab.finger_down(css("#board"), 15.2 * step, 11.2 * step)
+  tab.finger_move(css("#board"), 26.2 * step, 26.2 * step)
+  tab.finger_down(css("#board"), 44.2 * step, 24.2 * step, finger: 2)
+  tab.finger_move(css("#board"), 40.2 * step, 30.2 * step, finger: 2)
+  tab.finger_up(finger: 2)
+  expect dials(tab) == ["0", "0", "5/24", "0°"]
+  tab.cancel_touch()
+  expect dials(tab) == starting_dials and tab.is_disabled("Undo")
+}
+
+test "a press that began on one act spends no probe of the act that Back opens" {
+  tab = open_game()
+  tab.click("Acts")
+  tab.click(css(".playbill > ol > li:last-child a"))
+  hold_through(tab, [(3.0, 3.0)])
+  tab.back()
+  tab.pointer_up()
+  expect heading(tab) == ["The Debut", "0 probes", "· par 14"]
 }
 
 test "a double click on an act's card opens it, and spends no probe" {

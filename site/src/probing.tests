@@ -1,11 +1,12 @@
 import json
 import test_tabs { css, wait }
 import ./helpers {
-  arrow_hops, click_at, color_at, disc_color, open_game, pencil, point_at, probe_spots, probe_times,
-  report, tally,
+  arrow_hops, click_at, color_at, confirm_start_over, disc_color, heading, open_game, pencil,
+  point_at, probe_spots, probe_times, report, tally,
 }
 import ./rules/acts { Act }
-import ./rules/attempts { Progress }
+import ./rules/attempts { Probe, Progress }
+import ./rules/fixtures { Work, save_of }
 
 with test_tabs
 
@@ -30,6 +31,16 @@ test "the Looking Glass says that a move is flipped, and par shows both moves fr
     "from (12, 0) to (15.1, −0.5)",
     "from (12, 0) to (−2.9, 6.5)",
   ]
+}
+
+test "the tip under Probe gives the open puzzle's count of moves" {
+  tab = open_game()
+  for (id, count) in [("debut", 3), ("finale", 7), ("glass", 2)] {
+    tab.visit("/?puzzle={id}")
+    expect tab.texts(css(".tip"))[0]
+      == "Try one spot {count} times in a row, to see all the places it can lead. "
+        + "Then try a spot nearby. The same move will land nearby too."
+  }
 }
 
 test "a probe lands in just one place, and three from a spot show all three moves" {
@@ -125,4 +136,113 @@ test "the flea can be set down between steps" {
   tab = open_game()
   click_at(tab, 4.3, -7.6)
   expect report(tab).starts_with("Arrow 1: from (4.3, −7.6) to ")
+}
+
+test "after four hundred probes, one more adds an arrow and changes no other" {
+  probes = List.filled_by(400, roll => Probe { from: Spot { x: roll - 200 }, roll })
+  tab = open_game(save: save_of([Work { id: "debut", probes }]))
+  click_at(tab, 0.0, 5.0)
+  tab.reload()
+  shown = arrow_hops(tab)
+  expect tally(tab) == "401 probes" and shown.size == 401
+  expect shown[0] == "from (−20, 0) to (−10, 12)" and shown[398] == "from (19.8, 0) to (19.9, −6)"
+  expect shown[400].starts_with("from (0, 5) to ")
+}
+
+// Probing a spot again. The flea's odds are counted exactly in rules/fleas.tests, and these tests
+// are for what the page remembers and shows.
+
+fn hops_from(from: Str, landings: [Str]) -> List<Text> { landings.map(to => "from {from} to {to}") }
+
+fn debut_from_middle() -> List<Text> { hops_from("(0, 0)", ["(0, 12)", "(−10, −6)", "(10, −6)"]) }
+
+test "seven probes from the middle of the Winter Finale leave seven arrows, and an eighth repeats" {
+  tab = open_game("/?puzzle=finale")
+  for number in 1..=7 {
+    tab.click("Hop from (0, 0)")
+    expect report(tab).starts_with("Arrow {number}: from (0, 0) to ")
+  }
+
+  seven = arrow_hops(tab)
+  landings = ["(0, 0)", "(0, 16)", "(14, 8)", "(14, −8)", "(0, −16)", "(−14, −8)", "(−14, 8)"]
+  expect seven.sorted() == hops_from("(0, 0)", landings).sorted()
+  probe_times(tab, 1)
+  expect report(tab).contains(" again: from (0, 0) to ") and arrow_hops(tab) == seven
+  expect heading(tab) == ["The Winter Finale", "8 probes", "· par 30"]
+}
+
+type Break = no_break | reloads | another_tab
+
+test "two spots probed by turns show every move from both, across reloads and tabs" {
+  interruption = each(Break.no_break, Break.reloads, Break.another_tab)
+  first = open_game()
+  second = if interruption == :another_tab { open_game() } else { first }
+  for tab in [first, first, second] {
+    for x in [0.0, 12.0] {
+      click_at(tab, x, 0.0)
+      if interruption == :reloads { tab.reload() }
+    }
+  }
+
+  six = debut_from_middle() + hops_from("(12, 0)", ["(6, 12)", "(−4, −6)", "(16, −6)"])
+  expect arrow_hops(first).sorted() == six.sorted() and arrow_hops(second) == arrow_hops(first)
+  expect tally(first) == "6 probes"
+}
+
+test "two probes from each of three spots leave six arrows in the Looking Glass" {
+  tab = open_game("/?puzzle=glass")
+  probe_spots(tab, 2, [(0.0, 0.0), (12.0, 0.0), (0.0, 12.0)])
+  six = hops_from("(0, 0)", ["(−9, 3)", "(9, 3)"])
+    + hops_from("(12, 0)", ["(−2.9, 6.5)", "(15.1, −0.5)"])
+    + hops_from("(0, 12)", ["(−5.5, −3.1)", "(5.5, −3.1)"])
+  expect arrow_hops(tab).sorted() == six.sorted()
+  expect heading(tab) == ["The Looking Glass", "6 probes", "· par 15"]
+}
+
+test "a wild flea and a mirror flea pass over the moves that they've made from a spot" {
+  tab = open_game()
+  tab.click("Acts")
+  tab.click(each("Catch a wild flea", "Catch a mirror flea"))
+  expect heading(tab)[0] == "A Wild Flea"
+  count = tab.texts(css(".facts strong"))[0].cut(' ').0.to_int() else panic("it gives a count")
+  expect tab.has_text(css(".tip"), "Try one spot {count} times in a row, ")
+  probe_spots(tab, count, [(0.0, 0.0), (5.0, 0.0), (10.0, 0.0)])
+  expect arrow_hops(tab).size == 3 * count
+}
+
+test "Start over makes the flea forget, so all six orders of three landings turn up" {
+  set_time_limit(3m)
+  tab = open_game()
+  var orders = Map<List<Text>, Int>()
+  for _ in 0..60 {
+    var order = List<Text>()
+    for number in 1..=3 {
+      tab.click("Hop from (0, 0)")
+      order.push(report(tab).strip_prefix("Arrow {number}: ") else "a repeat")
+    }
+
+    expect order.sorted() == debut_from_middle().sorted()
+    orders.get_or_insert(order, 0) += 1
+    confirm_start_over(tab)
+  }
+
+  // Each is due 10 times.
+  expect orders.size == 6 and orders.all((_, count) => 3 <= count <= 20)
+}
+
+test "a wrong show, a sort, a fit and an Undo don't make the flea forget" {
+  set_time_limit(2m)
+  tab = open_game()
+  for _ in 0..4 {
+    tab.click("Hop from (0, 0)")
+    tab.click("Start the show")
+    tab.click("Back to the page")
+    tab.click("Hop from (0, 0)")
+    for button in ["Sort", "Arrow 1", "Undo", "Fit", "Grow", "Probe", "Hop from (0, 0)"] {
+      tab.click(button)
+    }
+
+    expect arrow_hops(tab).sorted() == debut_from_middle().sorted() and tally(tab) == "3 probes"
+    confirm_start_over(tab)
+  }
 }

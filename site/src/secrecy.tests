@@ -123,7 +123,7 @@ test "nothing that's shown before a show tells which moves are flipped, or how m
   expect_alike(mirror_world(false), mirror_world(true), button, landmark)
 }
 
-test "a show does tell them apart" {
+test "a show tells two fleas with the same hops apart" {
   (world, expected) =
     each((level, "Bravo! It's a perfect match."), (upright, "You've found 0 of the 2 moves."))
   tab = open_world(world, level.moves)

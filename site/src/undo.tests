@@ -1,15 +1,42 @@
-// Undo and Redo are pressed again and again without looking, so they have to stay put.
+// What Undo takes back. It's pressed again and again without looking, so it also has to stay put.
 import random
 import test_tabs { BoundingBox, BrowserTab, css, role, wait }
 import ./helpers {
-  Screen, any_screen, dials, drag_through, is_flipped, open_game, phone, press_at, probe_spots,
-  scroll_to, sort_into, starting_dials,
+  Screen, any_screen, arrow_buttons, click_at, dials, drag_through, hold_through, honors,
+  is_flipped, open_game, phone, point_at, press_at, probe_spots, scroll_to, solve_debut, sort_into,
+  starting_dials,
 }
 import ./rules/acts { Act }
 import ./rules/fixtures { nearly_solved, save_of }
 import ./rules/tools { Tool }
 
 with test_tabs
+
+test "Undo takes back a sort, but not the probe or the wrong show that came after it" {
+  tab = open_game()
+  click_at(tab, 0.0, 0.0)
+  tab.click("Sort")
+  tab.click("Arrow 1")
+  tab.click("Probe")
+  click_at(tab, 5.0, 5.0)
+  expect honors(tab).is_empty()
+  tab.click("Undo")
+  tab.click("Sort")
+  expect arrow_buttons(tab) == ["1", "2"] and tab.is_disabled("Undo")
+  solve_debut(tab)
+  expect honors(tab) == ["Every move found", "14 probes or fewer"]
+}
+
+test "Undo in the middle of a drag ends the drag" {
+  tab = open_game()
+  tab.click("Fit")
+  tab.click("Grow")
+  hold_through(tab, [(-11.0, 15.0), (0.0, 0.0)])
+  tab.press_in("Undo", "enter")
+  point_at(tab, 5.0, 5.0)
+  tab.pointer_up()
+  expect dials(tab) == starting_dials
+}
 
 // Presses the middle of this part of the screen, whatever is there now, and waits a second.
 fn press_slowly(tab: BrowserTab, box: BoundingBox, is_touch: Bool = false) {
@@ -138,7 +165,7 @@ test "no change moves Undo or Redo as it's taken back, on a desktop or a phone" 
   expect_steady(act, each(Tool.sort, Tool.fit), screen, 50)
 }
 
-test "nor does one in an act, a tool and a window that are drawn at random" {
+test "no change moves Undo or Redo in an act, a tool and a window that are drawn at random" {
   set_time_limit(3m)
   var dice = random.new(each(0..6))
   (act, tool) = (Act.all[dice.below(Act.all.size)], [Tool.probe, :sort, :fit, :fit][dice.below(4)])

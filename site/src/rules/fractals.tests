@@ -30,7 +30,7 @@ test "a frame with four times the area gets four times the dots" {
   expect chances[0].is_near(0.25, 0.001) and chances[3].is_near(0.0625, 0.001)
 }
 
-test "the dots are shared out by those chances" {
+test "the dots are shared out by the frames' areas" {
   small = List.filled_by(4, i => Move { x: 4 * i, y: 0, radius: 6, turn: 0 })
   dots = scatter(small + [top, left, right])
   for move in 0..7 {
