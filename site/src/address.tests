@@ -48,7 +48,7 @@ fn is_within_height(tab: BrowserTab, target: Str, height: Int) -> Bool {
   tab.bounding_boxes(target).all(box => box.y >= 0.0 and box.y + box.height <= F64(height))
 }
 
-test "Next opens its act with the title and the board in sight, and going back doesn't scroll" {
+test "Next opens its act with the title and the board in sight, and closing a show doesn't scroll" {
   set_time_limit(2m)
   screen = each(phone(375, 553), phone(390, 664), phone(667, 375))
   tab = open_answer(screen)
@@ -57,6 +57,17 @@ test "Next opens its act with the title and the board in sight, and going back d
   tap_each(tab, ["Start the show", "Next: The Double Tumble"])
   expect heading(tab)[0] == "The Double Tumble"
   expect is_within_height(tab, css("h1, #board"), screen.height)
+}
+
+test "Back from Next shows the act that was won, scrolled as it was and with no show open" {
+  tab = open_answer(phone(375, 553))
+  page = tab.bounding_box(css("html"))
+  expect page.y < 0.0
+  tap_each(tab, ["Start the show", "Next: The Double Tumble"])
+  tab.back()
+  wait(1s)
+  expect heading(tab)[0] == "The Debut" and tab.count(css("dialog")) == 0
+  expect tab.bounding_box(css("html")) == page and is_within_height(tab, "Start the show", 553)
 }
 
 test "however a puzzle is chosen, and however far the page was scrolled, it opens at its top" {

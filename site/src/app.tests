@@ -1,5 +1,7 @@
 import test_tabs { css, open_tab }
-import ./helpers { click_at, dials, drag_through, open_game, probe_spots, readiness, verdict }
+import ./helpers {
+  click_at, dials, drag_through, open_game, probe_spots, readiness, report, verdict,
+}
 
 with test_tabs
 
@@ -10,6 +12,14 @@ test "the poster greets a first visit only, and Help brings it back" {
   expect not tab.is_visible("Step inside")
   tab.click("Help")
   expect tab.is_visible("Step inside")
+}
+
+test "a fresh act names the browser's tab, and has nothing yet to report or to sort" {
+  tab = open_game("/?puzzle=whirl")
+  expect tab.title() == "The Midnight Whirl · The Flea's Secret Hops"
+  expect report(tab) == "The flea is waiting."
+  tab.click("Sort")
+  expect report(tab) == "There's nothing to sort until you probe."
 }
 
 test "a mirror puzzle's tips, its marks and Help all explain flips" {

@@ -61,6 +61,22 @@ test "the buttons change a frame a step at a time, and stop at its limits" {
   expect tab.is_disabled("Shrink") and not tab.is_disabled("Grow")
 }
 
+test "a frame's turn wraps round at 180°, and a press at the top of the page is no step of Undo" {
+  set_time_limit(2m)
+  tab = open_fit()
+  for _ in 0..36 { tab.click("Turn counterclockwise") }
+  expect dials(tab)[3] == "180°"
+  tab.click("Turn counterclockwise")
+  expect dials(tab) == ["−11", "15", "5/24", "−175°"]
+  tab.focus(css("#board"))
+  for _ in 0..12 { tab.press("up") }
+  expect dials(tab)[1] == "24" and tab.is_disabled("Move up")
+  tab.press("ctrl+z")
+  expect dials(tab)[1] == "23"
+  tab.press("ctrl+shift+z")
+  expect dials(tab) == ["−11", "24", "5/24", "−175°"]
+}
+
 test "pressing another frame chooses its group, and moves only that frame" {
   tab = open_fit()
   drag_through(tab, [(18.0, 2.0), (10.0, 2.0)])

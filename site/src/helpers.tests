@@ -133,14 +133,15 @@ pub fn sort_into(tab: BrowserTab, key: Str, hops: [Str]) {
   for hop in hops { tab.click(css(".arrows [data-tip='{hop}']")) }
 }
 
-// Gives the first act's frames A, B and C these middles and a radius of 12, by dragging each body
-// and then its star.
+// Gives frames A, B and so on these middles and a radius of 12, by dragging each body and then its
+// star. They have to be the starting frames.
 pub fn place_frames(tab: BrowserTab, middles: [(F64, F64)]) {
   tab.click("Fit")
-  starts = [(-11.0, 15.0), (18.0, 2.0), (-7.0, -16.0)]
   for group, (x, y) in middles {
     tab.click(css(".groups button:nth-child({group + 1})"))
-    drag_through(tab, [starts[group], (x, y)])
+    start =
+      dials(tab)[..2].map(dial => dial.replace("−", "-").to_float() else panic("it's a number"))
+    drag_through(tab, [(start[0], start[1]), (x, y)])
     drag_through(tab, [(x, y + 5.0), (x, y + 12.0)])
   }
 }

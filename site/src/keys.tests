@@ -55,13 +55,17 @@ test "M flips once however long it's held, and only under Fit" {
   expect not is_flipped(tab)
 }
 
-test "M in the middle of a drag flips the frame where it is, and ends the drag" {
-  tab = fit_glass([])
+test "M in the middle of a drag flips the frame there and ends the drag, as one step of Undo" {
+  tab = open_game("/?puzzle=glass")
+  tab.click("Fit")
   hold_through(tab, [(-11.0, 15.0), (0.0, 0.0)])
   tab.press("m")
-  point_at(tab, 5.0, 5.0)
+  moves_on = each(false, true)
+  if moves_on { point_at(tab, 5.0, 5.0) }
   tab.pointer_up()
   expect is_flipped(tab) and dials(tab) == ["0", "0", "5/24", "0°"]
+  tab.click("Undo")
+  expect not is_flipped(tab) and dials(tab) == starting_dials and tab.is_disabled("Undo")
 }
 
 test "Escape puts a dragged frame back" {

@@ -28,6 +28,21 @@ test "one arrow doesn't settle a frame" {
   expect summaries(tab) == ["1 arrow", "0 arrows", "0 arrows"]
 }
 
+test "a frame that misses by too little to see isn't settled, and Fit says how far out it is" {
+  tab = open_game()
+  probe_spots(tab, 3, [(0.0, 0.0), (0.1, 0.0)])
+  place_frames(tab, [(0.0, 12.0)])
+  sort_into(tab, "a", ["from (0, 0) to (0, 12)", "from (0.1, 0) to (0.1, 12)"])
+  tab.click("Fit")
+  expect dials(tab) == ["0", "12", "12/24", "0°"] and summaries(tab)[0] == "✓ 2 fit"
+  expect report(tab) == "Frame A fits its 2 arrows exactly."
+  tab.click("Grow")
+  expect summaries(tab)[0] == "2 arrows"
+  expect report(tab) == "Frame A fits 1 of 2 arrows. Its worst ring is 0.1 steps out."
+  for label in ["Undo", "Move right"] { tab.click(label) }
+  expect report(tab) == "Frame A fits 0 of 2 arrows. Its worst ring is 1 step out."
+}
+
 test "Fit asks for a second arrow in a mirror puzzle too, before it asks for one off their line" {
   tab = fit_glass([Spot {}], frames: [left_move])
   expect report(tab) == "Frame A fits its one arrow. It takes two to settle the size and the turn."

@@ -1,6 +1,7 @@
 import test_tabs { BrowserTab, css, wait }
-import ../helpers { fit_glass, marks, open_game, place_frames, solve_debut, verdict }
-import ../rules/fixtures { left_move, right_move }
+import ../helpers { fit_glass, heading, marks, open_game, place_frames, solve_debut, verdict }
+import ../rules/acts { Act }
+import ../rules/fixtures { answered, left_move, right_move, save_of }
 
 with test_tabs
 
@@ -52,6 +53,25 @@ test "unflipped frames find neither move of the Looking Glass" {
   ])
   tab.click("Start the show")
   expect verdict(tab) == "You've found 0 of the 2 moves."
+}
+
+test "the win of the last unsolved act offers no Next, and the bare address then opens the Debut" {
+  works = Act.all.map(act => answered(act, is_shown: act != :plunge))
+  tab = open_game("/?puzzle=plunge", save: save_of(works))
+  tab.click("Start the show")
+  expect verdict(tab) == "Bravo! It's a breaking wave."
+  expect tab.texts(css("dialog button, dialog a")) == ["Back to the page"]
+  tab.visit("/")
+  expect tab.address() == "/?puzzle=debut" and heading(tab)[0] == "The Debut"
+}
+
+test "the win of a dare offers the first act that has no star" {
+  won = [Act.debut, :plunge].map(act => answered(act, is_shown: true))
+  tab = open_game("/?puzzle=awnmdusyve", save: save_of(won))
+  place_frames(tab, [(-4.0, 0.0), (4.0, 1.0)])
+  tab.click("Start the show")
+  expect verdict(tab) == "Bravo! It's a perfect match."
+  expect tab.texts(css("dialog a")) == ["Next: The Double Tumble"]
 }
 
 test "the verdict waits for the fifty thousandth hop" {

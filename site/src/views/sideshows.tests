@@ -1,6 +1,6 @@
 import test_tabs { BrowserTab, css }
 import ../helpers {
-  arrow_hops, click_at, dare_address, dials, fit_glass, heading, is_flipped, open_game,
+  arrow_hops, click_at, dare_address, dials, fit_glass, heading, is_flipped, marks, open_game,
   place_frames, probe_spots, report, starting_dials, tally, verdict,
 }
 import ../rules/moves { Move, Offset, Radius }
@@ -45,6 +45,21 @@ test "frames that don't make a fair puzzle can't be a dare" {
   tab.click("Acts")
   expect not tab.is_visible("Copy a dare") and tab.has_text(css(".sideshows"), "no two can make")
   expect not tab.has_text(css(".sideshows"), "move a frame first")
+}
+
+test "a frame that crosses the page's edge stops a dare until it's moved back, but not a show" {
+  set_time_limit(2m)
+  tab = open_game()
+  place_frames(tab, [(0.0, 13.0), (-10.0, -6.0), (10.0, -6.0)])
+  tab.click("Acts")
+  expect not tab.is_visible("Copy a dare")
+  expect tab.has_text(css(".sideshows"), "keep them all on the page")
+  tab.click("Close")
+  tab.click("Start the show")
+  expect verdict(tab) == "You've found 2 of the 3 moves."
+  expect marks(tab) == ["A not yet", "B ✓ found", "C ✓ found"]
+  for label in ["Back to the page", "Group A 0 arrows", "Move down"] { tab.click(label) }
+  expect dare_address(tab) == "/?puzzle=aghfecxmlcsfvvf" and tab.is_visible("The link is copied.")
 }
 
 // Whether the playbill offers a dare, and whether it says to move a frame first.
