@@ -6,9 +6,10 @@ import ./helpers {
   stars, starting_dials, tally,
 }
 import ./rules/acts { Act }
-import ./rules/attempts { Probe, Progress }
+import ./rules/attempts { Progress }
 import ./rules/fixtures { Work, answered, save_of }
 import ./rules/moves { Spot }
+import ./rules/probes { Probe }
 
 with test_tabs
 

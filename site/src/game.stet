@@ -9,6 +9,8 @@ import ./rules/attempts { Award, Progress, Stars }
 import ./rules/fleas
 import ./rules/moves { Move, Spot }
 import ./rules/notebooks { Notebook }
+import ./rules/pars
+import ./rules/probes
 import ./rules/puzzles { Puzzle }
 import ./rules/tools { Tool }
 
@@ -38,7 +40,7 @@ pub live is_welcomed = @welcomed.value
 
 live progress = @salvaged else @saved.value
 live attempt = @progress.attempt(@puzzle.id, @puzzle.secret)
-live flea = attempts.replay(@puzzle.secret, @attempt.probes)
+live flea = probes.replay(@puzzle.secret, @attempt.probes)
 live kept = @attempt.notebook
 
 // The notebook as a drag has left it so far. Any other change drops this, and that ends the drag.
@@ -53,7 +55,7 @@ pub live title = @puzzle.title
 pub live move_count = @puzzle.secret.moves.size
 pub live is_mirror = @puzzle.secret.is_mirror()
 pub live patience = fleas.patience(@puzzle.secret)
-pub live par = attempts.par(@puzzle.secret)
+pub live par = pars.par(@puzzle.secret)
 pub live hops = @flea.hops
 pub live notebook = @draft else @kept
 pub live arrows = @notebook.arrows(@hops)

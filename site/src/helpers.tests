@@ -2,9 +2,9 @@
 // themselves.
 import random
 import test_tabs { BrowserTab, css, open_blank_tab }
-import ./rules/attempts { Probe }
 import ./rules/fixtures { Work, save_of }
 import ./rules/moves { Move, Spot }
+import ./rules/probes { Probe }
 
 pub const pencil = "#5f5348"
 pub const red = "#cf3a2b"

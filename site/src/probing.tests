@@ -5,8 +5,9 @@ import ./helpers {
   point_at, probe_spots, probe_times, report, tally,
 }
 import ./rules/acts { Act }
-import ./rules/attempts { Probe, Progress }
+import ./rules/attempts { Progress }
 import ./rules/fixtures { Work, save_of }
+import ./rules/probes { Probe }
 
 with test_tabs
 

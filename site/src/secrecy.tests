@@ -2,11 +2,11 @@
 import test_tabs { BrowserTab, css }
 import ./helpers { color_at, open_game, solve_debut, verdict }
 import ./rules/acts { Act }
-import ./rules/attempts { Probe }
 import ./rules/codes
 import ./rules/fixtures { Work, save_of }
 import ./rules/fleas { Roll }
 import ./rules/moves { Move, Spot }
+import ./rules/probes { Probe }
 import ./rules/secrets { Secret }
 
 with test_tabs

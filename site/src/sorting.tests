@@ -3,9 +3,9 @@ import ./helpers {
   Screen, arrow_buttons, arrow_hops, blue, click_at, color_at, disc_color, drag_through,
   hold_through, open_game, pencil, point_at, probe_spots, red, summaries, tally, touch_through,
 }
-import ./rules/attempts { Probe }
 import ./rules/fixtures { Work, save_of }
 import ./rules/moves { Spot }
+import ./rules/probes { Probe }
 
 with test_tabs
 

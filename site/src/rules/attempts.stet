@@ -1,14 +1,11 @@
 // What's saved in the browser: the work on each puzzle, and the stars that it has earned.
 import json { Json }
-import ./fleas { Flea, Roll }
-import ./moves { Hop, Move, Spot }
+import ./fleas { Roll }
+import ./moves { Hop, Spot }
 import ./notebooks { Notebook }
+import ./pars { par }
+import ./probes { Probe, replay, replayed }
 import ./secrets { Secret }
-
-// A probe is saved as its roll and not its landing. The flea then hops them all again, so saved
-// text can't hold a hop that breaks the rules.
-pub data Probe { from: Spot, roll: Roll }
-pub Probe is Json
 
 pub data Attempt {
   notebook: Notebook,
@@ -84,93 +81,6 @@ spec fn spares_others(before: Progress, after: Progress, id: Str) -> Bool {
       or (after.attempts.get(other) == before.attempts.get(other)
         and after.stars.get(other) == before.stars.get(other))
   }
-}
-
-pub fn replay(secret: Secret, probes: [Probe]) -> Flea {
-  claim result.secret == secret and result.hops.size == probes.size
-  claim every at, probe in probes { result.hops[at].from == probe.from }
-  claim replayed(secret, probes) == result
-
-  var flea = Flea(secret)
-  for at, probe in probes {
-    invariant replayed(secret, probes[..at]) == flea
-
-    flea.probe(probe.from, probe.roll)
-  }
-
-  flea
-}
-
-// `replay` for proofs, which shows that a hop depends on no later probe. Its two helpers are
-// optional only because a proof has to allow for running out of memory.
-spec fn replayed(secret: Secret, probes: [Probe]) -> Flea? {
-  latest = probes.last() else return unprobed(secret)
-  probed(try replayed(secret, probes[..probes.size - 1]), latest)
-}
-
-fn unprobed(secret: Secret) -> Flea? { Flea(secret) }
-
-fn probed(take flea: Flea, probe: Probe) -> Flea? {
-  flea.probe(probe.from, probe.roll)
-  flea
-}
-
-// Enough probes to see every move from two spots, or in a mirror puzzle, from three.
-pub fn par(secret: Secret) -> Int {
-  (if secret.is_mirror() { 3 } else { 2 }) * (fleas.patience(secret) + 1)
-}
-
-// Half of par from one spot and half from another show every move from both, however the dice fall.
-pub proof fn par_is_enough(flea: Flea, first: Spot, second: Spot) {
-  require flea.hops.size == par(flea.secret)
-  require every at, hop in flea.hops {
-    hop.from == if at < flea.hops.size / 2 { first } else { second }
-  }
-
-  claim every move in flea.secret.moves {
-    flea.hops.has(Hop { from: first, to: move.land(first) })
-      and flea.hops.has(Hop { from: second, to: move.land(second) })
-  }
-}
-
-// In a mirror puzzle, a third of par from each of three spots that aren't in line settles every
-// frame, once it's a secret move and its group has that move's arrows.
-pub proof fn mirror_par_is_enough(
-  flea: Flea,
-  a: Spot,
-  b: Spot,
-  c: Spot,
-  notebook: Notebook,
-  group: Int,
-) {
-  require flea.secret.is_mirror() and flea.hops.size == par(flea.secret)
-  require not moves.are_in_line(a, b, c)
-  require every at, hop in flea.hops {
-    hop.from
-      == if at < flea.hops.size / 3 { a } else if at < 2 * flea.hops.size / 3 { b } else { c }
-  }
-
-  require 0 <= group < notebook.frames.size and flea.secret.moves.has(notebook.frames[group])
-
-  spec frame = notebook.frames[group]
-  spec arrows = notebook.arrows(flea.hops)
-
-  require every arrow in arrows { (arrow.group == group) == frame.explains(arrow.hop) }
-
-  claim notebook.settled(arrows, true).has(group)
-
-  spec third = fleas.patience(flea.secret) + 1
-  sees_every_move(flea, frame, 0, a)
-  sees_every_move(flea, frame, third, b)
-  sees_every_move(flea, frame, 2 * third, c)
-  notebooks.three_spots_settle(arrows, group, frame, a, b, c)
-  notebooks.right_sorting_counts(notebook, arrows, group, true)
-}
-
-proof fn sees_every_move(flea: Flea, move: Move, start: Int, from: Spot) {
-  require flea.secret.moves.has(move) and 0 <= start < flea.hops.size - fleas.patience(flea.secret)
-  require every at in start..=start + fleas.patience(flea.secret) { flea.hops[at].from == from }
-  claim flea.hops.has(Hop { from, to: move.land(from) })
 }
 
 // What a show earns. A wrong answer earns nothing.

@@ -1,9 +1,10 @@
 // Saved work for a test to start from, whether it tests the rules or the page.
 import json
 import ./acts { Act }
-import ./attempts { Attempt, Probe, Progress }
+import ./attempts { Attempt, Progress }
 import ./moves { Move, Spot }
 import ./notebooks { Notebook }
+import ./probes { Probe }
 import ./puzzles
 import ./secrets { Secret }
 

@@ -1,9 +1,9 @@
 import json
-import ./attempts { Probe }
 import ./fixtures { Work, answered, progress_of }
 import ./fleas { Roll }
 import ./moves { Spot }
 import ./notebooks { Notebook }
+import ./probes { Probe }
 
 test "the next act is the first that's unsolved, whatever order they're played in" {
   (won, next) = each<(List<Act>, Act?)>(
