@@ -10,7 +10,9 @@ limits site
   only site/src/rules/puzzles may use site/src/rules/codes.stet except site/src/rules/codes.write
   only site/src/game may use site/src/rules/puzzles.stet
   only site/src/game, site/src/rules/puzzles may use site/src/rules/attempts.stet
-  only site/src/game, site/src/rules/attempts may use site/src/rules/probes.stet, site/src/rules/pars.stet
+  only site/src/rules/attempts may use site/src/rules/awards.stet
+  only site/src/game, site/src/rules/attempts may use site/src/rules/probes.stet
+  only site/src/game, site/src/rules/awards may use site/src/rules/pars.stet
   only site/src/game, site/src/rules/attempts, site/src/rules/probes, site/src/rules/pars may use site/src/rules/fleas.stet
   only site/src/game may use Storage
   only site/src/views/desk may use site/src/game.judge

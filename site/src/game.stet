@@ -5,7 +5,8 @@ import storage
 import extra/undo
 import widgets/toasts
 import ./rules/acts { Act }
-import ./rules/attempts { Award, Progress, Stars }
+import ./rules/attempts { Progress }
+import ./rules/awards { Award, Stars }
 import ./rules/fleas
 import ./rules/moves { Move, Spot }
 import ./rules/notebooks { Notebook }

@@ -1,9 +1,9 @@
 // What's saved in the browser: the work on each puzzle, and the stars that it has earned.
 import json { Json }
+import ./awards { Award, Stars, Win }
 import ./fleas { Roll }
 import ./moves { Hop, Spot }
 import ./notebooks { Notebook }
-import ./pars { par }
 import ./probes { Probe, replay, replayed }
 import ./secrets { Secret }
 
@@ -16,15 +16,13 @@ pub data Attempt {
 
 pub Attempt is Json
 
-pub type Stars = Int where 0 <= it <= 3
-
 // The fields are private, so that every change is one of the methods below.
 pub type Progress { attempts: Map<Text, Attempt> = Map(), stars: Map<Text, Stars> = Map() }
   // Nothing takes a star away, from any puzzle.
   claim every method {
     every puzzle: Text { @stars_for(puzzle) >= old @stars_for(puzzle) }
   }
-  // Only Start over unsettles a win.
+  // Only Start over forgets a first win.
   claim every method except [start_over] {
     every puzzle: Text {
       keeps_win((old self).attempts.get(puzzle), @attempts.get(puzzle))
@@ -81,18 +79,6 @@ spec fn spares_others(before: Progress, after: Progress, id: Str) -> Bool {
       or (after.attempts.get(other) == before.attempts.get(other)
         and after.stars.get(other) == before.stars.get(other))
   }
-}
-
-// What a show earns. A wrong answer earns nothing.
-pub data Award { is_solved: Bool = false, is_first_show: Bool = false, is_within_par: Bool = false }
-pub Award is Json
-
-pub type Win = Award where it.is_solved
-
-pub fn Award.stars(self) -> Stars {
-  claim result == Int(@is_solved) + Int(@is_first_show) + Int(@is_within_par)
-
-  [@is_solved, @is_first_show, @is_within_par].count(it => it)
 }
 
 // The saved work on a puzzle, unless there's none or it has the wrong count of frames.
@@ -165,6 +151,7 @@ pub fn Progress.start_over(edit self, id: Str) {
 
 pub fn Progress.stars_for(self, id: Str) -> Stars { @stars.get(id) else 0 }
 
+// Records a show of the saved frames, and gives what it earns.
 pub fn Progress.judge(edit self, id: Str, secret: Secret) -> Award {
   spec before = (old self).attempt(id, secret)
   spec is_right = is_permutation(before.notebook.frames, secret.moves)
@@ -176,8 +163,8 @@ pub fn Progress.judge(edit self, id: Str, secret: Secret) -> Award {
   }
 
   claim (result.stars() > 0) == is_right and result.is_solved == is_right
-  claim if is_right and before.first_win is some(settled) {
-    result == settled
+  claim if is_right and before.first_win is some(first) {
+    result == first
   } else {
     result.is_first_show == (is_right and not before.has_missed)
       and result.is_within_par == (is_right and before.probes.size <= allowed)
@@ -198,20 +185,16 @@ pub fn Progress.judge(edit self, id: Str, secret: Secret) -> Award {
   claim @stars_for(id) == max(old @stars_for(id), result.stars())
 
   attempt = @attempt(id, secret)
-  if not secret.is_answered_by(attempt.notebook.frames) {
+  award = awards.judge(secret, attempt.notebook.frames, attempt.probes.size, attempt.has_missed)
+  if not award.is_solved {
     @attempts[id] = Attempt { ..attempt, has_missed: true }
-    return Award {}
+    return award
   }
 
-  award: Win = attempt.first_win else Award {
-    is_solved: true,
-    is_first_show: not attempt.has_missed,
-    is_within_par: attempt.probes.size <= par(secret),
-  }
-
-  @attempts[id] = Attempt { ..attempt, first_win: award }
-  @stars[id] = max(@stars_for(id), award.stars())
-  award
+  win: Win = attempt.first_win else award
+  @attempts[id] = Attempt { ..attempt, first_win: win }
+  @stars[id] = max(@stars_for(id), win.stars())
+  win
 }
 
 // This is the way that the page probes: it saves the probe, and then hops them all again.

@@ -5,7 +5,7 @@ import ../game { Billing }
 import ../pace
 import ../pictures/colors
 import ../pictures/portraits
-import ../rules/attempts { Award }
+import ../rules/awards { Award }
 import ../rules/moves { Move }
 import ../rules/puzzles { Puzzle }
 import ../rules/secrets { Secret }

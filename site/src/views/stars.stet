@@ -1,5 +1,5 @@
 import icons { Icon }
-import ../rules/attempts { Stars }
+import ../rules/awards { Stars }
 
 pub view StarRow(count: Stars) {
   <span class="stars" role="img" aria-label="{count} of 3 stars">
