@@ -8,8 +8,10 @@ limits site
   // read the saved rolls, and only the desk can ask it for a show.
   only site/src/rules/puzzles may use site/src/rules/acts.stet except site/src/rules/acts.Act.move_count
   only site/src/rules/puzzles may use site/src/rules/codes.stet except site/src/rules/codes.write
-  only site/src/game may use site/src/rules/puzzles.stet
-  only site/src/game, site/src/rules/puzzles may use site/src/rules/attempts.stet
+  only site/src/game, site/src/rules/saves may use site/src/rules/puzzles.stet
+  only site/src/game may use site/src/rules/saves.stet
+  only site/src/game, site/src/rules/puzzles, site/src/rules/saves may use site/src/rules/attempts.stet
+  only site/src/rules/saves may use site/src/rules/attempts.Progress.from_parts
   only site/src/rules/attempts may use site/src/rules/awards.stet
   only site/src/game, site/src/rules/attempts may use site/src/rules/probes.stet
   only site/src/game, site/src/rules/awards may use site/src/rules/pars.stet

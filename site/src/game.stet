@@ -13,6 +13,7 @@ import ./rules/notebooks { Notebook }
 import ./rules/pars
 import ./rules/probes
 import ./rules/puzzles { Puzzle }
+import ./rules/saves
 import ./rules/tools { Tool }
 
 var puzzle = puzzles.of_act(:debut)
@@ -21,7 +22,7 @@ var puzzle = puzzles.of_act(:debut)
 live saved = storage.slot(
   "progress",
   Progress(),
-  from_text: puzzles.read_save,
+  from_text: saves.read_whole,
   on.outside_change: forget_changes(),
 )
 
@@ -30,7 +31,7 @@ live other_tabs = storage.watch("progress", on.outside_change: look_for_damage()
 
 // What's left of a damaged save, unless the slot holds newer work that it had no room to save.
 live salvaged: Progress? = if @saved.is_unreadable and not @saved.has_failed {
-  @damaged_text.map(text => puzzles.salvage_save(text))
+  @damaged_text.map(text => saves.salvage(text))
 } else {
   none
 }

@@ -46,30 +46,17 @@ pub fn Progress.new() -> Progress {
   Progress {}
 }
 
-// A save, unless some part of it is damaged. `belongs` says whether work suits the puzzle with an
-// id.
-pub fn read_whole(text: Str, belongs: fn(Str, Attempt) -> Bool) -> Progress? {
-  progress = try json.try_decode<Progress>(text)
-  if progress.attempts.all((id, work) => belongs(id, work)) { progress } else { none }
+// This is for what's been salvaged of a save. It could give out any stars, so package.stet keeps it
+// to saves.stet.
+pub fn Progress.from_parts(
+  take attempts: Map<Text, Attempt>,
+  take stars: Map<Text, Stars>,
+) -> Progress {
+  Progress { attempts, stars }
 }
 
-// What's left of a damaged save. Each puzzle's work is read by itself, and so are its stars.
-pub fn salvage(text: Str, belongs: fn(Str, Attempt) -> Bool) -> Progress {
-  // One part's repeated name or deep nesting mustn't stop the others from being read.
-  options = json.Options { allow_duplicates: true, keep_deeper_raw: true }
-  save = json.parse_with(text, options) catch _ { return Progress() }
-  var attempts = readable_entries<Attempt>(save.at("attempts"))
-  attempts.retain((id, work) => belongs(id, work))
-  Progress { attempts, stars: readable_entries<Stars>(save.at("stars")) }
-}
-
-fn readable_entries<T: Json + Owned>(object: json.Node) -> Map<Text, T> {
-  var entries = Map<Text, T>()
-  for member in object.as_object() else json.no_members {
-    entries[member.name] = member.value.decode<T>() catch _ { continue }
-  }
-
-  entries
+pub fn Progress.all_attempts(self, is_sound: fn(Str, Attempt) -> Bool) -> Bool {
+  @attempts.all((id, work) => is_sound(id, work))
 }
 
 // Every puzzle but this one has the work and the stars that it had.

@@ -1,6 +1,6 @@
 // A puzzle, and the id that names it in an address and in what's saved.
 import ./acts { Act }
-import ./attempts { Attempt, Progress }
+import ./attempts { Progress }
 import ./codes
 import ./moves { Move }
 import ./secrets { Secret }
@@ -18,15 +18,6 @@ pub fn find(id: Str) -> Puzzle? {
 
   if Act.from_name(id) is some(act) { return of_act(act) }
   Puzzle { id, title: "A Wild Flea", picture: "a perfect match", secret: try codes.read_secret(id) }
-}
-
-pub fn read_save(text: Str) -> Progress? { attempts.read_whole(text, belongs) }
-pub fn salvage_save(text: Str) -> Progress { attempts.salvage(text, belongs) }
-
-// An unknown id may be a later release's act.
-fn belongs(id: Str, work: Attempt) -> Bool {
-  puzzle = find(id) else return true
-  work.notebook.suits(puzzle.secret)
 }
 
 // An act's moves, for its picture on the playbill, once it's been solved.
