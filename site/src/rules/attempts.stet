@@ -31,14 +31,6 @@ pub type Progress { attempts: Map<Text, Attempt> = Map(), stars: Map<Text, Stars
 
 pub Progress is Json
 
-// Work that had the wrong count of frames is let off, since it never belonged to the puzzle.
-spec fn keeps_win(before: Attempt?, after: Attempt?) -> Bool {
-  if before is some(was) and was.first_win is not none {
-    after is some(now)
-      and (now.first_win == was.first_win or now.notebook.frames.size != was.notebook.frames.size)
-  }
-}
-
 pub fn Progress.new() -> Progress {
   // A star unveils an act's moves, so a new player must have none.
   claim every puzzle: Text { result.stars_for(puzzle) == 0 }
@@ -59,16 +51,13 @@ pub fn Progress.all_attempts(self, is_sound: fn(Str, Attempt) -> Bool) -> Bool {
   @attempts.all((id, work) => is_sound(id, work))
 }
 
-// Every puzzle but this one has the work and the stars that it had.
-spec fn spares_others(before: Progress, after: Progress, id: Str) -> Bool {
-  every other: Text {
-    other == id
-      or (after.attempts.get(other) == before.attempts.get(other)
-        and after.stars.get(other) == before.stars.get(other))
-  }
-}
+pub fn Progress.stars_for(self, id: Str) -> Stars { @stars.get(id) else 0 }
 
-// The saved work on a puzzle, unless there's none or it has the wrong count of frames.
+// The saved work on a puzzle, or else a fresh start.
+//
+// The page never gets here with the wrong count of frames, since `saves.belongs` has refused that
+// as damage. But a Progress doesn't know its puzzles' secrets, so no proof can rely on that. The
+// count is checked again so that the claims here and below hold for any Progress at all.
 pub fn Progress.attempt(self, id: Str, secret: Secret) -> Attempt {
   claim result.notebook.frames.size == secret.moves.size
   claim if @attempts.get(id) is some(work) and work.notebook.frames.size == secret.moves.size {
@@ -104,10 +93,12 @@ pub fn Progress.probe(edit self, id: Str, secret: Secret, from: Spot, roll: Roll
   }
 
   flea = replay(secret, @attempt(id, secret).probes)
-  @add_probe(id, secret, Probe { from, roll: flea.steer(from, roll) })
+  @add_unsteered(id, secret, Probe { from, roll: flea.steer(from, roll) })
 }
 
-pub fn Progress.add_probe(edit self, id: Str, secret: Secret, probe: Probe) {
+// Saves a probe with its roll just as it's given. That skips the steering, so a new probe has to
+// come through `probe`.
+fn Progress.add_unsteered(edit self, id: Str, secret: Secret, probe: Probe) {
   spec before = (old self).attempt(id, secret)
   claim @attempt(id, secret).probes == before.probes + [probe]
   claim @attempt(id, secret).notebook == before.notebook
@@ -135,8 +126,6 @@ pub fn Progress.start_over(edit self, id: Str) {
 
   _ = @attempts.swap_remove(id)
 }
-
-pub fn Progress.stars_for(self, id: Str) -> Stars { @stars.get(id) else 0 }
 
 // Records a show of the saved frames, and gives what it earns.
 pub fn Progress.judge(edit self, id: Str, secret: Secret) -> Award {
@@ -184,22 +173,21 @@ pub fn Progress.judge(edit self, id: Str, secret: Secret) -> Award {
   win
 }
 
-// This is the way that the page probes: it saves the probe, and then hops them all again.
-pub fn probe_adds_one_hop(
-  edit progress: Progress,
-  id: Str,
-  secret: Secret,
-  from: Spot,
-  roll: Roll,
-) -> Bool {
-  claim result
+// Work that had the wrong count of frames is let off, since it never belonged to the puzzle.
+spec fn keeps_win(before: Attempt?, after: Attempt?) -> Bool {
+  if before is some(was) and was.first_win is not none {
+    after is some(now)
+      and (now.first_win == was.first_win or now.notebook.frames.size != was.notebook.frames.size)
+  }
+}
 
-  before = replay(secret, progress.attempt(id, secret).probes).hops
-  progress.probe(id, secret, from, roll)
-  after = replay(secret, progress.attempt(id, secret).probes).hops
-  after.size == before.size + 1
-    and after[..before.size] == before
-    and after[before.size].from == from
+// Every puzzle but this one has the work and the stars that it had.
+spec fn spares_others(before: Progress, after: Progress, id: Str) -> Bool {
+  every other: Text {
+    other == id
+      or (after.attempts.get(other) == before.attempts.get(other)
+        and after.stars.get(other) == before.stars.get(other))
+  }
 }
 
 // This is here for its claims, which cover any run of probes from one spot, after any others. It

@@ -8,7 +8,7 @@ test "three moves earn the star for par with 14 probes, and not with 15" {
   expect progress.stars_for("debut") == stars and progress.stars_for("tumble") == 0
 }
 
-test "work with the wrong count of frames is set aside" {
+test "work with the wrong count of frames is never given out as a puzzle's" {
   progress = progress_of([answered(:debut, probe_count: 5)])
   expect progress.attempt("debut", Act.finale.secret()).probes.is_empty()
 }
@@ -32,7 +32,7 @@ test "every win gives the first win's honors, until that puzzle is started over"
     edit diary = diaries[Int(is_tumble)]
     match step {
       :probe | :five_probes => for _ in 0..(if step == :probe { 1 } else { 5 }) {
-        progress.add_probe(act.name, act.secret(), Probe { from: Spot {}, roll: 0 })
+        progress.add_unsteered(act.name, act.secret(), Probe { from: Spot {}, roll: 0 })
         diary.probe_count += 1
       }
       :wrong_show => {
@@ -93,7 +93,7 @@ test "a probe repeats only if it must, and a probe for each move shows them all"
   for Visit { place, roll, is_by_older_release } in visits + run {
     from = near_spots[place]
     var older = copy progress
-    older.add_probe(id, secret, Probe { from, roll })
+    older.add_unsteered(id, secret, Probe { from, roll })
     if is_by_older_release { progress = copy older } else { progress.probe(id, secret, from, roll) }
 
     hop = hops_in(progress, act).last() else panic("a probe adds a hop")

@@ -47,10 +47,8 @@ pub fn Work.attempt(self) -> Attempt {
 }
 
 pub fn progress_of(works: [Work]) -> Progress {
-  var progress = Progress()
+  var progress = Progress.from_parts(Map.of(works, work => (work.id, work.attempt())), Map())
   for work in works {
-    progress.set_notebook(work.id, work.secret(), work.attempt().notebook)
-    for probe in work.probes { progress.add_probe(work.id, work.secret(), probe) }
     if work.is_shown { _ = progress.judge(work.id, work.secret()) }
   }
 
