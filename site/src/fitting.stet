@@ -11,6 +11,7 @@ var drag: Drag? = none
 
 pub live frame = game.notebook.frames[game.group]
 pub live fit = notebooks.fit_of(game.arrows, game.group, @frame)
+pub live standing = game.standings[game.group]
 pub live hops = notebooks.in_group(game.arrows, game.group).map(arrow => arrow.hop)
 
 pub fn start_drag(pointer: Point, reach: F64) {

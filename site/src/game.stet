@@ -61,7 +61,8 @@ pub live par = pars.par(@puzzle.secret)
 pub live hops = @flea.hops
 pub live notebook = @draft else @kept
 pub live arrows = @notebook.arrows(@hops)
-pub live settled = @notebook.settled(@arrows, @is_mirror)
+pub live standings = @notebook.standings(@arrows, @is_mirror)
+pub live settled_count = @standings.count(standing => standing == :settled)
 pub live next_act = puzzles.next_act(@progress)
 
 task report_damage {

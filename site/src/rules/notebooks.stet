@@ -174,31 +174,65 @@ fn start_in_line(arrows: [Arrow]) -> Bool {
   true
 }
 
-// The groups that have a ✓, and that the desk counts.
-pub fn Notebook.settled(self, arrows: [Arrow], is_mirror: Bool) -> List<Int> {
-  claim every group in result {
-    0 <= group < @frames.size and fit_of(arrows, group, @frames[group]).would_settle(is_mirror)
+// Whether a frame is settled, which gives it a ✓ and has the desk count it, or else why it isn't.
+pub type Standing =
+  | no_arrows
+  | misses            // There's an arrow in its group that it doesn't fit.
+  | one_arrow         // Many frames can fit just one.
+  | in_line           // In a mirror puzzle, its mirror image could fit these arrows too.
+  | twin(first: Int)  // This earlier group's frame is the same, and has the ✓.
+  | settled
+
+// The standing of a frame that has no twin.
+fn Fit.standing_alone(self, is_mirror: Bool) -> Standing {
+  if @arrow_count == 0 { return :no_arrows }
+  if @fitted_count != @arrow_count { return :misses }
+  if @arrow_count == 1 { return :one_arrow }
+  if is_mirror and @is_in_line { :in_line } else { :settled }
+}
+
+// The rule for a ✓, twins aside, as the claims put it.
+spec fn Fit.would_settle(self, is_mirror: Bool) -> Bool {
+  @arrow_count >= 2 and @fitted_count == @arrow_count and not (is_mirror and @is_in_line)
+}
+
+// Each group's standing.
+pub fn Notebook.standings(self, arrows: [Arrow], is_mirror: Bool) -> List<Standing> {
+  claim result.size == @frames.size
+
+  // A frame is settled or a twin exactly when it meets the rule.
+  claim every group, standing in result {
+    (standing is :settled | :twin(_))
+      == fit_of(arrows, group, @frames[group]).would_settle(is_mirror)
+  }
+
+  // A twin names an earlier frame that's the same, and that's settled.
+  claim every group, standing in result {
+    if standing is :twin(first) {
+      0 <= first < group and @frames[first] == @frames[group] and result[first] == :settled
+    }
   }
 
   // The same frame is never counted twice.
   claim every later in 0..result.size {
-    every earlier in 0..later { @frames[result[earlier]] != @frames[result[later]] }
-  }
-
-  // A frame that would be settled is only left out for an earlier one that's the same.
-  claim every group, frame in @frames {
-    if fit_of(arrows, group, frame).would_settle(is_mirror) {
-      any first in result { first <= group and @frames[first] == frame }
+    every earlier in 0..later {
+      result[earlier] != :settled or result[later] != :settled or @frames[earlier] != @frames[later]
     }
   }
 
-  var groups = List<Int>()
+  var found = List<Standing>()
   for group, frame in @frames {
-    if groups.any(earlier => @frames[earlier] == frame) { continue }
-    if fit_of(arrows, group, frame).would_settle(is_mirror) { groups.push(group) }
+    var standing = fit_of(arrows, group, frame).standing_alone(is_mirror)
+    for earlier in 0..group {
+      if standing == :settled and found[earlier] == :settled and @frames[earlier] == frame {
+        standing = :twin(earlier)
+      }
+    }
+
+    found.push(standing)
   }
 
-  groups
+  found
 }
 
 // No other frame can take the ✓ from one whose group has all the arrows that it fits.
@@ -215,14 +249,7 @@ pub proof fn right_sorting_counts(
   require every arrow in arrows { (arrow.group == group) == frame.explains(arrow.hop) }
   require fit_of(arrows, group, frame).would_settle(is_mirror)
 
-  claim notebook.settled(arrows, is_mirror).has(group)
-}
-
-// Whether the frame is settled, unless an earlier one that's the same is. One arrow isn't enough,
-// since many frames can fit it. In a mirror puzzle, nor are any that start in line, since the
-// frame's mirror image could fit those too.
-pub fn Fit.would_settle(self, is_mirror: Bool) -> Bool {
-  @arrow_count >= 2 and @fitted_count == @arrow_count and not (is_mirror and @is_in_line)
+  claim notebook.standings(arrows, is_mirror)[group] == :settled
 }
 
 // In a mirror puzzle, a settled frame fits its arrows, and no other frame does, flipped or not.

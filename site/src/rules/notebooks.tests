@@ -30,7 +30,7 @@ test "a fit counts the group's own arrows, and finds loose ones that the frame e
   notebook.sort(3, 0)
   fit = fit_of(notebook.arrows(hops + [hop_to(3 * moves.grains_per_step)]), 0, frame)
   expect fit.arrow_count == 2 and fit.fitted_count == 1 and fit.widest_gap.is_near(3.0, 1e-9)
-  expect fit.strays.map(arrow => arrow.index) == [1] and not fit.would_settle(false)
+  expect fit.strays.map(arrow => arrow.index) == [1] and fit.standing_alone(false) == :misses
 }
 
 // A group of the frame's own hops from these spots.
@@ -40,15 +40,24 @@ fn fit_from(frame: Move, spots: [Spot]) -> Fit {
   fit_of(notebook.arrows(spots.map(from => Hop { from, to: frame.land(from) })), 0, frame)
 }
 
+test "no arrows, and one, are too few to settle a frame in any puzzle" (
+  frame: Move,
+  is_mirror: Bool,
+) {
+  expect fit_from(frame, []).standing_alone(is_mirror) == :no_arrows
+  expect fit_from(frame, [Spot {}]).standing_alone(is_mirror) == :one_arrow
+}
+
 test "spots on any one line don't settle a mirror puzzle's frame, and one a tick off it does" (
   frame: Move,
 ) {
   (across, up) = each((10, 0), (0, 10), (7, -3))
   line = [2, -1, 0, 5].map(n => Spot { x: 30 + n * across, y: -20 + n * up })
-  expect fit_from(frame, line).would_settle(false) and not fit_from(frame, line).would_settle(true)
+  expect fit_from(frame, line).standing_alone(false) == :settled
+  expect fit_from(frame, line).standing_alone(true) == :in_line
   for at in 0..=line.size {
     spots = line[..at] + [Spot { x: 31, y: -19 }] + line[at..]
-    expect fit_from(frame, spots).would_settle(true)
+    expect fit_from(frame, spots).standing_alone(true) == :settled
   }
 }
 
@@ -96,5 +105,6 @@ test "frames that differ in any one way are all settled, and one that's the same
     }
   }
 
-  expect notebook.settled(notebook.arrows(hops), each(false, true)) == [0, 1]
+  expect notebook.standings(notebook.arrows(hops), each(false, true))
+    == [:settled, :settled, :twin(1), :twin(0)]
 }

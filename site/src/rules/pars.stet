@@ -47,7 +47,7 @@ pub proof fn mirror_par_is_enough(
 
   require every arrow in arrows { (arrow.group == group) == frame.explains(arrow.hop) }
 
-  claim notebook.settled(arrows, true).has(group)
+  claim notebook.standings(arrows, true)[group] == :settled
 
   spec third = fleas.patience(flea.secret) + 1
   sees_every_move(flea, frame, 0, a)

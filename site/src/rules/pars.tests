@@ -33,5 +33,6 @@ test "a mirror act's par is enough to settle every frame" (rolls: List<Roll>) {
     notebook.sort(arrow.index, secret.moves.find_where(move => move.explains(arrow.hop)))
   }
 
-  expect notebook.settled(notebook.arrows(hops), true).size == secret.moves.size
+  expect notebook.standings(notebook.arrows(hops), true).count(standing => standing == :settled)
+    == secret.moves.size
 }

@@ -52,13 +52,13 @@ pub view Desk() {
     <Toolbar/>
     <button
       class="curtain"
-      class.primary={game.settled.size == game.move_count}
+      class.primary={game.settled_count == game.move_count}
       on.click={start_show()}
     >
       <Icon name={icons.sparkles}/>"Start the show"
     </button>
     <p class="readiness">
-      "Frames that fit their arrows: {game.settled.size} of {game.move_count}"
+      "Frames that fit their arrows: {game.settled_count} of {game.move_count}"
     </p>
     if @billing is some(billing) { <Show billing={billing} on.close={@billing = none}/> }
   </section>

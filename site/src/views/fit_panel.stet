@@ -4,7 +4,7 @@ import ../game
 import ../pictures/colors
 import ../rules/grips { Dial }
 import ../rules/moves { Move }
-import ../rules/notebooks { Fit }
+import ../rules/notebooks { Fit, Standing }
 import ../rules/turns
 import ./groups { Groups }
 import ./wording
@@ -20,7 +20,7 @@ pub view FitPanel() {
     if game.is_mirror { <Flipper/> }
   </div>
   <div class="findings">
-    <p class="report" role="status">{report(colors.hue(game.group).letter, fitting.fit)}</p>
+    <p class="report" role="status">{report(game.group, fitting.standing, fitting.fit)}</p>
     if not fitting.fit.strays.is_empty() {
       <button on.click={fitting.collect_strays()}>
         "Collect {fitting.fit.strays.size.with_noun("loose arrow", "loose arrows")} that it fits"
@@ -74,33 +74,21 @@ fn reading(frame: Move, dial: Dial) -> Text {
   }
 }
 
-fn report(letter: Str, fit: Fit) -> Text {
-  if fit.arrow_count == 0 {
-    return "Frame {letter} has no rings yet. Sort some arrows into its group."
-  }
-
-  if fit.would_settle(game.is_mirror) {
-    first = game.settled.first_where(group => game.notebook.frames[group] == fitting.frame)
-      else panic("it's settled, or one that's the same is")
-    if first == game.group {
-      return "Frame {letter} fits its {fit.arrow_count} arrows exactly."
+fn report(group: Int, standing: Standing, fit: Fit) -> Text {
+  frame = "Frame {colors.hue(group).letter}"
+  match standing {
+    :no_arrows => "{frame} has no rings yet. Sort some arrows into its group."
+    :misses => {
+      // A miss that's too small to see still isn't a fit, so it's never shown as 0.
+      gap = wording.steps(max(fit.widest_gap, 0.1))
+      "{frame} fits {fit.fitted_count} of {fit.arrow_count.with_noun("arrow", "arrows")}. "
+        + "Its worst ring is {gap} {if gap == "1" { "step" } else { "steps" }} out."
     }
-
-    return "Frame {letter} is the same as frame {colors.hue(first).letter}. "
-      + "No two secret moves are alike."
-  }
-
-  if fit.fitted_count == fit.arrow_count and fit.arrow_count >= 2 {
-    return "Frame {letter} fits its {fit.arrow_count} arrows, but its mirror image might too. "
+    :one_arrow => "{frame} fits its one arrow. It takes two to settle the size and the turn."
+    :in_line => "{frame} fits its {fit.arrow_count} arrows, but its mirror image might too. "
       + "Try a spot off their line."
+    :twin(first) =>
+      "{frame} is the same as frame {colors.hue(first).letter}. " + "No two secret moves are alike."
+    :settled => "{frame} fits its {fit.arrow_count} arrows exactly."
   }
-
-  if fit.fitted_count == fit.arrow_count {
-    return "Frame {letter} fits its one arrow. It takes two to settle the size and the turn."
-  }
-
-  // A miss that's too small to see still isn't a fit, so it's never shown as 0.
-  gap = wording.steps(max(fit.widest_gap, 0.1))
-  "Frame {letter} fits {fit.fitted_count} of {fit.arrow_count.with_noun("arrow", "arrows")}. "
-    + "Its worst ring is {gap} {if gap == "1" { "step" } else { "steps" }} out."
 }

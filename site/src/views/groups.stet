@@ -24,5 +24,9 @@ pub view Groups() {
 
 fn summary(group: Int) -> Text {
   count = notebooks.in_group(game.arrows, group).size
-  if game.settled.has(group) { "✓ {count} fit" } else { count.with_noun("arrow", "arrows") }
+  if game.standings[group] == :settled {
+    "✓ {count} fit"
+  } else {
+    count.with_noun("arrow", "arrows")
+  }
 }
