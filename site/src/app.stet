@@ -6,6 +6,7 @@ import ./echoes
 import ./game
 import ./keys
 import ./rules/attempts
+import ./saving
 import ./views/board { Board }
 import ./views/desk { Desk }
 import ./views/playbill { Playbill }
@@ -16,11 +17,11 @@ claim before attempts.Progress.start_over(_, _) { dialog.confirm returned true }
 
 view Page() {
   var shows_playbill = false
-  var shows_welcome = not game.is_welcomed
+  var shows_welcome = not saving.is_welcomed
 
   fn close_welcome() {
     @shows_welcome = false
-    game.note_welcome()
+    saving.note_welcome()
   }
 
   <div

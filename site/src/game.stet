@@ -1,11 +1,8 @@
-// The puzzle that's open, and the player's work on it. The secret and the rolls stay in this file,
-// and package.stet stops the views from finding them elsewhere. Only `judge` and `unveiled` give
-// out a move, so keep `puzzle`, `attempt`, `flea` and all that holds the save private.
-import storage
+// The puzzle that's open, and the player's work on it. The secret and the rolls go no further than
+// this file, and package.stet stops the views from finding them elsewhere. Only `judge` and
+// `unveiled` give out a move, so keep `puzzle`, `saved`, `progress`, `attempt` and `flea` private.
 import extra/undo
-import widgets/toasts
 import ./rules/acts { Act }
-import ./rules/attempts { Progress }
 import ./rules/awards { Award, Stars }
 import ./rules/fleas
 import ./rules/moves { Move, Spot }
@@ -13,34 +10,15 @@ import ./rules/notebooks { Notebook }
 import ./rules/pars
 import ./rules/probes
 import ./rules/puzzles { Puzzle }
-import ./rules/saves
 import ./rules/tools { Tool }
+import ./saving
 
 var puzzle = puzzles.of_act(:debut)
 
-// Another tab's work would be lost if Undo went back past it.
-live saved = storage.slot(
-  "progress",
-  Progress(),
-  from_text: saves.read_whole,
-  on.outside_change: forget_changes(),
-)
+// Undo mustn't go back past another tab's work, or past damage.
+live saved = saving.progress_slot(on.outside_change: forget_changes())
 
-var damaged_text = unreadable_text()
-live other_tabs = storage.watch("progress", on.outside_change: look_for_damage())
-
-// What's left of a damaged save, unless the slot holds newer work that it had no room to save.
-live salvaged: Progress? = if @saved.is_unreadable and not @saved.has_failed {
-  @damaged_text.map(text => saves.salvage(text))
-} else {
-  none
-}
-
-// This is here because any file that may use the storage could read the rolls.
-live welcomed = storage.slot("welcomed", false, shows_notice: false)
-pub live is_welcomed = @welcomed.value
-
-live progress = @salvaged else @saved.value
+live progress = @saved.value
 live attempt = @progress.attempt(@puzzle.id, @puzzle.secret)
 live flea = probes.replay(@puzzle.secret, @attempt.probes)
 live kept = @attempt.notebook
@@ -65,34 +43,6 @@ pub live standings = @notebook.standings(@arrows, @is_mirror)
 pub live settled_count = @standings.count(standing => standing == :settled)
 pub live next_act = puzzles.next_act(@progress)
 
-task report_damage {
-  restart on @damaged_text
-
-  if @damaged_text is none { return }
-  forget_changes()
-  notice = "Some of your saved work couldn't be read, and was set aside."
-  toasts.show(notice, kind: :warning, duration: 0s)
-}
-
-fn unreadable_text() -> Text? {
-  if @saved.is_unreadable { Storage.get(:local, "progress") } else { none }
-}
-
-fn look_for_damage() {
-  @saved.read_again()
-  @damaged_text = unreadable_text()
-}
-
-// Every change is saved through here, so that none is made over a damaged save. What's left of that
-// goes into the slot first, which sets the old text aside under "progress.unread".
-fn save<R: Owned>(make_change: pure fn(edit Progress) -> R) -> R {
-  look_for_damage()
-  if @salvaged is some(left) { @saved.set(left) }
-  @saved.change(make_change)
-}
-
-pub fn note_welcome() { @welcomed.set(true) }
-
 pub fn stars_for(id: Str) -> Stars { @progress.stars_for(id) }
 pub fn unveiled(act: Act) -> List<Move>? { puzzles.unveiled(@progress, act) }
 
@@ -105,7 +55,7 @@ pub fn open(id: Str) -> Bool {
 
 pub fn probe(from: Spot) {
   (Puzzle { id, secret, .. }, roll) = (@puzzle, Random.below(fleas.die_faces))
-  save(progress => progress.probe(id, secret, from, roll))
+  @saved.change(progress => progress.probe(id, secret, from, roll))
 }
 
 // A show keeps the frames that it began with.
@@ -116,7 +66,7 @@ pub fn judge() -> Billing {
   @draft = none
 
   // The frames come from what's saved, as the award does, since another tab may have moved them.
-  (frames, award) = save(progress => {
+  (frames, award) = @saved.change(progress => {
     (copy progress.attempt(id, secret).notebook.frames, progress.judge(id, secret))
   })
 
@@ -125,7 +75,7 @@ pub fn judge() -> Billing {
 
 pub fn start_over() {
   id = @puzzle.id
-  save(progress => progress.start_over(id))
+  @saved.change(progress => progress.start_over(id))
   start_afresh()
 }
 
@@ -181,7 +131,7 @@ pub fn redo_change() {
 fn keep(next: Notebook) {
   @draft = none
   (Puzzle { id, secret, .. }, seen) = (@puzzle, @attempt)
-  save(progress => {
+  @saved.change(progress => {
     if progress.attempt(id, secret) == seen { progress.set_notebook(id, secret, next) }
   })
 }
