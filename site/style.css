@@ -25,6 +25,8 @@
   --border: var(--seam);
 }
 
+/* The page and its board */
+
 body { background: var(--night); }
 
 .theater {
@@ -61,6 +63,18 @@ main {
 #board.grabbable[data-tool="sort"] { cursor: pointer; }
 #board.grabbable[data-tool="fit"] { cursor: grab; }
 #board.grabbable[data-tool="fit"]:active { cursor: grabbing; }
+
+dialog { border: 1px solid var(--seam); background: var(--night); color: var(--paper); }
+dialog::backdrop { background: rgb(8 5 12 / 0.88); backdrop-filter: blur(6px); }
+
+/* A narrow window has the desk under the board. The desk, the playbill and the welcome each have
+   their own rules for this width, in their sections. */
+@media (max-width: 52rem) {
+  .theater > header { padding-inline: 0.75rem; }
+  h1 { font-size: 1.1rem; }
+  main { grid-template-columns: minmax(0, clamp(25rem, 75dvh, 36rem)); gap: 0.5rem; padding-inline: 0.5rem; }
+  #board { max-width: 75dvh; margin-inline: auto; }
+}
 
 /* The desk */
 
@@ -122,12 +136,17 @@ main {
 .dial span { flex: 1; color: var(--quiet); }
 .dial output { min-width: 2.9rem; text-align: center; font-variant-numeric: tabular-nums; }
 .flipper { grid-column: 1 / -1; display: flex; align-items: center; gap: 0.75rem; color: var(--quiet); }
-.flipper span { flex: 1; display: flex; align-items: center; contain: size; line-height: 1.1; }
 .flipper [aria-pressed="true"] { background: var(--gold); color: var(--night); }
 
-/* This has room for the longest report and the Collect button, whether or not they're there. */
+/* A flip changes these words, and the longer ones can wrap. With `contain: size` they add nothing
+   to the row's height, so taking back a flip can't move Undo. */
+.flipper span { flex: 1; display: flex; align-items: center; contain: size; line-height: 1.1; }
+
+/* This has room for the longest report and the Collect button, whether or not they're there:
+     2 lines of 1.34rem + a button of 2rem + padding of 0.5rem + a gap of 0.57rem = 5.75rem
+   So a report has to fit two lines here, and three in the narrowest window (below). If you reword
+   one, layout.tests will say whether it still does. */
 .findings { display: grid; align-content: space-between; height: 5.75rem; margin: -0.25rem; padding: 0.25rem; overflow-y: auto; }
-@media (max-width: 52rem), (pointer: coarse) { .findings { height: 7.9rem; } }
 
 .toolbar { display: flex; align-items: center; gap: 0.2rem; }
 .toolbar p { flex: 1; }
@@ -140,10 +159,27 @@ main {
 .desk .readiness { margin-top: -0.4rem; color: var(--quiet); font-size: 0.85rem; font-variant-numeric: tabular-nums; text-align: center; }
 .curtain { height: 3rem; font: 700 1.2rem var(--font-heading); }
 
-/* The show */
+@media (max-width: 52rem) {
+  .tools [role="tabpanel"] { min-height: 0; }
+}
 
-dialog { border: 1px solid var(--seam); background: var(--night); color: var(--paper); }
-dialog::backdrop { background: rgb(8 5 12 / 0.88); backdrop-filter: blur(6px); }
+/* A narrow window wraps the report further, and a touch screen has larger text and buttons:
+     3 lines of 1.43rem + a button of 2.75rem + padding of 0.5rem + a gap of 0.36rem = 7.9rem */
+@media (max-width: 52rem), (pointer: coarse) {
+  .findings { height: 7.9rem; }
+}
+
+/* A narrow phone has no room for a dial's name beside its buttons, so it goes between them. */
+@media (max-width: 25rem) {
+  .dials { grid-template-columns: repeat(auto-fit, minmax(7.5rem, 1fr)); gap: 0.4rem 1rem; }
+  .dial { display: grid; grid-template-columns: auto 1fr auto; line-height: 1.15; text-align: center; }
+  .dial span { grid-area: 1 / 2; font-size: 0.85rem; }
+  .dial output { grid-area: 2 / 2; }
+  .dial button { grid-row: 1 / 3; }
+  .findings button { padding-inline: 0; }
+}
+
+/* The show */
 
 /* The stars are awarded as the show begins, so this hides them until it ends. */
 dialog.show::backdrop { background: #08050c; }
@@ -171,6 +207,21 @@ dialog.show {
 .honor { display: flex; align-items: center; gap: 0.35rem; color: var(--quiet); }
 .honor.earned { color: var(--paper); }
 .marks b { color: var(--glow); }
+
+/* A short window has no room under the easels, so the verdict goes beside them. */
+@media (max-height: 38rem) and (orientation: landscape) {
+  dialog.show[open] {
+    display: grid;
+    grid-template-columns: minmax(0, 1fr) 13.5rem;
+    align-items: center;
+    width: min(100vw - 1rem, 200dvh + 4rem);
+    padding: 0.6rem;
+    font-size: 0.8rem;
+  }
+  .easels { grid-row: span 3; }
+  .verdict h2 { font-size: 1.15rem; }
+  .show footer { margin-top: 0; }
+}
 
 /* The playbill */
 
@@ -205,6 +256,17 @@ dialog.playbill h2 { margin: 0; font: 700 1.7rem var(--font-heading); color: var
 .sideshows p { margin: 0; color: var(--quiet); font-size: 0.85rem; }
 .sideshows button { flex: none; }
 
+/* An unsolved act is behind a curtain. */
+.easel.veiled {
+  display: grid;
+  place-items: center;
+  background:
+    linear-gradient(transparent 40%, rgb(0 0 0 / 0.45)),
+    repeating-linear-gradient(90deg, #5c1219, #a0242b 9%, #5c1219 16.7%);
+  color: var(--gold);
+  font: 700 3.5rem var(--font-heading);
+}
+
 /* A wide window has the Hall of Mirrors beside the other acts, so that they're all in sight. */
 @media (min-width: 72rem) {
   dialog.playbill[open] { display: grid; grid-template-columns: 1fr calc(100% / 3 + 0.25rem); gap: 1rem 1.5rem; width: min(100vw - 2rem, 78rem); }
@@ -217,15 +279,8 @@ dialog.playbill h2 { margin: 0; font: 700 1.7rem var(--font-heading); color: var
   .sideshows { grid-column: 1 / -1; }
 }
 
-/* An unsolved act is behind a curtain. */
-.easel.veiled {
-  display: grid;
-  place-items: center;
-  background:
-    linear-gradient(transparent 40%, rgb(0 0 0 / 0.45)),
-    repeating-linear-gradient(90deg, #5c1219, #a0242b 9%, #5c1219 16.7%);
-  color: var(--gold);
-  font: 700 3.5rem var(--font-heading);
+@media (max-width: 52rem) {
+  .playbill ol { grid-template-columns: 1fr 1fr; }
 }
 
 /* The welcome */
@@ -247,39 +302,8 @@ dialog.welcome[open] { display: grid; grid-template-columns: 1fr 1fr; align-item
 .pitch li::marker { color: var(--gold); font-weight: 700; }
 
 @media (max-width: 52rem) {
-  .theater > header { padding-inline: 0.75rem; }
-  h1 { font-size: 1.1rem; }
   dialog.welcome[open] { grid-template-columns: 1fr; }
   .pitch .curtain { position: sticky; bottom: 0; box-shadow: 0 1rem 0.75rem 1.5rem var(--night); }
   .pitch details { position: relative; }
   .example { max-width: 26dvh; margin-inline: auto; }
-  .tools [role="tabpanel"] { min-height: 0; }
-  .playbill ol { grid-template-columns: 1fr 1fr; }
-  main { grid-template-columns: minmax(0, clamp(25rem, 75dvh, 36rem)); gap: 0.5rem; padding-inline: 0.5rem; }
-  #board { max-width: 75dvh; margin-inline: auto; }
-}
-
-/* A narrow phone has no room for a dial's name beside its buttons, so it goes between them. */
-@media (max-width: 25rem) {
-  .dials { grid-template-columns: repeat(auto-fit, minmax(7.5rem, 1fr)); gap: 0.4rem 1rem; }
-  .dial { display: grid; grid-template-columns: auto 1fr auto; line-height: 1.15; text-align: center; }
-  .dial span { grid-area: 1 / 2; font-size: 0.85rem; }
-  .dial output { grid-area: 2 / 2; }
-  .dial button { grid-row: 1 / 3; }
-  .findings button { padding-inline: 0; }
-}
-
-/* A short window has no room under the easels, so the verdict goes beside them. */
-@media (max-height: 38rem) and (orientation: landscape) {
-  dialog.show[open] {
-    display: grid;
-    grid-template-columns: minmax(0, 1fr) 13.5rem;
-    align-items: center;
-    width: min(100vw - 1rem, 200dvh + 4rem);
-    padding: 0.6rem;
-    font-size: 0.8rem;
-  }
-  .easels { grid-row: span 3; }
-  .verdict h2 { font-size: 1.15rem; }
-  .show footer { margin-top: 0; }
 }

@@ -1,9 +1,11 @@
 // That the page and its dialogs fit the window, however narrow or short it is.
 import random
 import test_tabs { BrowserTab, css }
-import ./helpers { Screen, any_screen, open_game, phone, probe_spots }
+import ./helpers { Screen, any_screen, open_game, phone, probe_spots, report }
 import ./rules/acts { Act }
-import ./rules/fixtures { nearly_solved, save_of }
+import ./rules/fixtures { Work, nearly_solved, save_of }
+import ./rules/moves { Spot }
+import ./rules/probes { Probe }
 import ./rules/tools { Tool }
 
 with test_tabs
@@ -28,6 +30,12 @@ test "on a narrow touch screen, the stars and each tool's buttons are within its
   expect tab.count(css(".star")) == 3 and tab.count(css(".dial button")) == 8
 }
 
+// Fit's report mustn't push Collect out of their box, whose height is fixed.
+fn expect_findings_fit(tab: BrowserTab) {
+  (box, collect) = (tab.bounding_box(css(".findings")), tab.bounding_box(css(".findings button")))
+  expect collect.y + collect.height <= box.y + box.height
+}
+
 fn expect_all_in_sight(act: Act, screen: Screen) {
   tab = open_game("/?puzzle={act.name}", screen: screen, save: save_of([nearly_solved(act)]))
   for tool in Tool.all {
@@ -36,15 +44,14 @@ fn expect_all_in_sight(act: Act, screen: Screen) {
     expect not tab.overflows_horizontally(css("html, main, .desk, .tools div, .desk button"))
   }
 
-  // A finger needs room, and Fit's longest report mustn't push Collect out of its box.
+  // A finger needs room.
   buttons = tab.bounding_boxes(css(".desk button"))
   expect buttons.all(button => buttons.count(other => other.overlaps(button)) == 1)
   if screen.is_touch {
     expect buttons.all(button => min(button.width, button.height) >= 36.0)
   }
 
-  (box, collect) = (tab.bounding_box(css(".findings")), tab.bounding_box(css(".findings button")))
-  expect collect.y + collect.height <= box.y + box.height
+  expect_findings_fit(tab)
 }
 
 test "nothing is cut off in the narrowest window of each layout, or in a short one" {
@@ -58,6 +65,35 @@ test "nothing is cut off in any act, in a window that's drawn from those 320 wid
   index = each(0..Act.all.size)
   var dice = random.new(index)
   expect_all_in_sight(Act.all[index], any_screen(edit dice, 320))
+}
+
+// The Last Flutter, in which each frame has another report, and a loose arrow to collect.
+fn five_reports() -> Work {
+  moves = Act.flutter.secret().moves
+  probes = List.filled_by(35, at => {
+    Probe { from: Spot { x: 10 * (at / 5), y: 10 * (at / 5 % 2) }, roll: at % 5 }
+  })
+
+  // Arrow 5n + m is move m's hop from spot n.
+  twins = [(0, 0), (5, 0), (10, 0), (15, 1), (20, 1), (25, 1)]
+  groups = twins[..] + [(2, 2), (1, 3), (6, 3)]
+  Work { id: "flutter", frames: [moves[0], moves[0]] + moves[2..], probes, groups }
+}
+
+test "each of Fit's reports leaves room for Collect, with a mouse or a finger" {
+  set_time_limit(2m)
+  screen = Screen { width: each(320, 833), is_touch: each(false, true) }
+  (work, reports) = each<(Work, List<Text>)>(
+    (five_reports(), ["exactly", "is the same as", "its one arrow", "steps out", "no rings yet"]),
+    (nearly_solved(:flutter), ["mirror image"]),
+  )
+  tab = open_game("/?puzzle=flutter", screen: screen, save: save_of([work]))
+  tab.click("Fit")
+  for group, words in reports {
+    tab.click(css(".groups button:nth-child({group + 1})"))
+    expect report(tab).contains(words)
+    expect_findings_fit(tab)
+  }
 }
 
 test "every screen fits a small phone" {

@@ -74,6 +74,7 @@ fn reading(frame: Move, dial: Dial) -> Text {
   }
 }
 
+// Each of these has to fit the fixed height of `.findings`, in style.css.
 fn report(group: Int, standing: Standing, fit: Fit) -> Text {
   frame = "Frame {colors.hue(group).letter}"
   match standing {
