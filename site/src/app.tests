@@ -1,6 +1,7 @@
 import test_tabs { css, open_tab }
 import ./helpers {
-  click_at, dials, drag_through, open_game, probe_spots, readiness, report, verdict,
+  arrow_hops, click_at, confirm_start_over, dials, drag_through, open_game, probe_spots,
+  probe_times, readiness, report, summaries, verdict,
 }
 
 with test_tabs
@@ -37,6 +38,43 @@ test "a mirror puzzle's tips, its marks and Help all explain flips" {
   tab.press_in("Keys", "enter")
   for words in ["swaps the page's left and right", "a third spot", "Flip it"] {
     expect tab.has_text(css("dialog"), words)
+  }
+}
+
+test "README.md's example wins the Debut, whichever order the flea hops in" {
+  set_time_limit(3m)
+  tab = open_game()
+
+  // Each row has where a frame starts, and its group's left disc. The right one is 6 steps on.
+  groups = [
+    ("A", (-11.0, 15.0), (0.0, 12.0)),
+    ("B", (18.0, 2.0), (10.0, -6.0)),
+    ("C", (-7.0, -16.0), (-10.0, -6.0)),
+  ]
+
+  var orders = Set<List<Text>>()
+  while orders.size < 4 {
+    probe_times(tab, 3)
+    for key in ["1"] + List.filled(12, "right") + List.filled(3, "space") { tab.press(key) }
+    orders.add(arrow_hops(tab))
+    for (letter, _, (x, y)) in groups {
+      tab.click("Group {letter} 0 arrows")
+      for across in [x, x + 6.0] { click_at(tab, across, y) }
+    }
+
+    tab.click("Fit")
+    for (letter, start, (x, y)) in groups {
+      tab.click("Group {letter} 2 arrows")
+      drag_through(tab, [start, (x, y)])
+      drag_through(tab, [(x + 2.5, y), (x + 6.0, y)])
+    }
+
+    expect summaries(tab) == ["✓ 2 fit", "✓ 2 fit", "✓ 2 fit"]
+    tab.click("Start the show")
+    expect verdict(tab) == "Bravo! It's Sierpiński's triangle."
+    expect tab.count(css(".honor.earned")) == 3
+    tab.click("Back to the page")
+    confirm_start_over(tab)
   }
 }
 
