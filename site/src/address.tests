@@ -1,3 +1,4 @@
+// Which puzzle a link, Next or Back opens, and how far it's scrolled.
 import test_tabs { BrowserTab, css, wait }
 import ./helpers { Screen, click_at, dials, heading, open_game, phone, scroll_to, starting_dials }
 import ./rules/fixtures { answered, save_of }
